@@ -1,0 +1,28 @@
+import ./seats { Seat, all_seats, seat_count }
+
+// One apprentice's order of the six animals on show, with the favorite first.
+pub data Ranking { order: List<Seat> } where is_complete(order)
+
+pub fn is_complete(order: [Seat]) -> Bool {
+  order.size == seat_count and all_seats.all(seat => order.has(seat))
+}
+
+// The favorite's place is 0.
+pub fn Ranking.place(self, animal: Seat) -> Int {
+  claim 0 <= result < seat_count and @order[result] == animal
+
+  @order.find(animal) else panic("a ranking has every animal")
+}
+
+pub fn Ranking.prefers(self, animal: Seat, other: Seat) -> Bool { @place(animal) < @place(other) }
+
+// Returns the best of the animals that are still in the circle.
+pub fn Ranking.favorite(self, is_present: [Bool; seat_count]) -> Seat {
+  require is_present.has(true)
+  claim is_present[result]
+  claim every other: Seat {
+    if is_present[other] { not @prefers(other, result) }
+  }
+
+  @order.first_where(animal => is_present[animal]) else panic("a ranking has every animal")
+}
