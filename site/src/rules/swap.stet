@@ -1,0 +1,112 @@
+// A round's trading, by Gale's method of top trading cycles.
+import arrays
+import ./pointing { Pointing, a_ring_closes, rings_can_trade }
+import ./ranking { Ranking }
+import ./seats { Seat, seat_count }
+
+pub type Rankings = [Ranking; seat_count]
+
+pub type Swap {
+  pub readonly rankings: Rankings,
+  pub readonly pointings: List<Pointing>,
+  // The animal that each seat leaves with.
+  pub readonly taken: [Seat; seat_count],
+}
+  // No two apprentices leave with the same animal.
+  claim every a: Seat {
+    every b: Seat { a == b or @taken[a] != @taken[b] }
+  }
+  // Nobody leaves with an animal that they ranked below the one that they brought.
+  claim every seat: Seat { not @rankings[seat].prefers(seat, @taken[seat]) }
+
+// This is given nothing but the rankings, so no list, score or luck can sway it.
+pub fn resolve(rankings: Rankings) -> Swap {
+  claim terminates
+  claim never panics
+  claim identical(result.rankings, rankings)
+  claim 1 <= result.pointings.size <= seat_count
+  claim every hands in result.pointings { points_at_favorites(hands, rankings) }
+  claim every hands in result.pointings { rings_traded(hands, result.taken) }
+
+  // No two apprentices go home each wishing for the other's animal.
+  claim every a: Seat {
+    every b: Seat { not envy_each_other(rankings, result.taken, a, b) }
+  }
+
+  var is_present = [true; seat_count]
+  var taken: [Seat; seat_count] = [0, 1, 2, 3, 4, 5]
+  var pointings = List<Pointing>()
+  while is_present.find(true) is some(someone) {
+    decreases is_present.count_of(true)
+    invariant pointings.size + is_present.count_of(true) <= seat_count
+    invariant pointings.size > 0 or is_present[0]
+    invariant every seat: Seat { is_present[seat] or not is_present[taken[seat]] }
+    invariant every seat: Seat { not rankings[seat].prefers(seat, taken[seat]) }
+    invariant every a: Seat {
+      every b: Seat {
+        a == b or is_present[a] or is_present[b] or taken[a] != taken[b]
+      }
+    }
+
+    // Whoever has left likes their animal better than any that's still on show.
+    invariant every a: Seat {
+      every b: Seat {
+        is_present[a] or not is_present[b] or not rankings[a].prefers(b, taken[a])
+      }
+    }
+
+    invariant every a: Seat {
+      every b: Seat {
+        is_present[a] or is_present[b] or not envy_each_other(rankings, taken, a, b)
+      }
+    }
+
+    invariant every earlier in pointings { points_at_favorites(earlier, rankings) }
+    invariant every earlier in pointings { rings_traded(earlier, taken) }
+    invariant every earlier in pointings {
+      every seat: Seat { not (earlier.is_in_ring(seat) and is_present[seat]) }
+    }
+
+    hands = point(rankings, is_present)
+    proof rings_can_trade(hands)
+    proof a_ring_closes(hands, someone)
+    for seat in 0..seat_count {
+      if hands.is_in_ring(seat) {
+        taken[seat] = hands.targets[seat]
+        is_present[seat] = false
+      }
+    }
+
+    pointings.push(hands)
+  }
+
+  Swap { rankings, pointings, taken }
+}
+
+// Everyone points at the owner of their favorite, among the animals that are still on show.
+fn point(rankings: Rankings, is_present: [Bool; seat_count]) -> Pointing {
+  require is_present.has(true)
+  claim result.is_present == is_present
+  claim points_at_favorites(result, rankings)
+
+  Pointing { is_present, targets: arrays.filled_by(seat => rankings[seat].favorite(is_present)) }
+}
+
+spec fn points_at_favorites(hands: Pointing, rankings: Rankings) -> Bool {
+  every seat: Seat {
+    target = hands.targets[seat]
+    hands.is_present[target] and every other: Seat {
+      not (hands.is_present[other] and rankings[seat].prefers(other, target))
+    }
+  }
+}
+
+spec fn rings_traded(hands: Pointing, taken: [Seat; seat_count]) -> Bool {
+  every seat: Seat {
+    not hands.is_in_ring(seat) or taken[seat] == hands.targets[seat]
+  }
+}
+
+spec fn envy_each_other(rankings: Rankings, taken: [Seat; seat_count], a: Seat, b: Seat) -> Bool {
+  rankings[a].prefers(taken[b], taken[a]) and rankings[b].prefers(taken[a], taken[b])
+}
