@@ -1,0 +1,16 @@
+test "the deck has each gift with each other knack once, under different names" {
+  expect Set.of(deck.map(animal => animal.name)).size == 30
+  for gift in Talent.all {
+    for knack in Talent.all {
+      copies = deck.count(animal => animal.gift == gift and animal.knack == knack)
+      expect copies == (if gift == knack { 0 } else { 1 })
+    }
+  }
+}
+
+test "grooming adds a star, in a new talent or an old one" {
+  kettle = deck[0]
+  expect Talent.all.map(talent => kettle.stars(talent)) == [2, 1, 0, 0, 0, 0]
+  expect kettle.groomed(:song).talents() == [:fire, :tide, :song]
+  expect kettle.groomed(:fire).stars(:fire) == 3
+}

@@ -1,0 +1,77 @@
+// The secret lists, and how a household scores against one.
+import ./animals { Animal, Talent }
+
+// A list has three lines. Each asks for some stars, and pays for every star up to that many.
+pub table Line | stars: Int | points_per_star: Int {
+  first        | 5          | 3
+  second       | 4          | 2
+  third        | 3          | 1
+}
+
+// A line that has all its stars is sealed, which earns this much more.
+pub const seal_points = 3
+
+pub data Needs { first: Talent, second: Talent, third: Talent }
+  where first != second and first != third and second != third
+
+pub fn Needs.talent(self, line: Line) -> Talent {
+  match line {
+    :first => @first
+    :second => @second
+    :third => @third
+  }
+}
+
+pub const every_list = list_all_needs()
+
+fn list_all_needs() -> List<Needs> {
+  var lists = List<Needs>()
+  for first in Talent.all {
+    for second in Talent.all {
+      for third in Talent.all {
+        if first != second and first != third and second != third {
+          lists.push(Needs { first, second, third })
+        }
+      }
+    }
+  }
+
+  lists
+}
+
+pub fn total_stars(household: [Animal], talent: Talent) -> Int {
+  claim 0 <= result <= 4 * household.size
+
+  household.sum(animal => animal.stars(talent))
+}
+
+pub fn Line.points(self, stars: Int) -> Int {
+  if stars >= @stars { @stars * @points_per_star + seal_points } else { stars * @points_per_star }
+}
+
+pub fn Needs.score(self, household: [Animal]) -> Int {
+  Line.all.sum(line => line.points(total_stars(household, @talent(line))))
+}
+
+// True if the talent is on the list, and its line isn't sealed yet.
+pub fn Needs.lacks(self, household: [Animal], talent: Talent) -> Bool {
+  Line.all.any(line => @talent(line) == talent and total_stars(household, talent) < line.stars)
+}
+
+// Returns the points that a household would gain by taking this animal in.
+pub fn Needs.gain(self, household: [Animal], animal: Animal) -> Int {
+  claim result >= 0
+  claim (result > 0)
+    == any talent: Talent { animal.stars(talent) > 0 and @lacks(household, talent) }
+
+  Line.all.sum(line => {
+    stars = total_stars(household, @talent(line))
+    line.points(stars + animal.stars(@talent(line))) - line.points(stars)
+  })
+}
+
+// The gain that an animal promises is just what the score goes up by.
+pub proof fn gain_is_earned(needs: Needs, before: [Animal], animal: Animal, after: [Animal]) {
+  require after == before + [animal]
+  claim needs.score(after) == needs.score(before) + needs.gain(before, animal)
+}
