@@ -10,9 +10,10 @@ pub type Show = [Animal; seat_count]
 // Ranks by the points that each animal would add to this household, and sees nobody else's.
 // A tie goes to the nearest animal clockwise, so an apprentice's own comes last of its equals.
 pub fn rank_by_need(seat: Seat, needs: Needs, household: [Animal], show: Show) -> Ranking {
-  claim every place in 1..seat_count {
-    needs.gain(household, show[result.order[place - 1]])
-      >= needs.gain(household, show[result.order[place]])
+  claim every a: Seat {
+    every b: Seat {
+      if needs.gain(household, show[a]) > needs.gain(household, show[b]) { result.prefers(a, b) }
+    }
   }
 
   Ranking {

@@ -6,8 +6,8 @@ import ./seats { Seat, seat_count }
 
 pub type Rankings = [Ranking; seat_count]
 
+// This is all that an onlooker sees. The rankings behind it stay secret.
 pub type Swap {
-  pub readonly rankings: Rankings,
   pub readonly pointings: List<Pointing>,
   // The animal that each seat leaves with.
   pub readonly taken: [Seat; seat_count],
@@ -16,14 +16,14 @@ pub type Swap {
   claim every a: Seat {
     every b: Seat { a == b or @taken[a] != @taken[b] }
   }
-  // Nobody leaves with an animal that they ranked below the one that they brought.
-  claim every seat: Seat { not @rankings[seat].prefers(seat, @taken[seat]) }
 
 // This is given nothing but the rankings, so no list, score or luck can sway it.
 pub fn resolve(rankings: Rankings) -> Swap {
   claim terminates
   claim never panics
-  claim identical(result.rankings, rankings)
+
+  // Nobody leaves with an animal that they ranked below the one that they brought.
+  claim every seat: Seat { not rankings[seat].prefers(seat, result.taken[seat]) }
   claim 1 <= result.pointings.size <= seat_count
   claim every hands in result.pointings { points_at_favorites(hands, rankings) }
   claim every hands in result.pointings { rings_traded(hands, result.taken) }
@@ -80,7 +80,7 @@ pub fn resolve(rankings: Rankings) -> Swap {
     pointings.push(hands)
   }
 
-  Swap { rankings, pointings, taken }
+  Swap { pointings, taken }
 }
 
 // Everyone points at the owner of their favorite, among the animals that are still on show.

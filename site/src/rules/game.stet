@@ -1,0 +1,90 @@
+// A game of five rounds.
+import arrays
+import ./animals { Animal, Talent }
+import ./deal { Deal, round_count }
+import ./ranking { Ranking }
+import ./rivals { Show, rank_by_need }
+import ./seats { Seat, all_seats, player, seat_count }
+import ./swap { Rankings, Swap, resolve }
+
+pub data Grooming { animal: Seat, trick: Talent }
+
+// A finished round, as the player saw it. The ranking is the player's own.
+pub data Round { show: Show, ranking: Ranking, swap: Swap }
+
+pub fn Round.animal_for(self, seat: Seat) -> Animal { @show[@swap.taken[seat]] }
+
+// A household isn't stored, so it can only ever have one animal from each round.
+pub fn household(rounds: [Round], seat: Seat) -> List<Animal> {
+  claim result.size == rounds.size
+  claim every at, round in rounds { result[at] == round.show[round.swap.taken[seat]] }
+
+  rounds.map(round => round.animal_for(seat))
+}
+
+pub fn groom(show: Show, grooming: Grooming?) -> Show {
+  claim every seat: Seat { grooming?.animal == seat or result[seat] == show[seat] }
+  claim if grooming is some(chosen) {
+    result[chosen.animal] == show[chosen.animal].groomed(chosen.trick)
+  }
+
+  var groomed = show
+  if grooming is some(chosen) {
+    groomed[chosen.animal] = show[chosen.animal].groomed(chosen.trick)
+  }
+
+  groomed
+}
+
+pub type Game { pub readonly deal: Deal, pub readonly rounds: List<Round> }
+  claim @rounds.size <= round_count
+
+pub fn Game.new(take deal: Deal) -> Game { Game { deal, rounds: [] } }
+
+pub fn Game.is_over(self) -> Bool { @rounds.size == round_count }
+
+// Does nothing once the game is over.
+pub fn Game.play(edit self, grooming: Grooming?, ranking: Ranking) {
+  claim identical(@deal, old @deal)
+  claim @rounds.size == min(old @rounds.size + 1, round_count)
+  claim every at, round in old @rounds { identical(@rounds[at], round) }
+
+  if @is_over() { return }
+  @rounds.push(@next_round(groom(@deal.shows[@rounds.size], grooming), ranking))
+}
+
+fn Game.next_round(self, show: Show, ranking: Ranking) -> Round {
+  claim not ranking.prefers(player, result.swap.taken[player])
+
+  // However the player grooms or ranks, no rival is tricked into a swap that costs them points.
+  claim every seat: Seat {
+    seat == player or @gain(seat, result.animal_for(seat)) >= @gain(seat, show[seat])
+  }
+
+  rankings: Rankings =
+    arrays.filled_by(seat => if seat == player { ranking } else { @rank(seat, show) })
+  Round { show, ranking, swap: resolve(rankings) }
+}
+
+pub fn Game.rank(self, seat: Seat, show: Show) -> Ranking {
+  claim every a: Seat {
+    every b: Seat {
+      @gain(seat, show[a]) <= @gain(seat, show[b]) or result.prefers(a, b)
+    }
+  }
+
+  rank_by_need(seat, @deal.lists[seat], household(@rounds, seat), show)
+}
+
+pub fn Game.gain(self, seat: Seat, animal: Animal) -> Int {
+  @deal.lists[seat].gain(household(@rounds, seat), animal)
+}
+
+pub fn Game.score(self, seat: Seat) -> Int { @deal.lists[seat].score(household(@rounds, seat)) }
+
+// First place is 1, and equal scores share a place.
+pub fn Game.place(self, seat: Seat) -> Int {
+  claim (result == 1) == every other: Seat { @score(other) <= @score(seat) }
+
+  1 + all_seats.count(other => @score(other) > @score(seat))
+}

@@ -1,0 +1,29 @@
+import random
+import ./animals { deck }
+import ./deal { DealNumber }
+
+test "five rounds share out the whole deck, however they're played" (
+  number: DealNumber,
+  groomings: [Grooming?; 5],
+) {
+  var game = Game(Deal(number)), rng = random.new(number)
+  for grooming in groomings {
+    expect not game.is_over()
+    game.play(grooming, Ranking { order: rng.sample(all_seats, seat_count) })
+  }
+
+  expect game.is_over()
+  housed = all_seats.flat_map(seat => household(game.rounds, seat))
+  expect housed.map(animal => animal.name).sorted() == deck.map(animal => animal.name).sorted()
+  expect housed.count(animal => animal.trick is not none) == groomings.count(it => it is not none)
+}
+
+test "a player who ranks their own animal first keeps it, trick and all" (number: DealNumber) {
+  var game = Game(Deal(number))
+  game.play(Grooming { animal: player, trick: :song }, Ranking { order: all_seats })
+  expect household(game.rounds, player) == [game.deal.shows[0][player].groomed(:song)]
+}
+
+test "everyone shares first place before the first round" {
+  expect all_seats.map(seat => Game(Deal(1)).place(seat)) == [1, 1, 1, 1, 1, 1]
+}
