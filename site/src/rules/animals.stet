@@ -11,39 +11,40 @@ pub table Talent | label: Str {
 
 pub type Species = cat | owl | toad | fox | hare | bat | snail | moth | dragon | axolotl
 
-// An animal has two stars in its gift, one in its knack, and one more in a trick if it's groomed.
+pub const glamour_stars = 2
+
+// An animal has two stars in its gift and one in its knack. Grooming gives it a glamour, which
+// looks like two more stars for as long as it's on show.
 pub data Animal {
   key name: Text,
   species: Species,
   gift: Talent,
   knack: Talent,
-  trick: Talent? = none,
+  glamour: Talent? = none,
 }
 
+// Returns the stars that it appears to have, which include a glamour's.
 pub fn Animal.stars(self, talent: Talent) -> Int {
-  claim 0 <= result <= 4
+  claim 0 <= result <= 5
 
   var stars = 0
   if @gift == talent { stars += 2 }
   if @knack == talent { stars += 1 }
-  if @trick == talent { stars += 1 }
+  if @glamour == talent { stars += glamour_stars }
   stars
 }
 
-// Returns the talents that it has stars in, strongest first.
-pub fn Animal.talents(self) -> List<Talent> {
-  Talent.all.filter(talent => @stars(talent) > 0).sorted_by(talent => -@stars(talent))
-}
-
-pub fn Animal.groomed(self, trick: Talent) -> Animal {
+pub fn Animal.groomed(self, glamour: Talent) -> Animal {
   claim every talent: Talent {
-    if @trick is none {
-      result.stars(talent) == @stars(talent) + (if talent == trick { 1 } else { 0 })
+    if @glamour is none {
+      result.stars(talent) == @stars(talent) + (if talent == glamour { 2 } else { 0 })
     }
   }
 
-  Animal { ..self, trick }
+  Animal { ..self, glamour }
 }
+
+pub fn Animal.without_glamour(self) -> Animal { Animal { ..self, glamour: none } }
 
 fn card(name: Str, species: Species, gift: Talent, knack: Talent) -> Animal {
   Animal { name, species, gift, knack }

@@ -8,9 +8,10 @@ test "the deck has each gift with each other knack once, under different names" 
   }
 }
 
-test "grooming adds a star, in a new talent or an old one" {
+test "grooming seems to add two stars, in a new talent or an old one" {
   kettle = deck[0]
   expect Talent.all.map(talent => kettle.stars(talent)) == [2, 1, 0, 0, 0, 0]
-  expect kettle.groomed(:song).talents() == [:fire, :tide, :song]
-  expect kettle.groomed(:fire).stars(:fire) == 3
+  expect Talent.all.map(talent => kettle.groomed(:song).stars(talent)) == [2, 1, 0, 0, 0, 2]
+  expect kettle.groomed(:fire).stars(:fire) == 4
+  expect kettle.groomed(:fire).without_glamour() == kettle
 }

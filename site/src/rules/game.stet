@@ -7,17 +7,22 @@ import ./rivals { Show, rank_by_need }
 import ./seats { Seat, all_seats, player, seat_count }
 import ./swap { Rankings, Swap, resolve }
 
-pub data Grooming { animal: Seat, trick: Talent }
+pub data Grooming { animal: Seat, glamour: Talent }
 
 // A finished round, as the player saw it. The ranking is the player's own.
 pub data Round { show: Show, ranking: Ranking, swap: Swap }
 
-pub fn Round.animal_for(self, seat: Seat) -> Animal { @show[@swap.taken[seat]] }
+// A glamour wears off on the way home.
+pub fn Round.animal_for(self, seat: Seat) -> Animal { @show[@swap.taken[seat]].without_glamour() }
 
 // A household isn't stored, so it can only ever have one animal from each round.
 pub fn household(rounds: [Round], seat: Seat) -> List<Animal> {
   claim result.size == rounds.size
-  claim every at, round in rounds { result[at] == round.show[round.swap.taken[seat]] }
+  claim every at, round in rounds {
+    result[at] == round.show[round.swap.taken[seat]].without_glamour()
+  }
+
+  claim every animal in result { animal.glamour is none }
 
   rounds.map(round => round.animal_for(seat))
 }
@@ -25,12 +30,12 @@ pub fn household(rounds: [Round], seat: Seat) -> List<Animal> {
 pub fn groom(show: Show, grooming: Grooming?) -> Show {
   claim every seat: Seat { grooming?.animal == seat or result[seat] == show[seat] }
   claim if grooming is some(chosen) {
-    result[chosen.animal] == show[chosen.animal].groomed(chosen.trick)
+    result[chosen.animal] == show[chosen.animal].groomed(chosen.glamour)
   }
 
   var groomed = show
   if grooming is some(chosen) {
-    groomed[chosen.animal] = show[chosen.animal].groomed(chosen.trick)
+    groomed[chosen.animal] = show[chosen.animal].groomed(chosen.glamour)
   }
 
   groomed
@@ -56,7 +61,7 @@ pub fn Game.play(edit self, grooming: Grooming?, ranking: Ranking) {
 fn Game.next_round(self, show: Show, ranking: Ranking) -> Round {
   claim not ranking.prefers(player, result.swap.taken[player])
 
-  // However the player grooms or ranks, no rival is tricked into a swap that costs them points.
+  // However the player ranks, no rival ends up with an animal that looked worse than their own.
   claim every seat: Seat {
     seat == player or @gain(seat, result.animal_for(seat)) >= @gain(seat, show[seat])
   }

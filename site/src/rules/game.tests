@@ -14,14 +14,16 @@ test "five rounds share out the whole deck, however they're played" (
 
   expect game.is_over()
   housed = all_seats.flat_map(seat => household(game.rounds, seat))
-  expect housed.map(animal => animal.name).sorted() == deck.map(animal => animal.name).sorted()
-  expect housed.count(animal => animal.trick is not none) == groomings.count(it => it is not none)
+  expect housed.sorted_by(animal => animal.name) == deck.sorted_by(animal => animal.name)
 }
 
-test "a player who ranks their own animal first keeps it, trick and all" (number: DealNumber) {
+test "a player who ranks their own animal first keeps it, but not its glamour" (
+  number: DealNumber,
+) {
   var game = Game(Deal(number))
-  game.play(Grooming { animal: player, trick: :song }, Ranking { order: all_seats })
-  expect household(game.rounds, player) == [game.deal.shows[0][player].groomed(:song)]
+  game.play(Grooming { animal: player, glamour: :song }, Ranking { order: all_seats })
+  expect household(game.rounds, player) == [game.deal.shows[0][player]]
+  expect game.rounds[0].show[player].glamour == :song
 }
 
 test "everyone shares first place before the first round" {

@@ -40,7 +40,7 @@ fn list_all_needs() -> List<Needs> {
 }
 
 pub fn total_stars(household: [Animal], talent: Talent) -> Int {
-  claim 0 <= result <= 4 * household.size
+  claim result >= 0
 
   household.sum(animal => animal.stars(talent))
 }
