@@ -63,7 +63,7 @@ fn Game.next_round(self, show: Show, ranking: Ranking) -> Round {
 
   // However the player ranks, no rival ends up with an animal that looked worse than their own.
   claim every seat: Seat {
-    seat == player or @gain(seat, result.animal_for(seat)) >= @gain(seat, show[seat])
+    seat == player or @gain(seat, show[result.swap.taken[seat]]) >= @gain(seat, show[seat])
   }
 
   rankings: Rankings =
