@@ -1,0 +1,8 @@
+.inline-star { width: var(--star-size, 1.5em); flex: none; vertical-align: middle; }
+.star { color: var(--ink); }
+.outline { fill: var(--talent); stroke: currentColor; stroke-width: 1.1; stroke-linejoin: round; }
+.emblem { width: 13px; height: 13px; stroke-width: 2.6; }
+.missing { opacity: 0.35; }
+.missing .outline { fill: none; stroke-dasharray: 2 2; }
+.glamour { filter: drop-shadow(0 0 3px white); }
+.glamour .outline { stroke: white; stroke-width: 1.6; }
