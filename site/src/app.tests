@@ -1,9 +1,20 @@
 import test_tabs { css, open_tab }
+import ./helpers { is_holding, open_deal }
 
-test "every card is drawn with its stars" with test_tabs {
+with test_tabs
+
+test "everyone is dealt a card, which shows its stars" {
+  tab = open_deal(7)
+  expect tab.count(css(".held")) == 6
+  expect is_holding(tab, "You", "Drizzle") and is_holding(tab, "Tamsin", "Bubble")
+  drizzle = "[aria-label='You, with Drizzle the toad: 2 Storm, 1 Tide']"
+  expect tab.count(css("{drizzle} .star.talent-storm")) == 2
+  expect tab.count(css("{drizzle} .star.talent-tide")) == 1
+}
+
+test "reloading doesn't deal again" {
   tab = open_tab("/")
-  expect tab.count(css(".animal-card")) == 30
-  kettle = "[aria-label='Kettle the dragon: 2 Fire, 1 Tide']"
-  expect tab.count(css("{kettle} .star.talent-fire")) == 2
-  expect tab.count(css("{kettle} .star.talent-tide")) == 1
+  mine = tab.name_of(css(".held[aria-label^=You]"))
+  tab.reload()
+  expect tab.name_of(css(".held[aria-label^=You]")) == mine
 }
