@@ -1,0 +1,34 @@
+test "the bell plays the plan once, and clears it for the next round" {
+  var now = Session { number: 7, plan: Plan { brushed: 3, glamour: :herb } }
+  now.ring_bell()
+  now.ring_bell()
+  expect now.game().rounds.map(round => round.show[3].glamour) == [some(Talent.herb)]
+  expect now.plan == Plan {}
+}
+
+test "there's no sixth round" {
+  var now = Session { number: 7 }
+  for _ in 0..6 {
+    now.ring_bell()
+    now.is_reviewing = false
+  }
+
+  expect now.played.size == 5 and now.game().is_over()
+}
+
+test "a glamour doesn't sway the player's own ranking" {
+  expect Plan { brushed: 1, glamour: :fire }.ranking_in(Game(Deal(7))).order == [4, 2, 0, 3, 1, 5]
+}
+
+test "a save that breaks the rules isn't read" {
+  expect json.try_decode<Session>(`{"number":7,"plan":{"ranking":{"order":[0,1,2,3,4,5]}}}`)
+    is not none
+  text = each(
+    `{"number":7,"plan":{"ranking":{"order":[0,0,2,3,4,5]}}}`,
+    `{"number":7,"plan":{"brushed":6}}`,
+    `{"number":7,"played":[{},{},{},{},{},{}]}`,
+    `{"number":7,"is_reviewing":true}`,
+    `{"number":0}`,
+  )
+  expect json.try_decode<Session>(text) is none
+}
