@@ -25,6 +25,9 @@ body {
   min-height: 100dvh;
 }
 
+h1, h2, h3, p { margin: 0; }
+h1, h2, h3 { font-family: var(--font-heading); letter-spacing: 0; }
+
 .page { max-width: 104rem; margin-inline: auto; padding: 0 1rem 0.75rem; }
 .masthead { display: flex; align-items: center; gap: 0.25rem 1.25rem; min-height: 3.5rem; }
 .masthead h1 { font-size: 1.6rem; color: var(--gold); }
@@ -38,3 +41,42 @@ body {
   gap: 0.75rem;
   height: min(100dvh - 4.25rem, 62rem);
 }
+
+.desk {
+  grid-area: desk;
+  display: grid;
+  gap: 1.75rem;
+  padding: 0.75rem 1rem;
+  border: 1px solid var(--edge);
+  border-radius: 1rem;
+  background: var(--panel);
+}
+
+.step { display: flex; flex-direction: column; gap: 0.5rem; min-width: 0; }
+.step header { display: flex; flex-wrap: wrap; align-items: center; gap: 0 0.75rem; }
+.step header button { margin-left: auto; }
+.step h2 { display: flex; align-items: center; gap: 0.5rem; min-height: 1.75rem; font-size: 1.25rem; }
+.step p { color: var(--mist); font-size: 0.875rem; }
+
+.step h2 b {
+  width: 1.5rem;
+  border-radius: 50%;
+  background: var(--edge);
+  color: var(--gold);
+  font: 700 0.85rem / 1.5rem var(--font-sans);
+  text-align: center;
+}
+
+/* Each screen has one gilded button, which moves the game on. */
+.gilded {
+  min-height: 3rem;
+  margin-top: auto;
+  padding-inline: 1.25rem;
+  border: 0;
+  border-radius: 0.75rem;
+  background: linear-gradient(#ffe08f, #eeb243);
+  color: var(--ink);
+  font: 700 1.15rem var(--font-heading);
+}
+
+.gilded:hover { box-shadow: 0 0 1.25rem #f6c96488; }

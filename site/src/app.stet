@@ -1,17 +1,29 @@
+import widgets/tooltips
+import ./rules/deal { round_count }
+import ./rules/game { household }
+import ./rules/seats { player }
 import ./state
-import ./views/circle { Circle, HeldCard, Sitter }
-import ./rules/seats { all_seats }
+import ./views/parchment { Parchment }
+import ./views/planning { Planning }
+import ./views/review { Review }
 
 view Page() {
   <div class="page">
-    <header class="masthead"><h1>"Familiar Swap Day"</h1></header>
+    <header class="masthead">
+      <h1>"Familiar Swap Day"</h1>
+      <p class="round">"Round {state.round_number} of {round_count}"</p>
+    </header>
     <main class="board">
-      <Circle>
-        for seat in all_seats {
-          <Sitter seat={seat}/>
-          <HeldCard animal={state.game.deal.shows[0][seat]} holder={seat}/>
-        }
-      </Circle>
+      <Parchment
+        list={state.current.deal.lists[player]}
+        housed={household(state.current.rounds, player)}
+      />
+      match state.stage {
+        :planning(show, wishes) => <Planning show={show} wishes={wishes}/>
+        :reviewing(round) => <Review round={round}/>
+        :finished => <p class="desk">"Registration is over."</p>
+      }
     </main>
+    <tooltips.Tooltips/>
   </div>
 }

@@ -10,3 +10,16 @@ pub fn open_deal(number: Int) -> BrowserTab {
 pub fn is_holding(tab: BrowserTab, holder: Str, animal: Str) -> Bool {
   tab.count(css(".held[aria-label^='{holder}, with {animal} the']")) == 1
 }
+
+// Returns what a screen reader calls each of the elements.
+pub fn labels(tab: BrowserTab, parent: Str, child: Str) -> List<Text> {
+  List.filled_by(
+    tab.count(css("{parent}{child}")),
+    at => tab.name_of(css("{parent}:nth-of-type({at + 1}){child}")),
+  )
+}
+
+pub fn play_round(tab: BrowserTab) {
+  tab.click("Ring the bell")
+  tab.click(css(".outcome .gilded"))
+}

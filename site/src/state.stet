@@ -1,13 +1,28 @@
 // The game in progress. It lives in the browser's storage, so it's the same in every tab.
 import storage
 import ./rules/deal { DealNumber, deal_count }
+import ./rules/game { Round }
+import ./rules/ranking { Ranking }
+import ./rules/rivals { Show }
 import ./rules/session { Session }
+
+pub type Stage = planning(Show, Ranking) | reviewing(Round) | finished
 
 var first_deal = random_deal()
 live saved = storage.slot("session", Session { number: @first_deal })
 
 pub live now = @saved.value
-pub live game = @now.game()
+pub live current = @now.game()
+
+pub live stage: Stage = if @now.is_planning() {
+  :planning(@current.deal.shows[@current.rounds.size], @now.plan.ranking_in(@current))
+} else if @now.is_reviewing {
+  :reviewing(@current.rounds[@current.rounds.size - 1])
+} else {
+  :finished
+}
+
+pub live round_number = @now.played.size + (if @now.is_planning() { 1 } else { 0 })
 
 pub fn random_deal() -> DealNumber { 1 + Random.below(deal_count) }
 
@@ -15,3 +30,9 @@ pub fn random_deal() -> DealNumber { 1 + Random.below(deal_count) }
 task keep_first_deal {
   if @saved.found is none { @saved.set(@now) }
 }
+
+pub fn rank(chosen: Ranking?) { @saved.change(it => it.plan.ranking = copy chosen) }
+
+pub fn ring_bell() { @saved.change(it => it.ring_bell()) }
+
+pub fn move_on() { @saved.change(it => it.is_reviewing = false) }

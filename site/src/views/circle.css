@@ -5,8 +5,4 @@
 .faint { opacity: 0.2; }
 .name-tag { fill: var(--night); stroke: var(--edge); }
 .sitter text { font: 700 17px var(--font-heading); fill: var(--paper); text-anchor: middle; }
-.held { transition: translate 0.9s ease-in-out, opacity 0.4s; animation: deal 0.6s ease-out; }
-
-@keyframes deal {
-  from { translate: 0 0; scale: 0.3; opacity: 0; }
-}
+.held { transition: translate 0.9s ease-in-out, opacity 0.4s; }

@@ -1,0 +1,51 @@
+.hand {
+  display: grid;
+  grid-template-columns: repeat(6, minmax(0, 6.25rem));
+  justify-content: space-around;
+  gap: 0.5rem;
+  counter-reset: place;
+}
+
+.hand :global(li) { position: relative; display: block; padding: 0; border: 0; background: none; }
+.choice { position: relative; width: 100%; font-size: 0.8rem; text-align: center; cursor: grab; }
+.unwanted :global(.animal-card) { filter: saturate(0.5) brightness(0.65); }
+.owner { color: var(--mist); }
+.own { color: var(--gold); font-weight: 700; }
+
+/* Each card's handle doubles as its number in the ranking. */
+.hand :global(li > button) {
+  position: absolute;
+  inset: -0.35rem auto auto -0.45rem;
+  z-index: 1;
+  display: grid;
+  place-items: center;
+  width: 1.6rem;
+  min-width: 0;
+  height: 1.6rem;
+  min-height: 0;
+  padding: 0;
+  border: 2px solid var(--paper);
+  border-radius: 50%;
+  background: var(--ink);
+  color: var(--paper);
+  counter-increment: place;
+  font-size: 0.8rem;
+  font-weight: 700;
+  opacity: 1;
+}
+
+.hand :global(li > button::before) { all: unset; content: counter(place); }
+.hand :global(li > button > *) { display: none; }
+
+.worth {
+  position: absolute;
+  inset: -0.35rem -0.45rem auto auto;
+  min-width: 2rem;
+  padding: 0 0.3rem;
+  border: 2px solid var(--ink);
+  border-radius: 1rem;
+  background: var(--gold);
+  color: var(--ink);
+  font-size: 0.95rem;
+  font-weight: 700;
+}

@@ -1,0 +1,51 @@
+// The six cards, for the player to put in order.
+import extra/sortable { Sortable }
+import ../art/card { Card }
+import ../cast { name_of }
+import ../rules/ranking { Ranking }
+import ../rules/rivals { Show }
+import ../rules/seats { Seat, player }
+import ../state
+
+pub view Hand(show: Show, wishes: Ranking) {
+  fn reorder(move: sortable.Move<Seat>) {
+    var order = copy wishes.order
+    move.apply(edit order, seat => seat)
+    state.rank(Ranking { order })
+  }
+
+  <section class="step">
+    <header>
+      <h2><b>"2"</b>"Rank"</h2>
+      <p>"Drag your favorites to the front."</p>
+      <button
+        class="ghost small"
+        disabled={state.now.plan.ranking is none}
+        on.click={state.rank(none)}
+      >
+        "Sort by points"
+      </button>
+    </header>
+    <Sortable
+      class="hand"
+      items={wishes.order}
+      id={seat => seat}
+      name={seat => show[seat].name}
+      label="Your ranking"
+      flow={:across}
+      on.move={reorder(value)}
+    >
+      view row(seat) {
+        <div class="choice" class.unwanted={wishes.prefers(player, seat)}>
+          <Card animal={show[seat]}/>
+          <span class="worth" data-tip="The points that it would add to your score">
+            "+{state.current.gain(player, show[seat])}"
+          </span>
+          <span class="owner" class.own={seat == player}>
+            if seat == player { "Yours" } else { "{name_of(seat)}'s" }
+          </span>
+        </div>
+      }
+    </Sortable>
+  </section>
+}

@@ -1,0 +1,41 @@
+.parchment {
+  --star-size: 2rem;
+  grid-area: list;
+  align-self: center;
+  display: grid;
+  gap: 0.6rem;
+  padding: 1rem;
+  border-radius: 0.4rem 1rem 0.4rem 1rem;
+  background: var(--paper);
+  box-shadow: inset 0 0 2.5rem #d9b26b88, 0 0.5rem 1.5rem #0006;
+  color: var(--ink);
+}
+
+h2 { font-size: 1.2rem; border-bottom: 1px solid #2a1e3f33; }
+h3 { font-size: 1.05rem; }
+small { color: #62527a; }
+.line { display: grid; grid-template-columns: auto 1fr auto; align-items: baseline; gap: 0.1rem 0.5rem; }
+.progress { grid-column: 1 / -1; display: flex; align-items: center; gap: 0.1rem; }
+.shelf { display: grid; grid-template-columns: repeat(5, minmax(0, 1fr)); gap: 0.15rem; }
+.vacancy { aspect-ratio: 1; border: 1.5px dashed; border-radius: 50%; opacity: 0.25; scale: 0.8; }
+.total { display: flex; align-items: baseline; justify-content: space-between; font: 700 1.2rem var(--font-heading); }
+.total strong { font-size: 2rem; }
+
+.seal {
+  display: grid;
+  place-items: center;
+  width: var(--star-size);
+  height: var(--star-size);
+  margin-left: 0.3rem;
+  border: 1px solid;
+  border-radius: 50%;
+  font-size: calc(var(--star-size) * 0.45);
+  font-weight: 700;
+  opacity: 0.45;
+}
+
+.seal.earned { border-color: #7d1c2b; background: #b92f43; color: white; opacity: 1; animation: stamp 0.4s ease-in; }
+
+@keyframes stamp {
+  from { scale: 2.2; opacity: 0; }
+}
