@@ -1,5 +1,5 @@
 // Who sits where, and what they look like.
-import ./rules/seats { Seat }
+import ./rules/seats { Seat, player }
 
 pub type Hairstyle = cropped | bob | braids | curls
 
@@ -14,3 +14,7 @@ pub table Apprentice | label: Str | hairstyle: Hairstyle | hat: Literal | hair: 
 }
 
 pub fn name_of(seat: Seat) -> Text { Apprentice.all[seat].label }
+
+pub fn possessive(seat: Seat) -> Text {
+  if seat == player { "Yours" } else { "{name_of(seat)}'s" }
+}

@@ -1,9 +1,11 @@
 // The game in progress. It lives in the browser's storage, so it's the same in every tab.
 import storage
+import ./rules/animals { Talent }
 import ./rules/deal { DealNumber, deal_count }
 import ./rules/game { Round }
 import ./rules/ranking { Ranking }
 import ./rules/rivals { Show }
+import ./rules/seats { Seat }
 import ./rules/session { Session }
 
 pub type Stage = planning(Show, Ranking) | reviewing(Round) | finished
@@ -29,6 +31,12 @@ pub fn random_deal() -> DealNumber { 1 + Random.below(deal_count) }
 // Without this, a reload before the first move would deal again.
 task keep_first_deal {
   if @saved.found is none { @saved.set(@now) }
+}
+
+pub fn move_brush(seat: Seat) { @saved.change(it => it.plan.brushed = seat) }
+
+pub fn toggle_glamour(talent: Talent) {
+  @saved.change(it => it.plan.glamour = if it.plan.glamour == talent { none } else { talent })
 }
 
 pub fn rank(chosen: Ranking?) { @saved.change(it => it.plan.ranking = copy chosen) }

@@ -1,7 +1,7 @@
 // The six cards, for the player to put in order.
 import extra/sortable { Sortable }
 import ../art/card { Card }
-import ../cast { name_of }
+import ../cast { possessive }
 import ../rules/ranking { Ranking }
 import ../rules/rivals { Show }
 import ../rules/seats { Seat, player }
@@ -41,9 +41,7 @@ pub view Hand(show: Show, wishes: Ranking) {
           <span class="worth" data-tip="The points that it would add to your score">
             "+{state.current.gain(player, show[seat])}"
           </span>
-          <span class="owner" class.own={seat == player}>
-            if seat == player { "Yours" } else { "{name_of(seat)}'s" }
-          </span>
+          <span class="owner" class.own={seat == player}>{possessive(seat)}</span>
         </div>
       }
     </Sortable>

@@ -1,20 +1,31 @@
 // The part of a round before the bell.
 import icons { Icon }
+import ../rules/game { groom }
 import ../rules/ranking { Ranking }
 import ../rules/rivals { Show }
 import ../rules/seats { all_seats, player }
 import ../state
+import ./brush { Brush, BrushMark }
 import ./circle { Circle, HeldCard, Sitter }
 import ./hand { Hand }
 
 pub view Planning(show: Show, wishes: Ranking) {
+  live groomed = groom(show, state.now.plan.grooming())
+
   <Circle>
     for seat in all_seats {
       <Sitter seat={seat}/>
-      <HeldCard animal={show[seat]} holder={seat} class="dealt"/>
+      <HeldCard
+        animal={@groomed[seat]}
+        holder={seat}
+        class="dealt"
+        on.click={state.move_brush(seat)}
+      />
     }
+    <BrushMark seat={state.now.plan.brushed}/>
   </Circle>
   <div class="desk planning">
+    <Brush show={show}/>
     <Hand show={show} wishes={wishes}/>
     <section class="step">
       <h2><b>"3"</b>"Swap"</h2>

@@ -1,0 +1,57 @@
+// The choice of an animal to groom, and of the talent that it should seem to have.
+import icons { Icon }
+import ../art/star { Star }
+import ../cast { possessive }
+import ../rules/animals { Talent, glamour_stars }
+import ../rules/rivals { Show }
+import ../rules/seats { Seat, all_seats }
+import ../state
+import ./geometry { card_point }
+
+pub view Brush(show: Show) {
+  live plan = state.now.plan
+
+  <section class="step brush">
+    <header>
+      <h2><b>"1"</b>"Groom"</h2>
+      <select
+        id="brushed"
+        aria-label="Animal to groom"
+        value={@plan.brushed}
+        on.change={state.move_brush(value)}
+      >
+        for seat in all_seats {
+          <option value={seat}>"{show[seat].name} ({possessive(seat)})"</option>
+        }
+      </select>
+    </header>
+    <div class="pots" role="group" aria-label="Glamour">
+      for talent in Talent.all {
+        <button
+          class="talent-{talent.name}"
+          aria-pressed={@plan.glamour == talent}
+          on.click={state.toggle_glamour(talent)}
+        >
+          <Star talent={talent}/>{talent.label}
+        </button>
+      }
+    </div>
+    <p>
+      if @plan.glamour is some(talent) {
+        "Rivals see {glamour_stars} extra {talent.label} stars on {show[@plan.brushed].name} until the round ends. Press {talent.label} again to undo."
+      } else {
+        "Tempt your rivals! Pick a talent, and {show[@plan.brushed].name} will seem to have {glamour_stars} more stars of it this round."
+      }
+    </p>
+  </section>
+}
+
+// Marks the card in the circle that a glamour would go on.
+pub view BrushMark(seat: Seat) {
+  at = card_point(seat)
+
+  <g class="brush-mark" style.translate="{at.x - 50.0}px {at.y - 70.0}px">
+    <circle r="16"/>
+    <Icon name={icons.brush} class="bristles" x="-9" y="-9" width="18" height="18"/>
+  </g>
+}

@@ -1,0 +1,43 @@
+import test_tabs { css }
+import ../helpers { labels, open_deal, play_round }
+
+with test_tabs
+
+test "only one animal has a glamour, in only one talent" {
+  tab = open_deal(7)
+  groomed = css(".held[aria-label*=glamour]")
+  tab.click("Fire")
+  tab.click("Herb")
+  expect tab.name_of(groomed)
+    == "You, with Drizzle the toad: 2 Storm, 1 Tide, and a glamour of 2 Herb"
+  expect tab.count(css(".held .glamour.talent-herb")) == 2
+
+  tab.type("Animal to groom", "Echo (Kofi's)")
+  expect tab.name_of(groomed).starts_with("Kofi, with Echo")
+  tab.click(css(".held[aria-label^=Mei]"))
+  expect tab.name_of(groomed).starts_with("Mei, with Cinder")
+  expect tab.has_text(css(".brush p"), "2 extra Herb stars on Cinder")
+
+  tab.click("Herb")
+  expect tab.count(groomed) == 0
+}
+
+// Bram would keep Pepper, but Fire makes him point at the player, which closes a ring through Mei.
+test "a glamour wins an animal that was out of reach" {
+  (is_groomed, won) = each((false, "Neap"), (true, "Flint"))
+  tab = open_deal(7)
+  play_round(tab)
+  if is_groomed { tab.click("Fire") }
+  play_round(tab)
+  expect labels(tab, ".parchment .figurine", "")[1].starts_with(won)
+}
+
+test "a glamour scores nothing, and is gone by the next round" {
+  tab = open_deal(7)
+  tab.type("Animal to groom", "Cinder (Mei's)")
+  tab.click("Fire")
+  expect tab.texts(css(".worth"))[0] == "+7"
+  play_round(tab)
+  expect tab.texts(css(".total strong")) == ["7"]
+  expect tab.count(css(".glamour")) == 0 and tab.count(css(".pots [aria-pressed=true]")) == 0
+}
