@@ -16,7 +16,7 @@ view Page() {
     <main class="board">
       <Parchment
         list={state.current.deal.lists[player]}
-        housed={household(state.current.rounds, player)}
+        housed={household(state.seen_rounds, player)}
       />
       match state.stage {
         :planning(show, wishes) => <Planning show={show} wishes={wishes}/>

@@ -1,4 +1,5 @@
 import test_tabs { BrowserTab, css, open_blank_tab }
+import ./cast { Apprentice }
 
 pub fn open_deal(number: Int) -> BrowserTab {
   tab = open_blank_tab()
@@ -21,5 +22,12 @@ pub fn labels(tab: BrowserTab, parent: Str, child: Str) -> List<Text> {
 
 pub fn play_round(tab: BrowserTab) {
   tab.click("Ring the bell")
+  tab.click("Skip to the end")
   tab.click(css(".outcome .gilded"))
+}
+
+// Returns the arrows of one kind that are drawn, in the order of the seats that they start from.
+pub fn arrows(tab: BrowserTab, kind: Str) -> List<Text> {
+  targets = Apprentice.all.map(who => css(".arrow.{kind}[aria-label^='{who.label} ']"))
+  targets.filter(target => tab.count(target) > 0).map(target => tab.name_of(target))
 }

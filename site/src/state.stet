@@ -3,6 +3,7 @@ import storage
 import ./rules/animals { Talent }
 import ./rules/deal { DealNumber, deal_count }
 import ./rules/game { Round }
+import ./rules/playback { Beat, Frame, frames }
 import ./rules/ranking { Ranking }
 import ./rules/rivals { Show }
 import ./rules/seats { Seat }
@@ -11,7 +12,9 @@ import ./rules/session { Session }
 pub type Stage = planning(Show, Ranking) | reviewing(Round) | finished
 
 var first_deal = random_deal()
-live saved = storage.slot("session", Session { number: @first_deal })
+
+live saved =
+  storage.slot("session", Session { number: @first_deal }, on.outside_change: stop_playback())
 
 pub live now = @saved.value
 pub live current = @now.game()
@@ -25,6 +28,15 @@ pub live stage: Stage = if @now.is_planning() {
 }
 
 pub live round_number = @now.played.size + (if @now.is_planning() { 1 } else { 0 })
+
+// This is none unless a swap is being played back.
+pub var frame: Frame? = none
+pub live is_playing_back = @frame is not none
+
+// The rounds whose ending the player has seen, which are all that the side panels may go by.
+pub live seen_rounds: List<Round> = @current.rounds[
+  ..@current.rounds.size - (if @is_playing_back and @now.is_reviewing { 1 } else { 0 })
+]
 
 pub fn random_deal() -> DealNumber { 1 + Random.below(deal_count) }
 
@@ -41,6 +53,32 @@ pub fn toggle_glamour(talent: Talent) {
 
 pub fn rank(chosen: Ranking?) { @saved.change(it => it.plan.ranking = copy chosen) }
 
-pub fn ring_bell() { @saved.change(it => it.ring_bell()) }
+// The round is settled and saved first, so the playback is only for show.
+pub fn ring_bell() {
+  @saved.change(it => it.ring_bell())
+  if @stage is :reviewing(round) { play_back(frames(round.swap)) }
+}
+
+action play_back(reel: List<Frame>) {
+  restart if running
+
+  for next in reel {
+    @frame = next
+    await sleep(length(next.beat))
+  }
+
+  @frame = none
+}
+
+table length(beat: Beat) -> Duration {
+  :hands_go_up => 1.5s
+  :rings_glow  => 0.9s
+  :cards_move  => 1.1s
+}
+
+pub fn stop_playback() {
+  play_back.stop()
+  @frame = none
+}
 
 pub fn move_on() { @saved.change(it => it.is_reviewing = false) }

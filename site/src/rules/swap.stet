@@ -17,6 +17,14 @@ pub type Swap {
     every b: Seat { a == b or @taken[a] != @taken[b] }
   }
 
+// No animal is left behind.
+pub fn Swap.new_owner(self, animal: Seat) -> Seat {
+  claim never panics
+  claim @taken[result] == animal
+
+  @taken.find(animal) else panic("six apprentices took six different animals")
+}
+
 // This is given nothing but the rankings, so no list, score or luck can sway it.
 pub fn resolve(rankings: Rankings) -> Swap {
   claim terminates

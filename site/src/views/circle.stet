@@ -27,8 +27,11 @@ pub view Sitter(seat: Seat, ...g) {
 
   <g class="sitter" transform="translate({at.x} {at.y})" ...>
     <PortraitShape seat={seat}/>
-    <rect class="name-tag" x="-36" y="31" width="72" height="23" rx="11.5"/>
-    <text y="48">{name_of(seat)}</text>
+    // A name goes on the side that's away from the arrows.
+    <g transform="translate(0 {if at.y < 0.0 { -62 } else { 43 }})">
+      <rect class="name-tag" x="-34" y="-12" width="68" height="24" rx="12"/>
+      <text y="6">{name_of(seat)}</text>
+    </g>
   </g>
 }
 

@@ -18,3 +18,42 @@ pub fn card_point(holder: Seat) -> Point {
   at = seat_point(holder)
   Point { x: if at.x < 0.0 { at.x - card_distance } else { at.x + card_distance }, y: at.y }
 }
+
+// A cubic curve, with its two control points.
+pub data Curve { start: Point, leaving: Point, arriving: Point, end: Point }
+
+// How far an arrow turns from the middle as it sets out, in degrees, and how far it carries on that
+// way, by the number of seats that it goes clockwise. The first row is a loop.
+table course(steps: Int) -> (F64, F64) {
+  0    => (-14.0, 110.0)
+  1    => (-42.0, 85.0)
+  2    => (-20.0, 130.0)
+  3    => (0.0, 150.0)
+  4    => (20.0, 130.0)
+  else => (42.0, 85.0)
+}
+
+pub fn arrow_curve(from: Seat, to: Seat) -> Curve {
+  (turn, reach) = course((to - from).floor_mod(seat_count))
+
+  // Every arrow keeps to its left, so that two apprentices can point at each other.
+  bearing = turn - 8.0
+  Curve {
+    start: inward(from, bearing, 43.0),
+    leaving: inward(from, bearing, reach),
+    arriving: inward(to, -bearing, reach),
+    end: inward(to, -bearing, 54.0),
+  }
+}
+
+// Returns the direction in which the curve ends, in degrees.
+pub fn Curve.heading(self) -> F64 {
+  (@end.y - @arriving.y).atan2(@end.x - @arriving.x) * 360.0 / tau
+}
+
+// Walks from a seat, turned this many degrees clockwise from facing the middle.
+fn inward(seat: Seat, degrees: F64, distance: F64) -> Point {
+  at = seat_point(seat)
+  angle = (-at.y).atan2(-at.x) + degrees * tau / 360.0
+  Point { x: (at.x + distance * angle.cos()).round(), y: (at.y + distance * angle.sin()).round() }
+}

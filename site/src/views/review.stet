@@ -1,23 +1,81 @@
-// The part of a round after the bell.
+// The part of a round after the bell: the swap as it's played back, and then its outcome.
+import ../art/card { Card }
 import ../rules/deal { round_count }
-import ../rules/game { Round }
-import ../rules/seats { all_seats, player }
+import ../rules/game { Round, household }
+import ../rules/playback { Frame, holder }
+import ../rules/seats { Seat, all_seats, player }
 import ../state
+import ./arrow { Arrow }
 import ./circle { Circle, HeldCard, Sitter }
 
+pub const ordinals: List<Text> = ["first", "second", "third", "fourth", "fifth", "sixth"]
+
 pub view Review(round: Round) {
+  <Scene round={round} frame={state.frame}/>
+  <div class="desk review">
+    <section class="step outcome">
+      if not state.is_playing_back { <Prize round={round}/> }
+      if state.is_playing_back {
+        <button class="skip" autofocus on.click={state.stop_playback()}>"Skip to the end"</button>
+      } else {
+        <button class="gilded" autofocus on.click={state.move_on()}>
+          if state.round_number < round_count { "Next round" } else { "See the scores" }
+        </button>
+      }
+    </section>
+  </div>
+}
+
+// With no frame, this shows all of the round's rings together.
+view Scene(round: Round, frame: Frame?) {
   <Circle>
     for seat in all_seats {
-      <Sitter seat={seat}/>
-      <HeldCard animal={round.animal_for(seat)} holder={seat}/>
+      if frame is some(now) {
+        if now.hands.is_present[seat] {
+          <Arrow
+            key={now.hands.targets[seat]}
+            from={seat}
+            to={now.hands.targets[seat]}
+            kind={if now.is_glowing(seat) { :ring } else { :wish }}
+          />
+        }
+      } else {
+        <Arrow from={seat} to={round.swap.taken[seat]} kind={:ring}/>
+      }
+    }
+    for seat in all_seats { <Sitter seat={seat} class.gone={has_gone(frame, seat)}/> }
+    for seat in all_seats {
+      <HeldCard
+        animal={round.show[seat]}
+        holder={holder(round.swap, frame, seat)}
+        class.gone={has_gone(frame, seat)}
+      />
     }
   </Circle>
-  <div class="desk">
-    <section class="step outcome">
-      <h2>"{round.animal_for(player).name} comes home with you"</h2>
-      <button class="gilded" autofocus on.click={state.move_on()}>
-        if state.round_number < round_count { "Next round" } else { "See the scores" }
-      </button>
-    </section>
+}
+
+fn has_gone(frame: Frame?, seat: Seat) -> Bool {
+  frame is some(now) and not now.hands.is_present[seat]
+}
+
+view Prize(round: Round) {
+  prize = round.animal_for(player)
+  earlier = household(state.current.rounds[..state.round_number - 1], player)
+  points = state.current.deal.lists[player].gain(earlier, prize)
+
+  <div class="prize">
+    <Card animal={prize}/>
+    <div>
+      <h2>
+        if round.swap.taken[player] == player {
+          "{prize.name} stays with you"
+        } else {
+          "{prize.name} is yours!"
+        }
+      </h2>
+      <p>
+        "Your {ordinals[round.ranking.place(round.swap.taken[player])]} choice, worth {points.with_noun("point", "points")}."
+      </p>
+    </div>
   </div>
 }

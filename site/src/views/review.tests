@@ -1,0 +1,53 @@
+import test_tabs { css, wait }
+import ../helpers { arrows, is_holding, open_deal, play_round }
+
+with test_tabs
+
+test "everyone points, the rings glow and trade, and the rest point again" {
+  tab = open_deal(7)
+  tab.click("Ring the bell")
+  expect arrows(tab, "wish") == [
+    "You → Mei", "Bram → Isolde", "Isolde → Kofi", "Kofi → Kofi", "Mei → Tamsin", "Tamsin → You",
+  ]
+  wait(1.6s)
+  expect arrows(tab, "ring") == ["You → Mei", "Kofi → Kofi", "Mei → Tamsin", "Tamsin → You"]
+  expect is_holding(tab, "You", "Drizzle")
+  wait(1s)
+  expect is_holding(tab, "You", "Cinder") and is_holding(tab, "Tamsin", "Drizzle")
+  wait(1.2s)
+  expect arrows(tab, "wish") == ["Bram → Isolde", "Isolde → Isolde"]
+  expect tab.texts(css(".sitter.gone")) == ["You", "Kofi", "Mei", "Tamsin"]
+
+  // The score doesn't give the ending away.
+  expect tab.texts(css(".total strong")) == ["0"]
+  wait(10s)
+  expect tab.texts(css(".total strong")) == ["7"]
+  expect tab.is_visible("Cinder is yours!") and tab.is_visible("Your first choice, worth 7 points.")
+}
+
+test "a player whom nobody points at keeps their animal" {
+  tab = open_deal(7)
+  play_round(tab)
+  tab.click("Ring the bell")
+  tab.click("Skip to the end")
+  expect tab.is_visible("Neap stays with you")
+    and tab.is_visible("Your sixth choice, worth 2 points.")
+  expect arrows(tab, "ring") == [
+    "You → You", "Bram → Bram", "Isolde → Mei", "Kofi → Tamsin", "Mei → Isolde", "Tamsin → Kofi",
+  ]
+}
+
+test "reloading during the swap doesn't take it back" {
+  tab = open_deal(7)
+  tab.click("Ring the bell")
+  tab.reload()
+  expect tab.is_visible("Cinder is yours!") and tab.is_visible("Round 1 of 5")
+}
+
+test "a double click on Next round doesn't ring the next bell" {
+  tab = open_deal(7)
+  tab.click("Ring the bell")
+  wait(20s)
+  tab.double_click("Next round")
+  expect tab.is_visible("Ring the bell") and tab.is_visible("Round 2 of 5")
+}
