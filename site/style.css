@@ -36,7 +36,7 @@ h1, h2, h3 { font-family: var(--font-heading); letter-spacing: 0; }
   display: grid;
   grid-template:
     "list circle notebook" minmax(26rem, 1fr)
-    "desk desk desk" 14.75rem
+    "desk desk desk" auto
     / 16rem minmax(0, 1fr) 20.5rem;
   gap: 0.75rem;
   height: min(100dvh - 4.25rem, 62rem);
@@ -46,6 +46,7 @@ h1, h2, h3 { font-family: var(--font-heading); letter-spacing: 0; }
   grid-area: desk;
   display: grid;
   gap: 1.75rem;
+  min-height: 14.75rem;
   padding: 0.75rem 1rem;
   border: 1px solid var(--edge);
   border-radius: 1rem;

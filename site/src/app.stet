@@ -20,7 +20,7 @@ view Page() {
       />
       match state.stage {
         :planning(show, wishes) => <Planning show={show} wishes={wishes}/>
-        :reviewing(round) => <Review round={round}/>
+        :reviewing(round) => <Review key="{state.now.number}/{state.round_number}" round={round}/>
         :finished => <p class="desk">"Registration is over."</p>
       }
     </main>

@@ -1,7 +1,7 @@
 // All that the page saves: the deal's number, and the player's choices. The rest of a game is
 // worked out again from these, so a save can't hold a swap that the rules wouldn't make.
 import json { Json }
-import ./animals { Talent }
+import ./animals { Animal, Talent }
 import ./deal { Deal, DealNumber, round_count }
 import ./game { Game, Grooming }
 import ./ranking { Ranking }
@@ -39,6 +39,15 @@ pub fn Session.game(self) -> Game {
   var current = Game(Deal(@number))
   for plan in @played { current.play(plan.grooming(), plan.ranking_in(current)) }
   current
+}
+
+// Returns what the player would have won in the last round without grooming, if they did groom.
+pub fn Session.prize_without_glamour(self) -> Animal? {
+  var plans = copy @played
+  last = try plans.pop()
+  if last.glamour is none { return none }
+  plans.push(Plan { ..last, glamour: none })
+  Session { number: @number, played: plans }.game().rounds.last()?.animal_for(player)
 }
 
 pub fn Session.is_planning(self) -> Bool { not @is_reviewing and @played.size < round_count }

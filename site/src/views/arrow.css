@@ -1,7 +1,7 @@
 .arrow { stroke: currentColor; stroke-linecap: round; stroke-linejoin: round; transition: color 0.3s; }
 .shaft { fill: none; stroke-width: 3.5; }
 .head { fill: currentColor; stroke-width: 2; }
-.wish { color: #e4dcff; }
+.wish, .hunch { color: color-mix(in srgb, var(--hat) 60%, white); }
 .ring { color: var(--gold); filter: drop-shadow(0 0 6px #f6a93c); }
 .ring .shaft { stroke-width: 5.5; }
 :is(.wish, .ring) .shaft { stroke-dasharray: 1; animation: reach 0.5s ease-out; }

@@ -1,4 +1,4 @@
-import ../cast { name_of }
+import ../cast { Apprentice, name_of }
 import ../rules/seats { Seat }
 import ./geometry { arrow_curve }
 
@@ -8,7 +8,12 @@ pub type Kind = hunch | wish | ring
 pub view Arrow(from: Seat, to: Seat, kind: Kind) {
   curve = arrow_curve(from, to)
 
-  <g class="arrow {kind.name}" role="img" aria-label="{name_of(from)} → {name_of(to)}">
+  <g
+    class="arrow {kind.name}"
+    style.--hat={Apprentice.all[from].hat}
+    role="img"
+    aria-label="{name_of(from)} → {name_of(to)}"
+  >
     <path
       class="shaft"
       pathLength={if kind == :hunch { none } else { some(1) }}

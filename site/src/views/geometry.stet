@@ -25,7 +25,7 @@ pub data Curve { start: Point, leaving: Point, arriving: Point, end: Point }
 // How far an arrow turns from the middle as it sets out, in degrees, and how far it carries on that
 // way, by the number of seats that it goes clockwise. The first row is a loop.
 table course(steps: Int) -> (F64, F64) {
-  0    => (-14.0, 110.0)
+  0    => (-12.0, 120.0)
   1    => (-42.0, 85.0)
   2    => (-20.0, 130.0)
   3    => (0.0, 150.0)
@@ -39,7 +39,7 @@ pub fn arrow_curve(from: Seat, to: Seat) -> Curve {
   // Every arrow keeps to its left, so that two apprentices can point at each other.
   bearing = turn - 8.0
   Curve {
-    start: inward(from, bearing, 43.0),
+    start: inward(from, bearing, 58.0),
     leaving: inward(from, bearing, reach),
     arriving: inward(to, -bearing, reach),
     end: inward(to, -bearing, 54.0),

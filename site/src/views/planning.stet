@@ -15,12 +15,10 @@ pub view Planning(show: Show, wishes: Ranking) {
   <Circle>
     for seat in all_seats {
       <Sitter seat={seat}/>
-      <HeldCard
-        animal={@groomed[seat]}
-        holder={seat}
-        class="dealt"
-        on.click={state.move_brush(seat)}
-      />
+      // Clicking a card is a shortcut for the select in Brush, which is how the keyboard does it.
+      <g role="presentation" on.click={state.move_brush(seat)}>
+        <HeldCard animal={@groomed[seat]} holder={seat} class="dealt"/>
+      </g>
     }
     <BrushMark seat={state.now.plan.brushed}/>
   </Circle>

@@ -5,19 +5,24 @@ import ../rules/game { Round, household }
 import ../rules/playback { Frame, holder }
 import ../rules/seats { Seat, all_seats, player }
 import ../state
+import ../story { ordinals, tell_glamour }
 import ./arrow { Arrow }
+import ./chronicle { Chronicle }
 import ./circle { Circle, HeldCard, Sitter }
 
-pub const ordinals: List<Text> = ["first", "second", "third", "fourth", "fifth", "sixth"]
-
 pub view Review(round: Round) {
-  <Scene round={round} frame={state.frame}/>
+  var recalled: Int? = none
+  live still =
+    @recalled.map(turn => Frame { turn, beat: :rings_glow, hands: round.swap.pointings[turn] })
+
+  <Scene round={round} frame={if state.is_playing_back { state.frame } else { @still }}/>
   <div class="desk review">
+    <Chronicle round={round} recalled={edit @recalled}/>
     <section class="step outcome">
-      if not state.is_playing_back { <Prize round={round}/> }
       if state.is_playing_back {
         <button class="skip" autofocus on.click={state.stop_playback()}>"Skip to the end"</button>
       } else {
+        <Prize round={round}/>
         <button class="gilded" autofocus on.click={state.move_on()}>
           if state.round_number < round_count { "Next round" } else { "See the scores" }
         </button>
@@ -76,6 +81,9 @@ view Prize(round: Round) {
       <p>
         "Your {ordinals[round.ranking.place(round.swap.taken[player])]} choice, worth {points.with_noun("point", "points")}."
       </p>
+      if state.now.prize_without_glamour() is some(otherwise) {
+        <p class="verdict">{tell_glamour(prize, otherwise)}</p>
+      }
     </div>
   </div>
 }

@@ -1,0 +1,50 @@
+// Puts a swap into words.
+import ./cast { name_of }
+import ./rules/animals { Animal }
+import ./rules/pointing { Pointing }
+import ./rules/rivals { Show }
+import ./rules/seats { Seat, player }
+
+pub const ordinals: List<Text> = ["first", "second", "third", "fourth", "fifth", "sixth"]
+
+// Gives "Bram", "Bram and Mei" or "Bram, Mei and Kofi".
+pub fn names(group: [Seat]) -> Text {
+  var text = ""
+  for at, seat in group {
+    if at > 0 {
+      text.add(if at == group.size - 1 { " and " } else { ", " })
+    }
+
+    text.add(name_of(seat))
+  }
+
+  text
+}
+
+pub fn tell_ring(ring: [Seat], show: Show) -> Text {
+  match ring {
+    [only] if only == player => "You keep {show[only].name}."
+    [only] => "{name_of(only)} keeps {show[only].name}."
+    [_, _] => "{names(ring)} swap."
+    else => "{names(ring)} swap in a ring."
+  }
+}
+
+// Says why the player has to point again, if they do.
+pub fn tell_wait(hands: Pointing, show: Show) -> Text? {
+  if not hands.is_present[player] or hands.is_in_ring(player) { return none }
+  wanted = hands.targets[player]
+  if hands.is_in_ring(wanted) {
+    "You miss out on {show[wanted].name}."
+  } else {
+    "You still hope for {show[wanted].name}."
+  }
+}
+
+pub fn tell_glamour(prize: Animal, otherwise: Animal) -> Text {
+  if prize == otherwise {
+    "You'd have had the same without your glamour."
+  } else {
+    "Without your glamour, you'd have had {otherwise.name}."
+  }
+}

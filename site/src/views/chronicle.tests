@@ -1,0 +1,51 @@
+import test_tabs { css, wait }
+import ../helpers { arrows, is_holding, open_deal, play_round }
+
+with test_tabs
+
+test "the story keeps pace with the circle" {
+  tab = open_deal(7)
+  tab.click("Ring the bell")
+  expect tab.texts(css(".chronicle span")) == ["Hands go up…"]
+  wait(2s)
+  expect tab.texts(css(".chronicle span"))
+    == ["You, Mei and Tamsin swap in a ring.", "Kofi keeps Echo."]
+}
+
+test "the story says what went wrong, and a pointing can be seen again" {
+  tab = open_deal(7)
+  play_round(tab)
+  tab.click("Ring the bell")
+  tab.click("Skip to the end")
+  expect tab.texts(css(".chronicle span")) == [
+    "Bram keeps Pepper.",
+    "Kofi and Tamsin swap.",
+    "You still hope for Flint.",
+    "Isolde and Mei swap.",
+    "You miss out on Flint.",
+    "You keep Neap.",
+  ]
+  expect tab.count(css(".verdict")) == 0
+
+  second = css(".chronicle li:nth-child(2) button")
+  tab.click(second)
+  expect arrows(tab, "wish") == ["You → Mei"]
+  expect arrows(tab, "ring") == ["Isolde → Mei", "Mei → Isolde"]
+  expect is_holding(tab, "Mei", "Flint") and is_holding(tab, "Kofi", "Rumble")
+  tab.click(second)
+  expect is_holding(tab, "Isolde", "Flint")
+}
+
+test "the outcome says whether the glamour mattered" {
+  tab = open_deal(7)
+  for verdict in [
+    "You'd have had the same without your glamour.",
+    "Without your glamour, you'd have had Neap.",
+  ] {
+    tab.click("Fire")
+    tab.click("Ring the bell")
+    tab.click("Skip to the end")
+    expect tab.texts(css(".verdict")) == [verdict]
+    tab.click("Next round")
+  }
+}
