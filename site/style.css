@@ -81,3 +81,7 @@ h1, h2, h3 { font-family: var(--font-heading); letter-spacing: 0; }
 }
 
 .gilded:hover { box-shadow: 0 0 1.25rem #f6c96488; }
+
+/* The tables take on the color of the panel that they're in. */
+.ledger { --border: var(--edge); border: 0 solid var(--edge); background: none; box-shadow: none; }
+.ledger :is(table, thead, tbody, tr, th, td) { border-color: var(--edge); background: none; }

@@ -6,6 +6,7 @@ import ./state
 import ./views/parchment { Parchment }
 import ./views/planning { Planning }
 import ./views/review { Review }
+import ./views/rivals { Notebook }
 
 view Page() {
   <div class="page">
@@ -23,6 +24,7 @@ view Page() {
         :reviewing(round) => <Review key="{state.now.number}/{state.round_number}" round={round}/>
         :finished => <p class="desk">"Registration is over."</p>
       }
+      <Notebook/>
     </main>
     <tooltips.Tooltips/>
   </div>

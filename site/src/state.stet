@@ -3,10 +3,11 @@ import storage
 import ./rules/animals { Talent }
 import ./rules/deal { DealNumber, deal_count }
 import ./rules/game { Round }
+import ./rules/notebook { Notes }
 import ./rules/playback { Beat, Frame, frames }
 import ./rules/ranking { Ranking }
 import ./rules/rivals { Show }
-import ./rules/seats { Seat }
+import ./rules/seats { Seat, rival_seats }
 import ./rules/session { Session }
 
 pub type Stage = planning(Show, Ranking) | reviewing(Round) | finished
@@ -37,6 +38,12 @@ pub live is_playing_back = @frame is not none
 pub live seen_rounds: List<Round> = @current.rounds[
   ..@current.rounds.size - (if @is_playing_back and @now.is_reviewing { 1 } else { 0 })
 ]
+
+pub live all_notes = rival_seats.map(seat => Notes(seat, @current.deal.rumors[seat], @seen_rounds))
+
+pub fn notes_on(rival: Seat) -> Notes {
+  @all_notes.first_where(notes => notes.seat == rival) else panic("the player isn't a rival")
+}
 
 pub fn random_deal() -> DealNumber { 1 + Random.below(deal_count) }
 

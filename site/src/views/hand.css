@@ -15,7 +15,7 @@
 /* Each card's handle doubles as its number in the ranking. */
 .hand :global(li > button) {
   position: absolute;
-  inset: -0.35rem auto auto -0.45rem;
+  inset: -0.35rem auto auto -0.2rem;
   z-index: 1;
   display: grid;
   place-items: center;
@@ -39,7 +39,7 @@
 
 .worth {
   position: absolute;
-  inset: -0.35rem -0.45rem auto auto;
+  inset: -0.35rem 0 auto auto;
   min-width: 2rem;
   padding: 0 0.3rem;
   border: 2px solid var(--ink);
