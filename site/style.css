@@ -46,7 +46,7 @@ h1, h2, h3 { font-family: var(--font-heading); letter-spacing: 0; }
   grid-area: desk;
   display: grid;
   gap: 1.75rem;
-  min-height: 14.75rem;
+  min-height: 15.25rem;
   padding: 0.75rem 1rem;
   border: 1px solid var(--edge);
   border-radius: 1rem;

@@ -7,7 +7,8 @@ import ./rivals { Show, rank_by_need }
 import ./seats { Seat, all_seats, player, seat_count }
 import ./swap { Rankings, resolve }
 
-const rehearsal_count = 400
+// With this many, an estimate is seldom off by more than two or three points.
+const rehearsal_count = 2000
 
 // A rival's rankings of this round's animals, with one for each list that they're suspected of.
 pub data Outlook { key seat: Seat, rankings: List<Ranking> }

@@ -2,6 +2,7 @@
 .shaft { fill: none; stroke-width: 3.5; }
 .head { fill: currentColor; stroke-width: 2; }
 .wish, .hunch { color: color-mix(in srgb, var(--hat) 60%, white); }
+.hunch .shaft { stroke-dasharray: 5 8; }
 .ring { color: var(--gold); filter: drop-shadow(0 0 6px #f6a93c); }
 .ring .shaft { stroke-width: 5.5; }
 :is(.wish, .ring) .shaft { stroke-dasharray: 1; animation: reach 0.5s ease-out; }

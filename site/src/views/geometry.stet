@@ -26,11 +26,11 @@ pub data Curve { start: Point, leaving: Point, arriving: Point, end: Point }
 // way, by the number of seats that it goes clockwise. The first row is a loop.
 table course(steps: Int) -> (F64, F64) {
   0    => (-12.0, 120.0)
-  1    => (-42.0, 85.0)
-  2    => (-20.0, 130.0)
+  1    => (-35.0, 85.0)
+  2    => (-18.0, 130.0)
   3    => (0.0, 150.0)
-  4    => (20.0, 130.0)
-  else => (42.0, 85.0)
+  4    => (18.0, 130.0)
+  else => (35.0, 85.0)
 }
 
 pub fn arrow_curve(from: Seat, to: Seat) -> Curve {
@@ -44,6 +44,18 @@ pub fn arrow_curve(from: Seat, to: Seat) -> Curve {
     arriving: inward(to, -bearing, reach),
     end: inward(to, -bearing, 54.0),
   }
+}
+
+// The share runs from 0 at the start to 1 at the end.
+pub fn Curve.point_at(self, share: F64) -> Point {
+  middle = @leaving.toward(@arriving, share)
+  early = @start.toward(@leaving, share).toward(middle, share)
+  late = middle.toward(@arriving.toward(@end, share), share)
+  early.toward(late, share)
+}
+
+fn Point.toward(self, other: Point, share: F64) -> Point {
+  Point { x: @x + (other.x - @x) * share, y: @y + (other.y - @y) * share }
 }
 
 // Returns the direction in which the curve ends, in degrees.

@@ -49,3 +49,11 @@
   font-size: 0.95rem;
   font-weight: 700;
 }
+
+.odds {
+  display: block;
+  border-radius: 1rem;
+  background: linear-gradient(90deg, #2c7a5b var(--filled), var(--night) 0);
+  font-size: 0.75rem;
+  white-space: nowrap;
+}

@@ -7,7 +7,7 @@ import ../rules/rivals { Show }
 import ../rules/seats { Seat, player }
 import ../state
 
-pub view Hand(show: Show, wishes: Ranking) {
+pub view Hand(show: Show, wishes: Ranking, chances: List<Int>) {
   fn reorder(move: sortable.Move<Seat>) {
     var order = copy wishes.order
     move.apply(edit order, seat => seat)
@@ -42,6 +42,13 @@ pub view Hand(show: Show, wishes: Ranking) {
             "+{state.current.gain(player, show[seat])}"
           </span>
           <span class="owner" class.own={seat == player}>{possessive(seat)}</span>
+          <span
+            class="odds"
+            style.--filled="{chances[seat]}%"
+            data-tip="Your notebook's estimate that you'll leave with {show[seat].name}"
+          >
+            "{chances[seat]}% chance"
+          </span>
         </div>
       }
     </Sortable>

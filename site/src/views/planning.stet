@@ -1,18 +1,24 @@
 // The part of a round before the bell.
 import icons { Icon }
+import ../rules/forecast { Outlook, odds }
 import ../rules/game { groom }
 import ../rules/ranking { Ranking }
 import ../rules/rivals { Show }
 import ../rules/seats { all_seats, player }
 import ../state
+import ./arrow { Arrow }
 import ./brush { Brush, BrushMark }
 import ./circle { Circle, HeldCard, Sitter }
 import ./hand { Hand }
+import ./hunches { Hunches }
 
 pub view Planning(show: Show, wishes: Ranking) {
   live groomed = groom(show, state.now.plan.grooming())
+  live outlooks = state.all_notes.map(notes => Outlook(notes, @groomed))
 
   <Circle>
+    <Arrow key={wishes.order[0]} from={player} to={wishes.order[0]} kind={:wish}/>
+    <Hunches outlooks={@outlooks}/>
     for seat in all_seats {
       <Sitter seat={seat}/>
       // Clicking a card is a shortcut for the select in Brush, which is how the keyboard does it.
@@ -24,11 +30,11 @@ pub view Planning(show: Show, wishes: Ranking) {
   </Circle>
   <div class="desk planning">
     <Brush show={show}/>
-    <Hand show={show} wishes={wishes}/>
+    <Hand show={show} wishes={wishes} chances={odds(@outlooks, wishes)}/>
     <section class="step">
       <h2><b>"3"</b>"Swap"</h2>
       <p>
-        "Everyone points at once, and closed rings trade. At worst, you keep {show[player].name}."
+        "You get an animal when the pointing leads from its owner back to you. At worst, you keep {show[player].name}."
       </p>
       <button class="gilded" on.click={state.ring_bell()}>
         <Icon name={icons.bell_ring}/>"Ring the bell"

@@ -1,0 +1,8 @@
+text { fill: var(--paper); font-size: 13px; text-anchor: middle; }
+rect { fill: var(--night); stroke: var(--edge); }
+.legend { fill: var(--mist); font-size: 14px; }
+.guess { animation: appear 0.4s; }
+
+@keyframes appear {
+  from { opacity: 0; }
+}

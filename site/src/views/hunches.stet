@@ -1,0 +1,22 @@
+// Arrows for where the notebook expects the rivals to point first.
+import ../rules/forecast { Outlook }
+import ./arrow { Arrow }
+import ./geometry { arrow_curve }
+
+pub view Hunches(outlooks: List<Outlook>) {
+  live hunches = outlooks.map(outlook => outlook.hunch())
+
+  for hunch in @hunches {
+    <g key={hunch.target} class="guess" opacity={0.55 + 0.0045 * F64(hunch.chance)}>
+      <Arrow from={hunch.seat} to={hunch.target} kind={:hunch}/>
+    </g>
+  }
+  for hunch in @hunches {
+    at = arrow_curve(hunch.seat, hunch.target).point_at(0.4)
+    <g class="likelihood" transform="translate({at.x} {at.y})">
+      <rect x="-20" y="-10" width="40" height="20" rx="10"/>
+      <text y="4.5">"{hunch.chance}%"</text>
+    </g>
+  }
+  <text class="legend" y="256">"Dashes show each rival's likeliest first choice."</text>
+}
