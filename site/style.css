@@ -81,6 +81,14 @@ h1, h2, h3 { font-family: var(--font-heading); letter-spacing: 0; }
 }
 
 .gilded:hover { box-shadow: 0 0 1.25rem #f6c96488; }
+.sober { min-height: 3rem; margin-top: auto; padding-inline: 1.25rem; border-radius: 0.75rem; background: var(--edge); }
+
+.paper {
+  border-radius: 0.4rem 1rem 0.4rem 1rem;
+  background: var(--paper);
+  box-shadow: inset 0 0 2.5rem #d9b26b88, 0 0.5rem 1.5rem #0006;
+  color: var(--ink);
+}
 
 /* The tables take on the color of the panel that they're in. */
 .ledger { --border: var(--edge); border: 0 solid var(--edge); background: none; box-shadow: none; }

@@ -5,6 +5,7 @@ import ./rules/seats { player }
 import ./state
 import ./views/parchment { Parchment }
 import ./views/planning { Planning }
+import ./views/results { Results }
 import ./views/review { Review }
 import ./views/rivals { Notebook }
 
@@ -15,16 +16,18 @@ view Page() {
       <p class="round">"Round {state.round_number} of {round_count}"</p>
     </header>
     <main class="board">
-      <Parchment
-        list={state.current.deal.lists[player]}
-        housed={household(state.seen_rounds, player)}
-      />
+      if state.stage is not :finished {
+        <Parchment
+          list={state.current.deal.lists[player]}
+          housed={household(state.seen_rounds, player)}
+        />
+        <Notebook/>
+      }
       match state.stage {
         :planning(show, wishes) => <Planning show={show} wishes={wishes}/>
         :reviewing(round) => <Review key="{state.now.number}/{state.round_number}" round={round}/>
-        :finished => <p class="desk">"Registration is over."</p>
+        :finished => <Results/>
       }
-      <Notebook/>
     </main>
     <tooltips.Tooltips/>
   </div>

@@ -89,3 +89,8 @@ pub fn stop_playback() {
 }
 
 pub fn move_on() { @saved.change(it => it.is_reviewing = false) }
+
+pub fn start(number: DealNumber) {
+  stop_playback()
+  @saved.set(Session { number })
+}

@@ -48,3 +48,13 @@ pub fn tell_glamour(prize: Animal, otherwise: Animal) -> Text {
     "Without your glamour, you'd have had {otherwise.name}."
   }
 }
+
+pub fn tell_winners(winners: [Seat]) -> Text {
+  match winners {
+    [only] if only == player => "You win the day!"
+    [only] => "{name_of(only)} wins the day"
+    else => "{names(winners)} share the day"
+  }
+}
+
+expect tell_winners([player]) == "You win the day!"

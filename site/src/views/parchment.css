@@ -5,10 +5,6 @@
   display: grid;
   gap: 0.6rem;
   padding: 1rem;
-  border-radius: 0.4rem 1rem 0.4rem 1rem;
-  background: var(--paper);
-  box-shadow: inset 0 0 2.5rem #d9b26b88, 0 0.5rem 1.5rem #0006;
-  color: var(--ink);
 }
 
 h2 { font-size: 1.2rem; border-bottom: 1px solid #2a1e3f33; }

@@ -6,7 +6,7 @@ import ../rules/deal { round_count }
 import ../rules/needs { Line, Needs, seal_points, total_stars }
 
 pub view Parchment(list: Needs, housed: List<Animal>) {
-  <section class="parchment">
+  <section class="parchment paper">
     <h2>"Your secret list"</h2>
     for line in Line.all {
       stars = total_stars(housed, list.talent(line))

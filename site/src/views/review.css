@@ -1,6 +1,5 @@
 .review { grid-template-columns: minmax(0, 1fr) 19.5rem; }
 .gone { opacity: 0.3; transition: opacity 0.4s; }
-.skip { min-height: 3rem; margin-top: auto; background: var(--edge); }
 .prize { display: grid; grid-template-columns: 6.25rem 1fr; align-items: center; gap: 1rem; animation: rise 0.5s ease-out; }
 .verdict { margin-top: 0.5rem; font-style: italic; }
 

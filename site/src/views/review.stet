@@ -20,7 +20,7 @@ pub view Review(round: Round) {
     <Chronicle round={round} recalled={edit @recalled}/>
     <section class="step outcome">
       if state.is_playing_back {
-        <button class="skip" autofocus on.click={state.stop_playback()}>"Skip to the end"</button>
+        <button class="sober" autofocus on.click={state.stop_playback()}>"Skip to the end"</button>
       } else {
         <Prize round={round}/>
         <button class="gilded" autofocus on.click={state.move_on()}>
