@@ -27,10 +27,9 @@ body {
 
 h1, h2, h3, p { margin: 0; }
 h1, h2, h3 { font-family: var(--font-heading); letter-spacing: 0; }
+dialog { border: 1px solid var(--edge); border-radius: 1.25rem; background: var(--panel); }
 
 .page { max-width: 104rem; margin-inline: auto; padding: 0 1rem 0.75rem; }
-.masthead { display: flex; align-items: center; gap: 0.25rem 1.25rem; min-height: 3.5rem; }
-.masthead h1 { font-size: 1.6rem; color: var(--gold); }
 
 .board {
   display: grid;

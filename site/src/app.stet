@@ -1,8 +1,8 @@
 import widgets/tooltips
-import ./rules/deal { round_count }
 import ./rules/game { household }
 import ./rules/seats { player }
 import ./state
+import ./views/masthead { Masthead }
 import ./views/parchment { Parchment }
 import ./views/planning { Planning }
 import ./views/results { Results }
@@ -11,10 +11,7 @@ import ./views/rivals { Notebook }
 
 view Page() {
   <div class="page">
-    <header class="masthead">
-      <h1>"Familiar Swap Day"</h1>
-      <p class="round">"Round {state.round_number} of {round_count}"</p>
-    </header>
+    <Masthead/>
     <main class="board">
       if state.stage is not :finished {
         <Parchment

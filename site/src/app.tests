@@ -14,6 +14,7 @@ test "everyone is dealt a card, which shows its stars" {
 
 test "reloading doesn't deal again" {
   tab = open_tab("/")
+  tab.click("To the circle")
   mine = tab.name_of(css(".held[aria-label^=You]"))
   tab.reload()
   expect tab.name_of(css(".held[aria-label^=You]")) == mine

@@ -17,6 +17,7 @@ var first_deal = random_deal()
 live saved =
   storage.slot("session", Session { number: @first_deal }, on.outside_change: stop_playback())
 
+pub var is_first_visit = @saved.found is none
 pub live now = @saved.value
 pub live current = @now.game()
 

@@ -9,7 +9,7 @@ import ./seats { seat_count }
 pub const round_count = 5
 pub const deal_count = 999_999
 
-pub type DealNumber = Int where 1 <= it <= deal_count, "Choose a number from 1 to 999999."
+pub type DealNumber = Int where 1 <= it <= deal_count
 
 pub data Deal {
   lists: [Needs; seat_count],

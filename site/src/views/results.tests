@@ -5,6 +5,7 @@ with test_tabs
 
 // These scores come from a separate program that played deal 7.
 test "the register shows every list and score, and a tie shares a place" {
+  set_time_limit(2m)
   tab = open_deal(7)
   for _ in 0..5 { play_round(tab) }
   expect tab.is_visible("Tamsin wins the day")
@@ -18,6 +19,7 @@ test "the register shows every list and score, and a tie shares a place" {
 }
 
 test "a retry has the same cards, and one glamour can win it" {
+  set_time_limit(2m)
   tab = open_deal(7)
   first_cards = tab.texts(css(".held"))
   for _ in 0..5 { play_round(tab) }

@@ -1,0 +1,6 @@
+.masthead { display: flex; align-items: center; gap: 0.25rem; min-height: 3.5rem; }
+h1 { margin-right: 1.25rem; color: var(--gold); font-size: 1.6rem; }
+.rounds { display: flex; flex: 1; align-items: center; gap: 0.6rem; color: var(--mist); }
+i { width: 0.6rem; height: 0.6rem; border: 1.5px solid #6d60b0; rotate: 45deg; }
+.past { border-color: var(--gold); background: var(--gold); }
+.present { border-color: var(--gold); box-shadow: 0 0 0.5rem var(--gold); }

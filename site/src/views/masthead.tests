@@ -1,0 +1,37 @@
+import test_tabs { css, open_tab, wait }
+import ../helpers { is_holding, open_deal, play_round }
+
+with test_tabs
+
+test "the guide opens by itself only on a first visit" {
+  tab = open_tab("/")
+  expect tab.is_visible("It's registration day!")
+  tab.click("To the circle")
+  tab.reload()
+  expect not tab.is_visible("It's registration day!")
+  tab.click("How to play")
+  expect tab.is_visible("It's registration day!")
+}
+
+test "a wrong deal number is refused, and backing out keeps the game" {
+  tab = open_deal(7)
+  play_round(tab)
+  tab.click("New game")
+  tab.type("Deal number", each("0", "owl", "1000000"))
+  tab.press("enter")
+  expect tab.is_disabled("Deal") and tab.is_visible("Choose a number from 1 to 999999.")
+  tab.click("Keep playing")
+  expect tab.is_visible("Round 2 of 5")
+}
+
+test "a friend's deal can be started in the middle of a swap" {
+  tab = open_deal(11)
+  tab.click("Ring the bell")
+  wait(2s)
+  tab.click("New game")
+  expect tab.has_text(css("dialog"), "which is deal 11.")
+  tab.type("Deal number", "7")
+  tab.click("Deal")
+  wait(2s)
+  expect is_holding(tab, "You", "Drizzle") and tab.is_visible("Ring the bell")
+}
