@@ -39,6 +39,7 @@ dialog { border: 1px solid var(--edge); border-radius: 1.25rem; background: var(
     / 16rem minmax(0, 1fr) 20.5rem;
   gap: 0.75rem;
   height: min(100dvh - 4.25rem, 62rem);
+  outline: none;
 }
 
 .desk {
@@ -91,4 +92,34 @@ dialog { border: 1px solid var(--edge); border-radius: 1.25rem; background: var(
 
 /* The tables take on the color of the panel that they're in. */
 .ledger { --border: var(--edge); border: 0 solid var(--edge); background: none; box-shadow: none; }
-.ledger :is(table, thead, tbody, tr, th, td) { border-color: var(--edge); background: none; }
+.ledger :is(table, thead, tbody, tr, th, td) { --row-background: transparent; border-color: var(--edge); background: none; }
+
+/* The board shrinks to fit a short laptop screen, and grows to fill a large one. */
+@media (width > 70rem) and (height < 47rem) {
+  :root { font-size: 87.5%; }
+}
+
+@media (width >= 100rem) and (height >= 56rem) {
+  :root { font-size: 118%; }
+}
+
+@media (width <= 70rem) {
+  .board {
+    grid-template:
+      "circle circle" min(70vw, 30rem)
+      "desk desk"
+      "list notebook"
+      / 16rem minmax(0, 1fr);
+    height: auto;
+  }
+}
+
+@media (width <= 44rem) {
+  .page { padding-inline: 0.5rem; }
+  .board { grid-template: "circle" "desk" "list" "notebook" / minmax(0, 1fr); }
+  .desk { gap: 1rem; padding-inline: 0.75rem; }
+}
+
+@media (prefers-reduced-motion: reduce) {
+  * { animation: none !important; transition: none !important; }
+}

@@ -10,9 +10,10 @@ import ./views/review { Review }
 import ./views/rivals { Notebook }
 
 view Page() {
-  <div class="page">
+  <div id="top" class="page">
     <Masthead/>
-    <main class="board">
+    // The board takes the focus when the button that had it goes.
+    <main class="board" tabindex="-1">
       if state.stage is not :finished {
         <Parchment
           list={state.current.deal.lists[player]}

@@ -1,5 +1,5 @@
-import test_tabs { css, open_tab }
-import ./helpers { is_holding, open_deal }
+import test_tabs { css, open_tab, wait }
+import ./helpers { is_holding, open_deal, play_round }
 
 with test_tabs
 
@@ -18,4 +18,21 @@ test "reloading doesn't deal again" {
   mine = tab.name_of(css(".held[aria-label^=You]"))
   tab.reload()
   expect tab.name_of(css(".held[aria-label^=You]")) == mine
+}
+
+test "every screen fits a phone, and the bell brings the circle into view" {
+  set_time_limit(2m)
+  tab = open_deal(7)
+  tab.resize(360, 700)
+  for _ in 0..5 {
+    expect not tab.overflows_horizontally(css("html"))
+    tab.click("Ring the bell")
+    wait(1s)
+    expect tab.bounding_box(css(".circle")).y >= 0.0
+    tab.click("Skip to the end")
+    expect not tab.overflows_horizontally(css("html"))
+    tab.click(css(".outcome .gilded"))
+  }
+
+  expect not tab.overflows_horizontally(css("html"))
 }

@@ -19,3 +19,7 @@ select { flex: 1; width: 0; min-height: 1.9rem; padding-block: 0; background-col
 .brush-mark { color: var(--ink); pointer-events: none; transition: translate 0.3s; }
 .brush-mark circle { fill: var(--gold); stroke: var(--ink); stroke-width: 2; }
 .bristles { width: 18px; height: 18px; }
+
+@media (width <= 56rem) {
+  .pots { grid-template-columns: repeat(6, 1fr); }
+}

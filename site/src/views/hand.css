@@ -57,3 +57,7 @@
   font-size: 0.75rem;
   white-space: nowrap;
 }
+
+@media (width <= 32rem) {
+  .hand { grid-template-columns: repeat(3, minmax(0, 5.75rem)); row-gap: 1rem; }
+}

@@ -6,3 +6,8 @@ rect { fill: var(--night); stroke: var(--edge); }
 @keyframes appear {
   from { opacity: 0; }
 }
+
+@media (width <= 32rem) {
+  .likelihood > * { scale: 1.45; }
+  .legend { font-size: 21px; translate: 0 22px; }
+}

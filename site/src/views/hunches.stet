@@ -12,7 +12,9 @@ pub view Hunches(outlooks: List<Outlook>) {
     </g>
   }
   for hunch in @hunches {
-    at = arrow_curve(hunch.seat, hunch.target).point_at(0.4)
+    // A label stays near its rival, and clear of the others. A loop has it at the far end.
+    at = arrow_curve(hunch.seat, hunch.target)
+      .point_at(if hunch.seat == hunch.target { 0.42 } else { 0.18 })
     <g class="likelihood" transform="translate({at.x} {at.y})">
       <rect x="-20" y="-10" width="40" height="20" rx="10"/>
       <text y="4.5">"{hunch.chance}%"</text>

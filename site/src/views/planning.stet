@@ -16,6 +16,12 @@ pub view Planning(show: Show, wishes: Ranking) {
   live groomed = groom(show, state.now.plan.grooming())
   live outlooks = state.all_notes.map(notes => Outlook(notes, @groomed))
 
+  // On a phone, the bell is a long way below the circle.
+  fn ring_bell() {
+    state.ring_bell()
+    Window.scroll_to("top")
+  }
+
   <Circle>
     <Arrow key={wishes.order[0]} from={player} to={wishes.order[0]} kind={:wish}/>
     <Hunches outlooks={@outlooks}/>
@@ -36,7 +42,7 @@ pub view Planning(show: Show, wishes: Ranking) {
       <p>
         "You get an animal when the pointing leads from its owner back to you. At worst, you keep {show[player].name}."
       </p>
-      <button class="gilded" on.click={state.ring_bell()}>
+      <button class="gilded" on.click={ring_bell()}>
         <Icon name={icons.bell_ring}/>"Ring the bell"
       </button>
     </section>

@@ -35,3 +35,15 @@
 .entrant { display: flex; align-items: center; gap: 0.5rem; font: 700 1.05rem var(--font-heading); white-space: nowrap; }
 .entrant svg { flex: none; width: 2.75rem; }
 .score { font: 700 1.6rem var(--font-heading); }
+
+@media (width <= 70rem) {
+  .results { grid-template-columns: minmax(0, 1fr); max-width: 44rem; padding-top: 1rem; }
+}
+
+@media (width <= 44rem) {
+  .fan { width: 94%; margin-block: 1rem 2rem; }
+  .register { --star-size: 0.95rem; padding: 0.75rem 0.5rem; }
+  .register :global(:is(th, td)) { padding-inline: 0.2rem; }
+  .entrant { font-size: 0.9rem; }
+  .entrant svg { display: none; }
+}

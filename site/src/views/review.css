@@ -6,3 +6,8 @@
 @keyframes rise {
   from { translate: 0 1rem; opacity: 0; }
 }
+
+@media (width <= 44rem) {
+  .review { grid-template-columns: minmax(0, 1fr); }
+  .outcome { order: -1; }
+}
