@@ -53,17 +53,23 @@ task keep_first_deal {
   if @saved.found is none { @saved.set(@now) }
 }
 
-pub fn move_brush(seat: Seat) { @saved.change(it => it.plan.brushed = seat) }
-
-pub fn toggle_glamour(talent: Talent) {
-  @saved.change(it => it.plan.glamour = if it.plan.glamour == talent { none } else { talent })
+// A press is about the game on the screen, so it's dropped if another tab has changed that since.
+fn update(make_change: pure fn(edit Session)) {
+  on_screen = copy @now
+  @saved.change(latest => if latest == on_screen { make_change(edit latest) })
 }
 
-pub fn rank(chosen: Ranking?) { @saved.change(it => it.plan.ranking = copy chosen) }
+pub fn move_brush(seat: Seat) { update(it => it.plan.brushed = seat) }
+
+pub fn toggle_glamour(talent: Talent) {
+  update(it => it.plan.glamour = if it.plan.glamour == talent { none } else { talent })
+}
+
+pub fn rank(chosen: Ranking?) { update(it => it.plan.ranking = copy chosen) }
 
 // The round is settled and saved first, so the playback is only for show.
 pub fn ring_bell() {
-  @saved.change(it => it.ring_bell())
+  update(it => it.ring_bell())
   if @stage is :reviewing(round) { play_back(frames(round.swap)) }
 }
 
@@ -89,7 +95,7 @@ pub fn stop_playback() {
   @frame = none
 }
 
-pub fn move_on() { @saved.change(it => it.is_reviewing = false) }
+pub fn move_on() { update(it => it.is_reviewing = false) }
 
 pub fn start(number: DealNumber) {
   stop_playback()

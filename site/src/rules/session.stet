@@ -53,7 +53,7 @@ pub fn Session.prize_without_glamour(self) -> Animal? {
 pub fn Session.is_planning(self) -> Bool { not @is_reviewing and @played.size < round_count }
 
 pub fn Session.ring_bell(edit self) {
-  // A second ring, as from another tab, can't play a round that the player hasn't seen.
+  // Ringing twice plays just one round.
   claim not @is_planning()
   claim if old @is_planning() {
     @played == old @played + [old @plan]

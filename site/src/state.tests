@@ -1,0 +1,47 @@
+import test_tabs { css, open_tab, wait }
+import ./helpers { is_holding, open_deal, play_round }
+
+with test_tabs
+
+test "two tabs play one game" {
+  first = open_deal(7)
+  second = open_tab("/")
+  first.click("Fire")
+  second.click("Ring the bell")
+  expect first.is_visible("Cinder is yours!")
+
+  // The second tab is still playing the swap back when the first moves on.
+  first.click("Next round")
+  wait(2s)
+  for tab in [first, second] {
+    expect is_holding(tab, "You", "Neap") and tab.texts(css(".total strong")) == ["7"]
+  }
+}
+
+test "a tab that has missed another's bell doesn't play a second round" {
+  tab = open_deal(7)
+  elsewhere = each(`{"number":7,"played":[{}],"is_reviewing":true}`, `{"number":7,"played":[{}]}`)
+  tab.store(:local, "session", elsewhere, is_heard: false)
+  tab.click("Ring the bell")
+  wait(30s)
+  expect tab.count(css(".parchment .figurine")) == 1
+}
+
+test "a damaged save gives a fresh game" {
+  tab = open_deal(0)
+  tab.click("To the circle")
+  play_round(tab)
+  expect tab.is_visible("Round 2 of 5")
+}
+
+test "the game goes on when it can't be saved" {
+  tab = open_deal(7)
+  tab.set_storage_full(true)
+  for _ in 0..2 { play_round(tab) }
+  expect tab.is_visible("Round 3 of 5")
+}
+
+test "no run of random presses breaks the page" {
+  set_time_limit(2m)
+  open_deal(each(3, 7)).run_random_steps(60)
+}
