@@ -1,5 +1,6 @@
 // The game in progress. It lives in the browser's storage, so it's the same in every tab.
 import storage
+import ./chimes
 import ./rules/animals { Talent }
 import ./rules/deal { DealNumber, deal_count }
 import ./rules/game { Round }
@@ -78,6 +79,7 @@ action play_back(reel: List<Frame>) {
 
   for next in reel {
     @frame = next
+    chimes.accompany(next)
     await sleep(length(next.beat))
   }
 

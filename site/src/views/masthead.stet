@@ -1,5 +1,6 @@
 import icons { Icon }
 import widgets/dialog
+import ../chimes
 import ../rules/deal { DealNumber, round_count }
 import ../state
 import ./guide { Guide }
@@ -24,6 +25,13 @@ pub view Masthead() {
     </button>
     <button class="ghost" on.click={@is_choosing_deal = true}>
       <Icon name={icons.shuffle}/><span>"New game"</span>
+    </button>
+    <button
+      class="ghost"
+      aria-label={if chimes.is_muted { "Turn sound on" } else { "Turn sound off" }}
+      on.click={chimes.toggle()}
+    >
+      <Icon name={if chimes.is_muted { icons.volume_x } else { icons.volume_2 }}/>
     </button>
   </header>
   if @is_reading_guide { <Guide on.close={@is_reading_guide = false}/> }

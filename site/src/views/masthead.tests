@@ -35,3 +35,10 @@ test "a friend's deal can be started in the middle of a swap" {
   wait(2s)
   expect is_holding(tab, "You", "Drizzle") and tab.is_visible("Ring the bell")
 }
+
+test "the sound stays off after a reload" {
+  tab = open_deal(7)
+  tab.click("Turn sound off")
+  tab.reload()
+  expect tab.is_visible("Turn sound on")
+}
