@@ -53,13 +53,18 @@ pub fn Game.play(edit self, grooming: Grooming?, ranking: Ranking) {
   claim identical(@deal, old @deal)
   claim @rounds.size == min(old @rounds.size + 1, round_count)
   claim every at, round in old @rounds { identical(@rounds[at], round) }
+  claim if not old @is_over() {
+    at = old @rounds.size
+    round = @rounds[at]
+    round.show == groom(@deal.shows[at], grooming) and nobody_loses(old self, ranking, round)
+  }
 
   if @is_over() { return }
   @rounds.push(@next_round(groom(@deal.shows[@rounds.size], grooming), ranking))
 }
 
 fn Game.next_round(self, show: Show, ranking: Ranking) -> Round {
-  claim not ranking.prefers(player, result.swap.taken[player])
+  claim result.show == show and nobody_loses(self, ranking, result)
 
   // However the player ranks, no rival ends up with an animal that looked worse than their own.
   claim every seat: Seat {
@@ -69,6 +74,16 @@ fn Game.next_round(self, show: Show, ranking: Ranking) -> Round {
   rankings: Rankings =
     arrays.filled_by(seat => if seat == player { ranking } else { @rank(seat, show) })
   Round { show, ranking, swap: resolve(rankings) }
+}
+
+// The player has nothing that they ranked below their own animal, and no rival has one that looked
+// worth fewer points than theirs.
+spec fn nobody_loses(before: Game, ranking: Ranking, round: Round) -> Bool {
+  taken = round.swap.taken
+  not ranking.prefers(player, taken[player]) and every seat: Seat {
+    seat == player
+      or before.gain(seat, round.show[taken[seat]]) >= before.gain(seat, round.show[seat])
+  }
 }
 
 pub fn Game.rank(self, seat: Seat, show: Show) -> Ranking {

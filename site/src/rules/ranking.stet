@@ -14,7 +14,25 @@ pub fn Ranking.place(self, animal: Seat) -> Int {
   @order.find(animal) else panic("a ranking has every animal")
 }
 
-pub fn Ranking.prefers(self, animal: Seat, other: Seat) -> Bool { @place(animal) < @place(other) }
+pub fn Ranking.prefers(self, animal: Seat, other: Seat) -> Bool {
+  claim every i in 0..seat_count {
+    every j in 0..seat_count {
+      if @order[i] == animal and @order[j] == other { result == (i < j) }
+    }
+  }
+
+  // Six animals fill all six places, so none of them is listed twice.
+  prove every i in 0..seat_count {
+    i == @place(0)
+      or i == @place(1)
+      or i == @place(2)
+      or i == @place(3)
+      or i == @place(4)
+      or i == @place(5)
+  }
+
+  @place(animal) < @place(other)
+}
 
 // Returns the best of the animals that are still in the circle.
 pub fn Ranking.favorite(self, is_present: [Bool; seat_count]) -> Seat {
