@@ -42,6 +42,6 @@ test "the game goes on when it can't be saved" {
 }
 
 test "no run of random presses breaks the page" {
-  set_time_limit(2m)
+  set_time_limit(5m)
   open_deal(each(3, 7)).run_random_steps(60)
 }

@@ -1,4 +1,4 @@
-import test_tabs { css, wait }
+import test_tabs { BrowserTab, css, wait }
 import ../helpers { arrows, is_holding, open_deal, play_round }
 
 with test_tabs
@@ -50,4 +50,34 @@ test "a double click on Next round doesn't ring the next bell" {
   wait(20s)
   tab.double_click("Next round")
   expect tab.is_visible("Ring the bell") and tab.is_visible("Round 2 of 5")
+}
+
+test "a prize's points go by the household as it was, and include the seal that it earned" {
+  tab = open_deal(7)
+  for _ in 0..2 { play_round(tab) }
+  tab.click("Ring the bell")
+  tab.click("Skip to the end")
+  expect tab.is_visible("Flicker is yours!")
+    and tab.is_visible("Your first choice, worth 7 points.")
+}
+
+fn nearest_sitter(tab: BrowserTab, selector: Str) -> Text? {
+  piece = tab.bounding_box(css(selector))
+  distances = tab.bounding_boxes(css(".sitter")).map(box => {
+    across = box.x - piece.x + (box.width - piece.width) / 2.0
+    across.hypot(box.y - piece.y + (box.height - piece.height) / 2.0)
+  })
+
+  tab.texts(css(".sitter"))[try all_seats.min_by(seat => distances[seat])]
+}
+
+test "arrows and cards are drawn where their labels say" {
+  tab = open_deal(7)
+  tab.set_reduced_motion(true)
+  tab.click("Ring the bell")
+  tab.click("Skip to the end")
+  for (taker, giver, animal) in [("You", "Mei", "Cinder"), ("Mei", "Tamsin", "Bubble")] {
+    expect nearest_sitter(tab, ".arrow[aria-label^={taker}] .head") == giver
+    expect nearest_sitter(tab, ".held[aria-label*={animal}]") == taker
+  }
 }
