@@ -42,7 +42,7 @@ Two rules rest on what the code is given, and not on a claim. The function that 
 ## What's only tested
 
 - That rings are found correctly, and that just those outside them point again. Generated rankings are compared with the textbook method.
-- The shuffle, the scoring's numbers, and how ties are broken.
+- The shuffle, the scoring's numbers, what counts as lacking, and how ties are broken.
 - That the notebook never rules out a rival's true list, and its percentages. The odds under the cards are estimates from 2,000 rehearsals, and can be a few points out.
 - The page: its arrows, cards, words and scores, dragging, saving, two tabs, and fitting a phone.
 

@@ -37,9 +37,8 @@ pub var frame: Frame? = none
 pub live is_playing_back = @frame is not none
 
 // The rounds whose ending the player has seen, which are all that the side panels may go by.
-pub live seen_rounds: List<Round> = @current.rounds[
-  ..@current.rounds.size - (if @is_playing_back and @now.is_reviewing { 1 } else { 0 })
-]
+pub live seen_rounds: List<Round> = @current.rounds[..@current.rounds.size - @unseen_count]
+live unseen_count = if @is_playing_back and @now.is_reviewing { 1 } else { 0 }
 
 pub live all_notes = rival_seats.map(seat => Notes(seat, @current.deal.rumors[seat], @seen_rounds))
 

@@ -8,7 +8,7 @@
 
 .hand :global(li) { position: relative; display: block; padding: 0; border: 0; background: none; }
 .choice { position: relative; width: 100%; font-size: 0.8rem; text-align: center; cursor: grab; }
-.unwanted :global(.animal-card) { filter: saturate(0.5) brightness(0.65); }
+.unwanted :global(.animal-card) { opacity: 0.6; }
 .owner { color: var(--mist); }
 .own { color: var(--gold); font-weight: 700; }
 

@@ -4,6 +4,8 @@ h1 { margin-right: 1.25rem; color: var(--gold); font-size: 1.6rem; }
 i { width: 0.6rem; height: 0.6rem; border: 1.5px solid #6d60b0; rotate: 45deg; }
 .past { border-color: var(--gold); background: var(--gold); }
 .present { border-color: var(--gold); box-shadow: 0 0 0.5rem var(--gold); }
+h2 { color: var(--gold); font-size: 1.5rem; }
+input { background: var(--night); }
 
 @media (width <= 50rem) {
   .masthead { flex-wrap: wrap; padding-block: 0.5rem; }
