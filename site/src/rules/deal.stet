@@ -1,10 +1,9 @@
 // All of a game's luck, which follows from one number.
-import arrays
 import random
 import ./animals { Talent, deck }
 import ./needs { Line, Needs, every_list }
 import ./rivals { Show }
-import ./seats { seat_count }
+import ./seats { per_seat, seat_count }
 
 pub const round_count = 5
 pub const deal_count = 999_999
@@ -15,16 +14,16 @@ pub data Deal {
   lists: [Needs; seat_count],
   // Everyone lets slip one talent from their list, but not which line it's on.
   rumors: [Talent; seat_count],
-  shows: [Show; round_count],
-}
+  shows: List<Show>,
+} where shows.size == round_count
 
 pub fn Deal.new(number: DealNumber) -> Deal {
   var rng = random.new(number)
   cards = rng.sample(deck, deck.size)
-  lists: [Needs; seat_count] = arrays.filled_by(_ => every_list[rng.below(every_list.size)])
+  lists: [Needs; seat_count] = per_seat(_ => every_list[rng.below(every_list.size)])
   Deal {
     lists,
-    rumors: arrays.filled_by(seat => lists[seat].talent(Line.all[rng.below(Line.all.size)])),
-    shows: arrays.filled_by(round => arrays.filled_by(seat => cards[round * seat_count + seat])),
+    rumors: per_seat(seat => lists[seat].talent(Line.all[rng.below(Line.all.size)])),
+    shows: List.filled_by(round_count, round => per_seat(seat => cards[round * seat_count + seat])),
   }
 }

@@ -1,10 +1,9 @@
 // Guesses how a round will go, from the notebook alone.
-import arrays
 import random
 import ./notebook { Notes, percent }
 import ./ranking { Ranking }
 import ./rivals { Show, rank_by_need }
-import ./seats { Seat, all_seats, player, seat_count }
+import ./seats { Seat, all_seats, per_seat, player, seat_count }
 import ./swap { Rankings, resolve }
 
 // With this many, an estimate is seldom off by more than two or three points.
@@ -31,7 +30,7 @@ pub fn Outlook.hunch(self) -> Hunch {
 // suspected lists. The seed is fixed, so that the odds only move when the plan does.
 pub fn odds(outlooks: [Outlook], ranking: Ranking) -> List<Int> {
   var rng = random.new(0), wins = [0; seat_count]
-  var rankings: Rankings = arrays.filled_by(_ => ranking)
+  var rankings: Rankings = per_seat(_ => ranking)
   for _ in 0..rehearsal_count {
     for outlook in outlooks {
       rankings[outlook.seat] = outlook.rankings[rng.below(outlook.rankings.size)]

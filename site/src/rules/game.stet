@@ -1,10 +1,9 @@
 // A game of five rounds.
-import arrays
 import ./animals { Animal, Talent }
 import ./deal { Deal, round_count }
 import ./ranking { Ranking }
 import ./rivals { Show, rank_by_need }
-import ./seats { Seat, all_seats, player, seat_count }
+import ./seats { Seat, all_seats, per_seat, player, seat_count }
 import ./swap { Rankings, Swap, resolve }
 
 pub data Grooming { animal: Seat, glamour: Talent }
@@ -71,8 +70,7 @@ fn Game.next_round(self, show: Show, ranking: Ranking) -> Round {
     seat == player or @gain(seat, show[result.swap.taken[seat]]) >= @gain(seat, show[seat])
   }
 
-  rankings: Rankings =
-    arrays.filled_by(seat => if seat == player { ranking } else { @rank(seat, show) })
+  rankings: Rankings = per_seat(seat => if seat == player { ranking } else { @rank(seat, show) })
   Round { show, ranking, swap: resolve(rankings) }
 }
 

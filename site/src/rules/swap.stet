@@ -1,8 +1,7 @@
 // A round's trading, by Gale's method of top trading cycles.
-import arrays
 import ./pointing { Pointing, a_ring_closes, rings_can_trade }
 import ./ranking { Ranking }
-import ./seats { Seat, seat_count }
+import ./seats { Seat, per_seat, seat_count }
 
 pub type Rankings = [Ranking; seat_count]
 
@@ -97,7 +96,7 @@ fn point(rankings: Rankings, is_present: [Bool; seat_count]) -> Pointing {
   claim result.is_present == is_present
   claim points_at_favorites(result, rankings)
 
-  Pointing { is_present, targets: arrays.filled_by(seat => rankings[seat].favorite(is_present)) }
+  Pointing { is_present, targets: per_seat(seat => rankings[seat].favorite(is_present)) }
 }
 
 spec fn points_at_favorites(hands: Pointing, rankings: Rankings) -> Bool {

@@ -3,7 +3,7 @@ import ./seats { all_seats }
 
 // Each list gives a seat's first choices, and the rest follow in the order of the seats.
 fn wishing(wishes: [List<Seat>; seat_count]) -> Rankings {
-  arrays.filled_by(seat => Ranking {
+  per_seat(seat => Ranking {
     order: wishes[seat] + all_seats.filter(other => not wishes[seat].has(other)),
   })
 }
@@ -54,13 +54,13 @@ test "when everyone ranks alike, they leave one by one with their own animals" {
 
 test "settling all rings at once agrees with settling one at a time" (seed: u32) {
   var rng = random.new(seed)
-  rankings: Rankings = arrays.filled_by(_ => shuffled(edit rng))
+  rankings: Rankings = per_seat(_ => shuffled(edit rng))
   expect resolve(rankings).taken[..] == one_ring_at_a_time(rankings)[..]
 }
 
 test "just those who weren't in a ring point again" (seed: u32) {
   var rng = random.new(seed), waiting = copy all_seats
-  for hands in resolve(arrays.filled_by(_ => shuffled(edit rng))).pointings {
+  for hands in resolve(per_seat(_ => shuffled(edit rng))).pointings {
     expect all_seats.filter(seat => hands.is_present[seat]) == waiting
     for ring in hands.rings() { waiting.retain(seat => not ring.has(seat)) }
   }
@@ -70,7 +70,7 @@ test "just those who weren't in a ring point again" (seed: u32) {
 
 test "a false ranking never wins a better animal that round" (seed: u32, liar: Seat) {
   var rng = random.new(seed)
-  honest: Rankings = arrays.filled_by(_ => shuffled(edit rng))
+  honest: Rankings = per_seat(_ => shuffled(edit rng))
   var told = copy honest
   told[liar] = shuffled(edit rng)
   expect not honest[liar].prefers(resolve(told).taken[liar], resolve(honest).taken[liar])
