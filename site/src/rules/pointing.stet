@@ -4,9 +4,30 @@ import ./seats { Seat, all_seats, seat_count }
 // The target of someone who has left the circle means nothing.
 pub data Pointing { is_present: [Bool; seat_count], targets: [Seat; seat_count] }
 
-// True if following the fingers from this seat leads back to it. Pointing at yourself is a ring
-// of one. The six steps are written out, so that the prover can try every case.
+// Where you get to by following this many fingers from a seat.
+pub spec fn Pointing.follow(self, seat: Seat, steps: Int) -> Seat {
+  if steps <= 0 { seat } else { @targets[@follow(seat, steps - 1)] }
+}
+
+// Pointing at yourself is a ring of one. The six steps are written out, so that the prover can try
+// every case.
 pub fn Pointing.is_in_ring(self, seat: Seat) -> Bool {
+  // The fingers lead back to this seat, after any number of steps.
+  claim result
+    == (@is_present[seat] and any steps: Int { steps > 0 and @follow(seat, steps) == seat })
+
+  prove every steps: Int {
+    if steps > 0 { @is_within_six(seat, @follow(seat, steps)) }
+  } by {
+    six_steps_reach_all(self, seat, steps)
+  }
+
+  prove @follow(seat, 1) == @targets[seat]
+  prove @follow(seat, 2) == @targets[@follow(seat, 1)]
+  prove @follow(seat, 3) == @targets[@follow(seat, 2)]
+  prove @follow(seat, 4) == @targets[@follow(seat, 3)]
+  prove @follow(seat, 5) == @targets[@follow(seat, 4)]
+  prove @follow(seat, 6) == @targets[@follow(seat, 5)]
   first = @targets[seat]
   second = @targets[first]
   third = @targets[second]
@@ -70,4 +91,23 @@ pub proof fn a_ring_closes(pointing: Pointing, start: Seat) {
 
   next = pointing.targets
   prove pointing.is_in_ring(next[next[next[next[next[start]]]]])
+}
+
+spec fn Pointing.is_within_six(self, from: Seat, to: Seat) -> Bool {
+  next = @targets
+  third = next[next[next[from]]]
+  to == next[from]
+    or to == next[next[from]]
+    or to == third
+    or to == next[third]
+    or to == next[next[third]]
+    or to == next[next[next[third]]]
+}
+
+// A walk among six seats has begun to repeat itself by its seventh step.
+proof fn six_steps_reach_all(pointing: Pointing, seat: Seat, steps: Int) {
+  require steps > 0
+  claim pointing.is_within_six(seat, pointing.follow(seat, steps))
+
+  if steps > 1 { six_steps_reach_all(pointing, seat, steps - 1) }
 }
