@@ -15,6 +15,17 @@ pub type Swap {
   claim every a: Seat {
     every b: Seat { a == b or @taken[a] != @taken[b] }
   }
+  // All six begin, just those outside a ring point again, and the last to point are all in rings.
+  claim @pointings.size > 0 and every seat: Seat { @pointings[0].is_present[seat] }
+  claim every turn in 1..@pointings.size {
+    are_left_by(@pointings[turn - 1], @pointings[turn].is_present)
+  }
+  claim are_left_by(@pointings[@pointings.size - 1], [false; seat_count])
+  // Everyone leaves in a ring, with the animal that they pointed at.
+  claim every seat: Seat {
+    any hands in @pointings { hands.is_in_ring(seat) }
+  }
+  claim every hands in @pointings { rings_traded(hands, @taken) }
 
 // No animal is left behind.
 pub fn Swap.new_owner(self, animal: Seat) -> Seat {
@@ -33,7 +44,6 @@ pub fn resolve(rankings: Rankings) -> Swap {
   claim every seat: Seat { not rankings[seat].prefers(seat, result.taken[seat]) }
   claim 1 <= result.pointings.size <= seat_count
   claim every hands in result.pointings { points_at_favorites(hands, rankings) }
-  claim every hands in result.pointings { rings_traded(hands, result.taken) }
 
   // No two apprentices go home each wishing for the other's animal.
   claim every a: Seat {
@@ -74,6 +84,21 @@ pub fn resolve(rankings: Rankings) -> Swap {
       every seat: Seat { not (earlier.is_in_ring(seat) and is_present[seat]) }
     }
 
+    invariant if pointings.is_empty() {
+      every seat: Seat { is_present[seat] }
+    } else {
+      are_left_by(pointings[pointings.size - 1], is_present)
+        and every seat: Seat { pointings[0].is_present[seat] }
+    }
+
+    invariant every turn in 1..pointings.size {
+      are_left_by(pointings[turn - 1], pointings[turn].is_present)
+    }
+
+    invariant every seat: Seat {
+      is_present[seat] or any earlier in pointings { earlier.is_in_ring(seat) }
+    }
+
     hands = point(rankings, is_present)
     proof rings_can_trade(hands)
     proof a_ring_closes(hands, someone)
@@ -84,6 +109,7 @@ pub fn resolve(rankings: Rankings) -> Swap {
       }
     }
 
+    proof fewer_are_left(hands, is_present)
     pointings.push(hands)
   }
 
@@ -108,6 +134,12 @@ spec fn points_at_favorites(hands: Pointing, rankings: Rankings) -> Bool {
   }
 }
 
+spec fn are_left_by(hands: Pointing, is_left: [Bool; seat_count]) -> Bool {
+  every seat: Seat {
+    is_left[seat] == (hands.is_present[seat] and not hands.is_in_ring(seat))
+  }
+}
+
 spec fn rings_traded(hands: Pointing, taken: [Seat; seat_count]) -> Bool {
   every seat: Seat {
     not hands.is_in_ring(seat) or taken[seat] == hands.targets[seat]
@@ -116,4 +148,13 @@ spec fn rings_traded(hands: Pointing, taken: [Seat; seat_count]) -> Bool {
 
 spec fn envy_each_other(rankings: Rankings, taken: [Seat; seat_count], a: Seat, b: Seat) -> Bool {
   rankings[a].prefers(taken[b], taken[a]) and rankings[b].prefers(taken[a], taken[b])
+}
+
+proof fn fewer_are_left(hands: Pointing, is_left: [Bool; seat_count]) {
+  require are_left_by(hands, is_left)
+  require any seat: Seat { hands.is_in_ring(seat) }
+  claim is_left.count_of(true) < hands.is_present.count_of(true)
+
+  prove every seat: Seat { hands.is_present[seat] or not is_left[seat] }
+  prove any seat: Seat { hands.is_present[seat] and not is_left[seat] }
 }
