@@ -5,6 +5,8 @@ import ./seats { Seat, per_seat, seat_count }
 
 pub type Rankings = [Ranking; seat_count]
 
+const nobody = [false; seat_count]
+
 // This is all that an onlooker sees. The rankings behind it stay secret.
 pub type Swap {
   pub readonly pointings: List<Pointing>,
@@ -20,7 +22,7 @@ pub type Swap {
   claim every turn in 1..@pointings.size {
     are_left_by(@pointings[turn - 1], @pointings[turn].is_present)
   }
-  claim are_left_by(@pointings[@pointings.size - 1], [false; seat_count])
+  claim are_left_by(@pointings[@pointings.size - 1], nobody)
   // Everyone leaves in a ring, with the animal that they pointed at.
   claim every seat: Seat {
     any hands in @pointings { hands.is_in_ring(seat) }
@@ -48,6 +50,11 @@ pub fn resolve(rankings: Rankings) -> Swap {
   // No two apprentices go home each wishing for the other's animal.
   claim every a: Seat {
     every b: Seat { not envy_each_other(rankings, result.taken, a, b) }
+  }
+
+  // No group could all have done better by leaving the circle to trade among themselves.
+  claim every breakaway: Breakaway {
+    if breakaway.is_member.has(true) { not breakaway.tempts(rankings, result.taken, nobody) }
   }
 
   var is_present = [true; seat_count]
@@ -99,6 +106,12 @@ pub fn resolve(rankings: Rankings) -> Swap {
       is_present[seat] or any earlier in pointings { earlier.is_in_ring(seat) }
     }
 
+    invariant every breakaway: Breakaway {
+      if breakaway.tempts(rankings, taken, is_present) {
+        every seat: Seat { is_present[seat] or not breakaway.is_member[seat] }
+      }
+    }
+
     hands = point(rankings, is_present)
     proof rings_can_trade(hands)
     proof a_ring_closes(hands, someone)
@@ -148,6 +161,25 @@ spec fn rings_traded(hands: Pointing, taken: [Seat; seat_count]) -> Bool {
 
 spec fn envy_each_other(rankings: Rankings, taken: [Seat; seat_count], a: Seat, b: Seat) -> Bool {
   rankings[a].prefers(taken[b], taken[a]) and rankings[b].prefers(taken[a], taken[b])
+}
+
+// A group of apprentices, and the animal that it offers to each of them.
+data Breakaway { is_member: [Bool; seat_count], offers: [Seat; seat_count] }
+
+// It offers only its own animals, and each member who has left likes theirs better than what they
+// took.
+spec fn Breakaway.tempts(
+  self,
+  rankings: Rankings,
+  taken: [Seat; seat_count],
+  is_present: [Bool; seat_count],
+) -> Bool {
+  every seat: Seat {
+    if @is_member[seat] {
+      @is_member[@offers[seat]]
+        and (is_present[seat] or rankings[seat].prefers(@offers[seat], taken[seat]))
+    }
+  }
 }
 
 proof fn fewer_are_left(hands: Pointing, is_left: [Bool; seat_count]) {
