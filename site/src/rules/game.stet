@@ -42,6 +42,7 @@ pub fn groom(show: Show, grooming: Grooming?) -> Show {
 
 pub type Game { pub readonly deal: Deal, pub readonly rounds: List<Round> }
   claim @rounds.size <= round_count
+  claim every at, round in @rounds { is_as_ranked(@deal, @rounds[..at], round) }
 
 pub fn Game.new(take deal: Deal) -> Game { Game { deal, rounds: [] } }
 
@@ -55,7 +56,9 @@ pub fn Game.play(edit self, grooming: Grooming?, ranking: Ranking) {
   claim if not old @is_over() {
     at = old @rounds.size
     round = @rounds[at]
-    round.show == groom(@deal.shows[at], grooming) and nobody_loses(old self, ranking, round)
+    round.show == groom(@deal.shows[at], grooming)
+      and round.ranking == ranking
+      and nobody_loses(old self, ranking, round)
   }
 
   if @is_over() { return }
@@ -63,7 +66,9 @@ pub fn Game.play(edit self, grooming: Grooming?, ranking: Ranking) {
 }
 
 fn Game.next_round(self, show: Show, ranking: Ranking) -> Round {
-  claim result.show == show and nobody_loses(self, ranking, result)
+  claim result.show == show and result.ranking == ranking
+  claim is_as_ranked(@deal, @rounds, result)
+  claim nobody_loses(self, ranking, result)
 
   // However the player ranks, no rival ends up with an animal that looked worse than their own.
   claim every seat: Seat {
@@ -72,6 +77,19 @@ fn Game.next_round(self, show: Show, ranking: Ranking) -> Round {
 
   rankings: Rankings = per_seat(seat => if seat == player { ranking } else { @rank(seat, show) })
   Round { show, ranking, swap: resolve(rankings) }
+}
+
+// The swap is the one that these six rankings resolve to: the one that the player submitted, and
+// each rival's own, from their own list and their household before this round.
+pub spec fn is_as_ranked(dealt: Deal, earlier: [Round], round: Round) -> Bool {
+  round.swap == resolve([
+    round.ranking,
+    rank_by_need(1, dealt.lists[1], household(earlier, 1), round.show),
+    rank_by_need(2, dealt.lists[2], household(earlier, 2), round.show),
+    rank_by_need(3, dealt.lists[3], household(earlier, 3), round.show),
+    rank_by_need(4, dealt.lists[4], household(earlier, 4), round.show),
+    rank_by_need(5, dealt.lists[5], household(earlier, 5), round.show),
+  ])
 }
 
 // The player has nothing that they ranked below their own animal, and no rival has one that looked
