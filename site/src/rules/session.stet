@@ -3,8 +3,9 @@
 import json { Json }
 import ./animals { Animal, Talent }
 import ./deal { Deal, DealNumber, round_count }
-import ./game { Game, Grooming }
+import ./game { Game, Grooming, Round, groom, household }
 import ./ranking { Ranking }
+import ./rivals { rank_by_need }
 import ./seats { Seat, player }
 
 // The player's choices for one round.
@@ -15,7 +16,12 @@ pub data Plan {
   ranking: Ranking? = none,
 }
 
-pub fn Plan.grooming(self) -> Grooming? { Grooming { animal: @brushed, glamour: try @glamour } }
+pub fn Plan.grooming(self) -> Grooming? {
+  claim result?.glamour == @glamour
+  claim if result is some(chosen) { chosen.animal == @brushed }
+
+  Grooming { animal: @brushed, glamour: try @glamour }
+}
 
 // The player isn't fooled by their own glamour, so this ranks the animals as they were dealt.
 pub fn Plan.ranking_in(self, current: Game) -> Ranking {
@@ -36,9 +42,33 @@ pub data Session {
 pub Session is Json
 
 pub fn Session.game(self) -> Game {
+  claim result.deal == Deal(@number) and result.rounds.size == @played.size
+  claim every at, plan in @played {
+    plan.was_played(result.deal, result.rounds[..at], result.rounds[at])
+  }
+
   var current = Game(Deal(@number))
-  for plan in @played { current.play(plan.grooming(), plan.ranking_in(current)) }
+  for count, next in @played {
+    invariant current.deal == Deal(@number) and current.rounds.size == count
+    invariant every at in 0..count {
+      @played[at].was_played(current.deal, current.rounds[..at], current.rounds[at])
+    }
+
+    current.play(next.grooming(), next.ranking_in(current))
+  }
+
   current
+}
+
+// The round has the next six cards with this plan's glamour, and this plan's ranking. If the player
+// chose none, that's by the points of the cards as they were dealt.
+spec fn Plan.was_played(self, dealt: Deal, earlier: [Round], round: Round) -> Bool {
+  cards = dealt.shows[earlier.size]
+  round.show == groom(cards, @grooming()) and match @ranking {
+    some(chosen) => round.ranking == chosen
+    none =>
+      round.ranking == rank_by_need(player, dealt.lists[player], household(earlier, player), cards)
+  }
 }
 
 // Returns what the player would have won in the last round without grooming, if they did groom.
@@ -56,7 +86,7 @@ pub fn Session.ring_bell(edit self) {
   // Ringing twice plays just one round.
   claim not @is_planning()
   claim if old @is_planning() {
-    @played == old @played + [old @plan]
+    @played == old @played + [old @plan] and @number == old @number and @plan == Plan {}
   } else {
     identical(self, old self)
   }
