@@ -1,3 +1,33 @@
+import random
+import ./model { Model, random_plan }
+import ./seats { all_seats }
+
+test "any game agrees with the plain model, and is the same after it's saved" (
+  number: DealNumber,
+  seed: u32,
+) {
+  var now = Session { number }, plain = Model(number), rng = random.new(seed)
+  for at in 0..5 {
+    plan = random_plan(edit rng)
+    var ungroomed = copy plain
+    _ = ungroomed.play(Plan { ranking: plan.ranking })
+    outcome = plain.play(plan)
+
+    now.plan = plan
+    now.ring_bell()
+    now = json.decode<Session>(json.encode(now))
+    current = now.game()
+    expect current.rounds[at].ranking.order == outcome.order
+    expect now.prize_without_glamour() == plan.glamour.map(_ => ungroomed.homes[player][at])
+    for seat in all_seats {
+      expect household(current.rounds, seat) == plain.homes[seat]
+      expect current.score(seat) == plain.score(seat)
+    }
+
+    now.is_reviewing = false
+  }
+}
+
 test "the bell plays the plan once, and clears it for the next round" {
   var now = Session { number: 7, plan: Plan { brushed: 3, glamour: :herb } }
   now.ring_bell()

@@ -1,0 +1,83 @@
+// A slow, plain game, written from README.md. It shares the deal with the real one, and no rule.
+import random
+import ./animals { Animal, Talent }
+import ./deal { Deal, DealNumber }
+import ./ranking { Ranking }
+import ./seats { Seat, all_seats }
+import ./session { Plan }
+
+pub data Model { dealt: Deal, homes: List<List<Animal>> }
+
+pub data Finger { from: Seat, to: Seat, is_in_ring: Bool }
+
+pub data Outcome { order: List<Seat>, turns: List<List<Finger>>, taken: List<Seat> }
+
+pub fn Model.new(number: DealNumber) -> Model {
+  Model { dealt: Deal(number), homes: List.filled(6, List<Animal>()) }
+}
+
+// Returns the cards of the round that's about to be played.
+pub fn Model.cards(self) -> List<Animal> { @dealt.shows[@homes[0].size][..] }
+
+pub fn Model.score(self, seat: Seat) -> Int { @score_with(seat, []) }
+
+pub fn Model.worth(self, seat: Seat, card: Animal) -> Int {
+  @score_with(seat, stars_on(card)) - @score(seat)
+}
+
+fn stars_on(card: Animal) -> List<Talent> {
+  var stars: List<Talent> = [card.gift, card.gift, card.knack]
+  if card.glamour is some(talent) { stars.extend([talent, talent]) }
+  stars
+}
+
+fn Model.score_with(self, seat: Seat, extra: [Talent]) -> Int {
+  list = @dealt.lists[seat]
+  stars = @homes[seat].flat_map(stars_on) + extra
+  [(list.first, 5, 3), (list.second, 4, 2), (list.third, 3, 1)].sum(((talent, wanted, rate)) => {
+    held = stars.count(star => star == talent)
+    min(held, wanted) * rate + (if held >= wanted { 3 } else { 0 })
+  })
+}
+
+// The sort is stable, so ties stay in clockwise order.
+pub fn Model.order_by_points(self, seat: Seat, cards: [Animal]) -> List<Seat> {
+  clockwise = all_seats[seat + 1..] + all_seats[..seat + 1]
+  clockwise.sorted_by(owner => -@worth(seat, cards[owner]))
+}
+
+pub fn Model.play(edit self, plan: Plan) -> Outcome {
+  cards = @cards()
+  var seeming = copy cards
+  seeming[plan.brushed].glamour = plan.glamour
+  var orders = all_seats.map(seat => @order_by_points(seat, seeming))
+  orders[0] = plan.ranking?.order else @order_by_points(0, cards)
+
+  var waiting = copy all_seats, taken = copy all_seats, turns = List<List<Finger>>()
+  while not waiting.is_empty() {
+    for seat in waiting {
+      taken[seat] = orders[seat].filter(owner => waiting.has(owner))[0]
+    }
+
+    // Dropping whoever nobody points at, over and over, leaves just the rings.
+    var leaving = copy waiting
+    for _ in waiting {
+      leaving = leaving.filter(seat => leaving.any(other => taken[other] == seat))
+    }
+
+    turns.push(waiting.map(from => Finger { from, to: taken[from], is_in_ring: leaving.has(from) }))
+    waiting.retain(seat => not leaving.has(seat))
+  }
+
+  for seat in all_seats { @homes[seat].push(cards[taken[seat]]) }
+  Outcome { order: orders[0], turns, taken }
+}
+
+// Most of these groom, and most have a ranking of their own.
+pub fn random_plan(edit rng: random.Rng) -> Plan {
+  Plan {
+    brushed: all_seats[rng.below(6)],
+    glamour: Talent.all.get(rng.below(8)),
+    ranking: if rng.below(3) == 0 { none } else { Ranking { order: rng.sample(all_seats, 6) } },
+  }
+}
