@@ -26,6 +26,8 @@ pub data Animal {
 // Returns the stars that it appears to have, which include a glamour's.
 pub fn Animal.stars(self, talent: Talent) -> Int {
   claim 0 <= result <= 5
+  claim result
+    == [some(@gift), some(@gift), some(@knack), @glamour, @glamour].count(star => star == talent)
 
   var stars = 0
   if @gift == talent { stars += 2 }

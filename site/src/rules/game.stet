@@ -18,7 +18,7 @@ pub fn Round.animal_for(self, seat: Seat) -> Animal { @show[@swap.taken[seat]].w
 pub fn household(rounds: [Round], seat: Seat) -> List<Animal> {
   claim result.size == rounds.size
   claim every at, round in rounds {
-    result[at] == round.show[round.swap.taken[seat]].without_glamour()
+    result[at] == Animal { ..round.show[round.swap.taken[seat]], glamour: none }
   }
 
   claim every animal in result { animal.glamour is none }
@@ -121,6 +121,14 @@ pub fn Game.score(self, seat: Seat) -> Int { @deal.lists[seat].score(household(@
 // First place is 1, and equal scores share a place.
 pub fn Game.place(self, seat: Seat) -> Int {
   claim (result == 1) == every other: Seat { @score(other) <= @score(seat) }
+  claim 1 <= result <= seat_count
 
   1 + all_seats.count(other => @score(other) > @score(seat))
+}
+
+// One household is placed ahead of another just when it scores more on its own list.
+pub proof fn places_follow_scores(played: Game, a: Seat, b: Seat) {
+  claim (played.place(a) < played.place(b))
+    == (played.deal.lists[a].score(household(played.rounds, a))
+      > played.deal.lists[b].score(household(played.rounds, b)))
 }

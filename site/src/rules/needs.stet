@@ -40,7 +40,7 @@ fn list_all_needs() -> List<Needs> {
 }
 
 pub fn total_stars(household: [Animal], talent: Talent) -> Int {
-  claim result >= 0
+  claim result >= 0 and result == household.sum(animal => animal.stars(talent))
 
   household.sum(animal => animal.stars(talent))
 }
@@ -50,11 +50,26 @@ pub fn Line.points(self, stars: Int) -> Int {
 }
 
 pub fn Needs.score(self, household: [Animal]) -> Int {
+  claim result
+    == line_worth(total_stars(household, @first), 5, 3)
+      + line_worth(total_stars(household, @second), 4, 2)
+      + line_worth(total_stars(household, @third), 3, 1)
+
   Line.all.sum(line => line.points(total_stars(household, @talent(line))))
+}
+
+spec fn line_worth(held: Int, wanted: Int, rate: Int) -> Int {
+  min(held, wanted) * rate + (if held >= wanted { 3 } else { 0 })
 }
 
 // True if the talent is on the list, and its line isn't sealed yet.
 pub fn Needs.lacks(self, household: [Animal], talent: Talent) -> Bool {
+  spec held = total_stars(household, talent)
+  claim result
+    == ((talent == @first and held < 5)
+      or (talent == @second and held < 4)
+      or (talent == @third and held < 3))
+
   Line.all.any(line => @talent(line) == talent and total_stars(household, talent) < line.stars)
 }
 

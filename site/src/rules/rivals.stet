@@ -16,6 +16,13 @@ pub fn rank_by_need(seat: Seat, needs: Needs, household: [Animal], show: Show) -
     }
   }
 
+  claim every near in 1..=seat_count {
+    every far in near + 1..=seat_count {
+      (a, b) = ((seat + near) % seat_count, (seat + far) % seat_count)
+      if needs.gain(household, show[a]) == needs.gain(household, show[b]) { result.prefers(a, b) }
+    }
+  }
+
   Ranking {
     order: all_seats.sorted_by(
       other => (-needs.gain(household, show[other]), steps_clockwise(seat, other))
