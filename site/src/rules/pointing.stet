@@ -1,7 +1,7 @@
 // One show of hands: who is pointing at whom, and which of them have closed a ring.
 import ./seats { Seat, all_seats, seat_count }
 
-// The target of someone who has left the circle means nothing.
+// Someone who has left the circle isn't pointing, so a swap gives them their own seat as a target.
 pub data Pointing { is_present: [Bool; seat_count], targets: [Seat; seat_count] }
 
 // Where you get to by following this many fingers from a seat.

@@ -135,14 +135,26 @@ fn point(rankings: Rankings, is_present: [Bool; seat_count]) -> Pointing {
   claim result.is_present == is_present
   claim points_at_favorites(result, rankings)
 
-  Pointing { is_present, targets: per_seat(seat => rankings[seat].favorite(is_present)) }
+  Pointing {
+    is_present,
+    targets: per_seat(seat => if is_present[seat] {
+      rankings[seat].favorite(is_present)
+    } else {
+      seat
+    }),
+  }
 }
 
+// Those who have left give no more of their rankings away.
 spec fn points_at_favorites(hands: Pointing, rankings: Rankings) -> Bool {
   every seat: Seat {
     target = hands.targets[seat]
-    hands.is_present[target] and every other: Seat {
-      not (hands.is_present[other] and rankings[seat].prefers(other, target))
+    if hands.is_present[seat] {
+      hands.is_present[target] and every other: Seat {
+        not (hands.is_present[other] and rankings[seat].prefers(other, target))
+      }
+    } else {
+      target == seat
     }
   }
 }

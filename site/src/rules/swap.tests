@@ -75,3 +75,9 @@ test "a false ranking never wins a better animal that round" (seed: u32, liar: S
   told[liar] = shuffled(edit rng)
   expect not honest[liar].prefers(resolve(told).taken[liar], resolve(honest).taken[liar])
 }
+
+test "a swap doesn't record the later wishes of someone who has left" {
+  one = resolve(wishing([[0], [1, 4], [2], [3], [0, 5], [0, 4]]))
+  other = resolve(wishing([[0], [1, 5], [2], [3], [0, 5], [0, 4]]))
+  expect one.pointings.size == 2 and one == other
+}
