@@ -1,6 +1,4 @@
 import widgets/tooltips
-import ./rules/game { household }
-import ./rules/seats { player }
 import ./state
 import ./views/masthead { Masthead }
 import ./views/parchment { Parchment }
@@ -14,17 +12,14 @@ view Page() {
     <Masthead/>
     // The board takes the focus when the button that had it goes.
     <main class="board" tabindex="-1">
-      if state.stage is not :finished {
-        <Parchment
-          list={state.current.deal.lists[player]}
-          housed={household(state.seen_rounds, player)}
-        />
+      if state.stage is not :finished(_) {
+        <Parchment list={state.seen.list} housed={state.seen.housed()}/>
         <Notebook/>
       }
       match state.stage {
         :planning(show, wishes) => <Planning show={show} wishes={wishes}/>
         :reviewing(round) => <Review key="{state.now.number}/{state.round_number}" round={round}/>
-        :finished => <Results/>
+        :finished(ended) => <Results ended={ended}/>
       }
     </main>
     <tooltips.Tooltips/>

@@ -1,17 +1,14 @@
 // The game in progress. It lives in the browser's storage, so it's the same in every tab.
 import storage
 import ./chimes
-import ./rules/animals { Talent }
+import ./rules/animals { Animal, Talent }
 import ./rules/deal { DealNumber, deal_count }
-import ./rules/game { Round }
 import ./rules/notebook { Notes }
 import ./rules/playback { Beat, Frame, frames }
 import ./rules/ranking { Ranking }
-import ./rules/rivals { Show }
-import ./rules/seats { Seat, rival_seats }
+import ./rules/seats { Seat }
 import ./rules/session { Session }
-
-pub type Stage = planning(Show, Ranking) | reviewing(Round) | finished
+import ./rules/sight { Sight, Stage }
 
 var first_deal = random_deal()
 
@@ -20,15 +17,11 @@ live saved =
 
 pub var is_first_visit = @saved.found is none
 pub live now = @saved.value
-pub live current = @now.game()
 
-pub live stage: Stage = if @now.is_planning() {
-  :planning(@current.deal.shows[@current.rounds.size], @now.plan.ranking_in(@current))
-} else if @now.is_reviewing {
-  :reviewing(@current.rounds[@current.rounds.size - 1])
-} else {
-  :finished
-}
+// This has the rivals' lists and the cards to come, so views get only `stage` and `seen`.
+live current = @now.game()
+
+pub live stage = Stage(@now, @current)
 
 pub live round_number = @now.played.size + (if @now.is_planning() { 1 } else { 0 })
 
@@ -36,11 +29,11 @@ pub live round_number = @now.played.size + (if @now.is_planning() { 1 } else { 0
 pub var frame: Frame? = none
 pub live is_playing_back = @frame is not none
 
-// The rounds whose ending the player has seen, which are all that the side panels may go by.
-pub live seen_rounds: List<Round> = @current.rounds[..@current.rounds.size - @unseen_count]
-live unseen_count = if @is_playing_back and @now.is_reviewing { 1 } else { 0 }
+pub live seen = Sight(@current, @is_playing_back and @now.is_reviewing)
+pub live all_notes = @seen.notebook()
 
-pub live all_notes = rival_seats.map(seat => Notes(seat, @current.deal.rumors[seat], @seen_rounds))
+// This is worked out from the rivals' true lists, so it's only told of the round that was played.
+pub fn prize_without_glamour() -> Animal? { @now.prize_without_glamour() }
 
 pub fn notes_on(rival: Seat) -> Notes {
   @all_notes.first_where(notes => notes.seat == rival) else panic("the player isn't a rival")

@@ -26,6 +26,12 @@ pub fn Outlook.hunch(self) -> Hunch {
   Hunch { seat: @seat, target, chance: percent(votes[target], @rankings.size) }
 }
 
+pub fn outlooks_from(all_notes: [Notes], show: Show) -> List<Outlook> {
+  all_notes.map(notes => Outlook(notes, show))
+}
+
+pub fn hunches_from(outlooks: [Outlook]) -> List<Hunch> { outlooks.map(outlook => outlook.hunch()) }
+
 // Estimates the player's chance of leaving with each animal, by rehearsing the round against
 // suspected lists. The seed is fixed, so that the odds only move when the plan does.
 pub fn odds(outlooks: [Outlook], ranking: Ranking) -> List<Int> {

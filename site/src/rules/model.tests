@@ -1,7 +1,7 @@
 // A slow, plain game, written from README.md. It shares the deal with the real one, and no rule.
 import random
 import ./animals { Animal, Talent }
-import ./deal { Deal, DealNumber }
+import ./deal { Deal }
 import ./ranking { Ranking }
 import ./seats { Seat, all_seats }
 import ./session { Plan }
@@ -12,9 +12,7 @@ pub data Finger { from: Seat, to: Seat, is_in_ring: Bool }
 
 pub data Outcome { order: List<Seat>, turns: List<List<Finger>>, taken: List<Seat> }
 
-pub fn Model.new(number: DealNumber) -> Model {
-  Model { dealt: Deal(number), homes: List.filled(6, List<Animal>()) }
-}
+pub fn Model.new(dealt: Deal) -> Model { Model { dealt, homes: List.filled(6, List<Animal>()) } }
 
 // Returns the cards of the round that's about to be played.
 pub fn Model.cards(self) -> List<Animal> { @dealt.shows[@homes[0].size][..] }

@@ -6,7 +6,7 @@ test "any game agrees with the plain model, and is the same after it's saved" (
   number: DealNumber,
   seed: u32,
 ) {
-  var now = Session { number }, plain = Model(number), rng = random.new(seed)
+  var now = Session { number }, plain = Model(Deal(number)), rng = random.new(seed)
   for at in 0..5 {
     plan = random_plan(edit rng)
     var ungroomed = copy plain

@@ -39,7 +39,7 @@ pub view Hand(show: Show, wishes: Ranking, chances: List<Int>) {
         <div class="choice" class.unwanted={wishes.prefers(player, seat)}>
           <Card animal={show[seat]}/>
           <span class="worth" data-tip="The points that it would add to your score">
-            "+{state.current.gain(player, show[seat])}"
+            "+{state.seen.list.gain(state.seen.housed(), show[seat])}"
           </span>
           <span class="owner" class.own={seat == player}>{possessive(seat)}</span>
           <span

@@ -1,10 +1,10 @@
 // Arrows for where the notebook expects the rivals to point first.
-import ../rules/forecast { Outlook }
+import ../rules/forecast { Outlook, hunches_from }
 import ./arrow { Arrow }
 import ./geometry { arrow_curve }
 
 pub view Hunches(outlooks: List<Outlook>) {
-  live hunches = outlooks.map(outlook => outlook.hunch())
+  live hunches = hunches_from(outlooks)
 
   for hunch in @hunches {
     <g key={hunch.target} class="guess" opacity={0.55 + 0.0045 * F64(hunch.chance)}>

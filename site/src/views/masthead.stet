@@ -14,7 +14,7 @@ pub view Masthead() {
     <p class="rounds">
       for number in 1..=round_count {
         <i
-          class.past={number <= state.seen_rounds.size}
+          class.past={number <= state.seen.rounds.size}
           class.present={number == state.round_number}
         ></i>
       }

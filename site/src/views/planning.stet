@@ -1,6 +1,6 @@
 // The part of a round before the bell.
 import icons { Icon }
-import ../rules/forecast { Outlook, odds }
+import ../rules/forecast { odds, outlooks_from }
 import ../rules/game { groom }
 import ../rules/ranking { Ranking }
 import ../rules/rivals { Show }
@@ -14,7 +14,7 @@ import ./hunches { Hunches }
 
 pub view Planning(show: Show, wishes: Ranking) {
   live groomed = groom(show, state.now.plan.grooming())
-  live outlooks = state.all_notes.map(notes => Outlook(notes, @groomed))
+  live outlooks = outlooks_from(state.all_notes, @groomed)
 
   // On a phone, the bell is a long way below the circle.
   fn ring_bell() {

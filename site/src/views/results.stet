@@ -2,7 +2,7 @@
 import extra/data_table
 import ../art/card { Card }
 import ../art/portrait { PortraitShape }
-import ../rules/game { household }
+import ../rules/game { Game, household }
 import ../rules/needs { Line }
 import ../rules/seats { all_seats, player }
 import ../state
@@ -10,17 +10,17 @@ import ../story { ordinals, tell_winners }
 import ./parchment { Progress, Shelf }
 import ./rivals { SeatRow }
 
-pub view Results() {
-  live winners = all_seats.filter(seat => state.current.place(seat) == 1)
+pub view Results(ended: Game) {
+  live winners = all_seats.filter(seat => ended.place(seat) == 1)
 
   <div class="results">
     <section class="curtain-call" class.triumph={@winners.has(player)}>
       <h2 tabindex="-1" autofocus>{tell_winners(@winners)}</h2>
       <p>
-        "Your household comes {ordinals[state.current.place(player) - 1]}, with {state.current.score(player).with_noun("point", "points")}."
+        "Your household comes {ordinals[ended.place(player) - 1]}, with {ended.score(player).with_noun("point", "points")}."
       </p>
       <div class="fan">
-        for at, animal in household(state.current.rounds, player) {
+        for at, animal in household(ended.rounds, player) {
           <div style.--offset={at - 2}><Card animal={animal}/></div>
         }
       </div>
@@ -29,44 +29,44 @@ pub view Results() {
         <button class="sober" on.click={state.start(state.now.number)}>"Retry this deal"</button>
       </div>
     </section>
-    <Register/>
+    <Register ended={ended}/>
   </div>
 }
 
-view Register() {
+view Register(ended: Game) {
   live columns = [
     data_table.column("name", "Apprentice", sortable: false),
     data_table.column("household", "Household", sortable: false, has_data: false),
     data_table.column("list", "Secret list", sortable: false, has_data: false),
     data_table.column("score", "Score", sortable: false, numeric: true, has_data: false),
   ]
-  live rows = all_seats.sorted_by(seat => state.current.place(seat)).map(seat => SeatRow(seat))
+  live rows = all_seats.sorted_by(seat => ended.place(seat)).map(seat => SeatRow(seat))
   live table = data_table.table(@rows, row => row.name, @columns)
 
   <section class="register paper">
     <h2>"The register of households"</h2>
     <data_table.Table table={@table} label="Final scores" cards={false} class="ledger">
-      view cell(row, field) { <Entry row={row} field={field}/> }
+      view cell(row, field) { <Entry ended={ended} row={row} field={field}/> }
     </data_table.Table>
   </section>
 }
 
-view Entry(row: SeatRow, field: Str) {
-  housed = household(state.current.rounds, row.seat)
+view Entry(ended: Game, row: SeatRow, field: Str) {
+  housed = household(ended.rounds, row.seat)
 
   match field {
     "name" => {
       <div class="entrant" class.you={row.seat == player}>
         <svg viewBox="-38 -50 76 88" aria-hidden="true"><PortraitShape seat={row.seat}/></svg>
-        "{state.current.place(row.seat)}. {row.name}"
+        "{ended.place(row.seat)}. {row.name}"
       </div>
     }
     "household" => <Shelf housed={housed}/>
     "list" => {
       for line in Line.all {
-        <Progress list={state.current.deal.lists[row.seat]} line={line} housed={housed}/>
+        <Progress list={ended.deal.lists[row.seat]} line={line} housed={housed}/>
       }
     }
-    else => <strong class="score">{state.current.score(row.seat)}</strong>
+    else => <strong class="score">{ended.score(row.seat)}</strong>
   }
 }

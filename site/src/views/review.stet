@@ -65,8 +65,8 @@ fn has_gone(frame: Frame?, seat: Seat) -> Bool {
 
 view Prize(round: Round) {
   prize = round.animal_for(player)
-  earlier = household(state.current.rounds[..state.round_number - 1], player)
-  points = state.current.deal.lists[player].gain(earlier, prize)
+  earlier = household(state.seen.rounds[..state.round_number - 1], player)
+  points = state.seen.list.gain(earlier, prize)
 
   <div class="prize">
     <Card animal={prize}/>
@@ -81,7 +81,7 @@ view Prize(round: Round) {
       <p>
         "Your {ordinals[round.ranking.place(round.swap.taken[player])]} choice, worth {points.with_noun("point", "points")}."
       </p>
-      if state.now.prize_without_glamour() is some(otherwise) {
+      if state.prize_without_glamour() is some(otherwise) {
         <p class="verdict">{tell_glamour(prize, otherwise)}</p>
       }
     </div>

@@ -1,0 +1,72 @@
+// What the player may know of a game. The views are given this, and not the game itself.
+import ./animals { Animal, Talent }
+import ./forecast { hunches_from, odds, outlooks_from }
+import ./game { Game, Round, groom, household }
+import ./needs { Needs }
+import ./notebook { Notes }
+import ./ranking { Ranking }
+import ./rivals { Show }
+import ./seats { player, rival_seats, seat_count }
+import ./session { Session }
+
+pub data Sight { list: Needs, rumors: [Talent; seat_count], rounds: List<Round> }
+
+// A round is left out until its playback has ended.
+pub fn Sight.new(current: Game, is_playing_back: Bool) -> Sight {
+  require not (is_playing_back and current.rounds.is_empty())
+
+  seen_count = current.rounds.size - (if is_playing_back { 1 } else { 0 })
+  Sight {
+    list: current.deal.lists[player],
+    rumors: current.deal.rumors,
+    rounds: current.rounds[..seen_count],
+  }
+}
+
+pub fn Sight.housed(self) -> List<Animal> { household(@rounds, player) }
+
+pub fn Sight.notebook(self) -> List<Notes> {
+  rival_seats.map(seat => Notes(seat, @rumors[seat], @rounds))
+}
+
+// Only the end has the whole game, with every list.
+pub type Stage = planning(Show, Ranking) | reviewing(Round) | finished(Game)
+
+pub fn Stage.new(now: Session, current: Game) -> Stage {
+  require current.rounds.size == now.played.size
+  claim (result is :finished(_)) == (current.is_over() and not now.is_reviewing)
+
+  if now.is_planning() {
+    :planning(current.deal.shows[current.rounds.size], now.plan.ranking_in(current))
+  } else if now.is_reviewing {
+    :reviewing(current.rounds[current.rounds.size - 1])
+  } else {
+    :finished(current)
+  }
+}
+
+// The rivals' lists may differ, and so may any cards that haven't been shown.
+spec fn look_alike(now: Session, a: Game, b: Game) -> Bool {
+  a.deal.lists[player] == b.deal.lists[player]
+    and a.deal.rumors == b.deal.rumors
+    and a.rounds == b.rounds
+    and if now.is_planning() {
+      a.deal.shows[now.played.size] == b.deal.shows[now.played.size]
+    }
+}
+
+// Two games that have looked alike so far give the same stage, notebook, hunches and odds.
+pub proof fn secrets_are_kept(now: Session, a: Game, b: Game, is_playing_back: Bool) {
+  require a.rounds.size == now.played.size and look_alike(now, a, b)
+  require now.is_reviewing or not is_playing_back
+  claim Stage(now, a) is :finished(_) or Stage(now, a) == Stage(now, b)
+  claim Sight(a, is_playing_back) == Sight(b, is_playing_back)
+  claim Sight(a, is_playing_back).notebook() == Sight(b, is_playing_back).notebook()
+  claim if Stage(now, a) is :planning(show_a, wishes_a)
+      and Stage(now, b) is :planning(show_b, wishes_b) {
+    from_a = outlooks_from(Sight(a, false).notebook(), groom(show_a, now.plan.grooming()))
+    from_b = outlooks_from(Sight(b, false).notebook(), groom(show_b, now.plan.grooming()))
+    hunches_from(from_a) == hunches_from(from_b)
+      and odds(from_a, wishes_a) == odds(from_b, wishes_b)
+  }
+}
