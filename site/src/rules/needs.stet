@@ -22,7 +22,18 @@ pub fn Needs.talent(self, line: Line) -> Talent {
   }
 }
 
-pub const every_list = list_all_needs()
+pub const every_list: AllLists = list_all_needs()
+
+// The build checks this, since a proof can't look inside the constant.
+pub type AllLists = List<Needs> where has_every_list(it)
+
+fn has_every_list(lists: [Needs]) -> Bool {
+  Talent.all.all(a => Talent.all.all(b => Talent.all.all(c => is_listed(lists, a, b, c))))
+}
+
+fn is_listed(lists: [Needs], first: Talent, second: Talent, third: Talent) -> Bool {
+  first == second or first == third or second == third or lists.has(Needs { first, second, third })
+}
 
 fn list_all_needs() -> List<Needs> {
   var lists = List<Needs>()
@@ -37,6 +48,13 @@ fn list_all_needs() -> List<Needs> {
   }
 
   lists
+}
+
+pub proof fn no_list_is_missed(list: Needs) {
+  claim every_list.has(list)
+
+  prove Talent.all.has(list.first) and Talent.all.has(list.second) and Talent.all.has(list.third)
+  prove is_listed(every_list, list.first, list.second, list.third)
 }
 
 pub fn total_stars(household: [Animal], talent: Talent) -> Int {

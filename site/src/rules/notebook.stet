@@ -1,17 +1,29 @@
 // What a careful player could work out about a rival. Nothing here is given a secret list.
 import ./animals { Animal, Talent }
-import ./game { Round, household }
-import ./needs { Line, Needs, every_list }
+import ./deal { Deal }
+import ./game { Game, Round, household, is_as_ranked }
+import ./needs { Line, Needs, every_list, no_list_is_missed }
+import ./pointing { Pointing }
 import ./ranking { Ranking }
 import ./rivals { Show, rank_by_need }
-import ./seats { Seat }
+import ./seats { Seat, player }
 
 // The suspects are the lists that would explain everything that this rival has done.
 pub data Notes { seat: Seat, animals: List<Animal>, suspects: List<Needs> }
 
 pub fn Notes.new(seat: Seat, rumor: Talent, rounds: [Round]) -> Notes {
+  claim result.seat == seat and result.animals == household(rounds, seat)
+  claim every list: Needs {
+    result.suspects.has(list)
+      == (every_list.has(list) and fits(list, seat, rumor, rounds, rounds.size))
+  }
+
   var suspects = every_list.filter(list => Line.all.any(line => list.talent(line) == rumor))
   for at, round in rounds {
+    invariant every list: Needs {
+      suspects.has(list) == (every_list.has(list) and fits(list, seat, rumor, rounds, at))
+    }
+
     animals_then = household(rounds[..at], seat)
     suspects.retain(
       list => explains(rank_by_need(seat, list, animals_then, round.show), seat, round)
@@ -19,6 +31,68 @@ pub fn Notes.new(seat: Seat, rumor: Talent, rounds: [Round]) -> Notes {
   }
 
   Notes { seat, animals: household(rounds, seat), suspects }
+}
+
+// The list has the rumored talent, and explains this many of the rounds.
+spec fn fits(list: Needs, seat: Seat, rumor: Talent, rounds: [Round], count: Int) -> Bool {
+  (rumor == list.first or rumor == list.second or rumor == list.third) and every at in 0..count {
+    explains(
+      rank_by_need(seat, list, household(rounds[..at], seat), rounds[at].show),
+      seat,
+      rounds[at],
+    )
+  }
+}
+
+// So long as the rumor is true, the notebook never rules out a rival's real list.
+pub proof fn the_truth_stays_a_suspect(played: Game, rival: Seat, rumor: Talent) {
+  require rival != player and played.deal.lists[rival].lacks([], rumor)
+  claim Notes(rival, rumor, played.rounds).suspects.has(played.deal.lists[rival])
+
+  list = played.deal.lists[rival]
+  no_list_is_missed(list)
+  prove every at in 0..played.rounds.size {
+    explains(
+      rank_by_need(rival, list, household(played.rounds[..at], rival), played.rounds[at].show),
+      rival,
+      played.rounds[at],
+    )
+  } by {
+    a_rival_points_by_their_list(played.deal, played.rounds[..at], played.rounds[at], rival)
+  }
+}
+
+proof fn a_rival_points_by_their_list(dealt: Deal, earlier: [Round], round: Round, rival: Seat) {
+  require rival != player and is_as_ranked(dealt, earlier, round)
+  claim explains(
+    rank_by_need(rival, dealt.lists[rival], household(earlier, rival), round.show),
+    rival,
+    round,
+  )
+
+  ranking = rank_by_need(rival, dealt.lists[rival], household(earlier, rival), round.show)
+  prove every hands in round.swap.pointings {
+    if hands.is_present[rival] { is_best_present(ranking, hands, hands.targets[rival]) }
+  } by {
+    cases rival
+  }
+
+  prove every hands in round.swap.pointings {
+    if hands.is_present[rival] { hands.targets[rival] == ranking.favorite(hands.is_present) }
+  } by {
+    only_the_favorite_is_best(ranking, hands, hands.targets[rival])
+  }
+}
+
+spec fn is_best_present(ranking: Ranking, hands: Pointing, animal: Seat) -> Bool {
+  hands.is_present[animal] and every other: Seat {
+    not (hands.is_present[other] and ranking.prefers(other, animal))
+  }
+}
+
+proof fn only_the_favorite_is_best(ranking: Ranking, hands: Pointing, animal: Seat) {
+  require is_best_present(ranking, hands, animal)
+  claim animal == ranking.favorite(hands.is_present)
 }
 
 fn explains(ranking: Ranking, seat: Seat, round: Round) -> Bool {

@@ -71,6 +71,18 @@ spec fn Plan.was_played(self, dealt: Deal, earlier: [Round], round: Round) -> Bo
   }
 }
 
+// The page works the whole game out again after each bell, and that never rewrites an earlier
+// round.
+pub proof fn history_stands(before: Session, after: Session, count: Size) {
+  require before.number == after.number
+    and count <= before.played.size
+    and count <= after.played.size
+  require before.played[..count] == after.played[..count]
+  claim before.game().rounds[..count] == after.game().rounds[..count]
+
+  if count > 0 { history_stands(before, after, count - 1) }
+}
+
 // Returns what the player would have won in the last round without grooming, if they did groom.
 pub fn Session.prize_without_glamour(self) -> Animal? {
   var plans = copy @played
