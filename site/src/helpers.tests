@@ -1,9 +1,20 @@
+import json
 import test_tabs { BrowserTab, css, open_blank_tab }
 import ./cast { Apprentice }
+import ./rules/session { Session }
 
 pub fn open_deal(number: Int) -> BrowserTab {
   tab = open_blank_tab()
   tab.store(:local, "session", "\{\"number\":{number}}")
+  tab.visit("/")
+  tab
+}
+
+// With no sound, a test can ring the bell and stay in the simulated browser, which is quicker.
+pub fn open_muted(saved: Session) -> BrowserTab {
+  tab = open_blank_tab()
+  tab.store(:local, "muted", "true")
+  tab.store(:local, "session", json.encode(saved))
   tab.visit("/")
   tab
 }

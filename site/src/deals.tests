@@ -1,0 +1,145 @@
+// Plays the page on many deals, and reads each screen back against the plain model.
+import json
+import random
+import test_tabs { BrowserTab, css, wait }
+import ./cast { name_of }
+import ./helpers { arrows, is_holding, labels, open_muted }
+import ./rules/animals { Talent }
+import ./rules/deal { Deal, DealNumber }
+import ./rules/forecast { Outlook, odds }
+import ./rules/game { groom }
+import ./rules/model { Finger, Model, Outcome, random_plan }
+import ./rules/notebook { Notes }
+import ./rules/ranking { Ranking }
+import ./rules/seats { all_seats, rival_seats }
+import ./rules/session { Plan, Session }
+
+with test_tabs
+
+test "a whole game shows what the model does, at every pointing" {
+  set_time_limit(5m)
+  number: DealNumber = each(1, 58, 4096, 999_999)
+  var now = Session { number }, plain = Model(Deal(number)), rng = random.new(-number)
+  tab = open_muted(now)
+  for _ in 0..5 {
+    // Moving a card needs Chromium, so the ranking arrives as if from another tab.
+    plan = random_plan(edit rng)
+    tab.store(:local, "session", json.encode(Session {
+      ..now,
+      plan: Plan { ranking: plan.ranking },
+    }))
+
+    tab.click(css(".held[aria-label^={name_of(plan.brushed)}]"))
+    if plan.glamour is some(talent) { tab.click(talent.label) }
+    expect_planning(tab, Session { ..now, plan }, plain)
+
+    before = copy plain
+    outcome = plain.play(plan)
+    tab.click("Ring the bell")
+    expect_playback(tab, before, outcome)
+    expect_prize(tab, before, outcome)
+    tab.click(css(".outcome .gilded"))
+    now = Session { number, played: now.played + [plan] }
+  }
+
+  expect_register(tab, plain)
+}
+
+test "a saved game opens where it was left" {
+  set_time_limit(5m)
+  seed = each(0..24)
+  var rng = random.new(seed)
+  number: DealNumber = rng.between(1, 999_999)
+  played = List.filled_by(seed % 6, _ => random_plan(edit rng))
+  now = Session { number, played, plan: random_plan(edit rng) }
+  var plain = Model(Deal(number))
+  for plan in played { _ = plain.play(plan) }
+
+  tab = open_muted(now)
+  if played.size == 5 { expect_register(tab, plain) } else { expect_planning(tab, now, plain) }
+}
+
+fn expect_planning(tab: BrowserTab, now: Session, plain: Model) {
+  cards = plain.cards()
+  order = now.plan.ranking?.order else plain.order_by_points(0, cards)
+  for seat in all_seats { expect is_holding(tab, name_of(seat), cards[seat].name) }
+  expect tab.texts(css(".hand .card-name")) == order.map(seat => cards[seat].name)
+  expect tab.texts(css(".worth")) == order.map(seat => "+{plain.worth(0, cards[seat])}")
+  expect arrows(tab, "wish") == ["You → {name_of(order[0])}"]
+  expect tab.texts(css(".total strong")) == ["{plain.score(0)}"]
+  expect_deductions(tab, now, Ranking { order })
+}
+
+// The model has no notebook, so this only checks that the page asks the rules the right questions.
+fn expect_deductions(tab: BrowserTab, now: Session, wishes: Ranking) {
+  current = now.game()
+  all_notes = rival_seats.map(seat => Notes(seat, current.deal.rumors[seat], current.rounds))
+  expect tab.texts(css(".notebook .chance"))
+      .map(text => text.replace("yes", "100%").replace("no", "0%"))
+    == all_notes.flat_map(notes => Talent.all.map(talent => "{notes.chance_of_lacking(talent)}%"))
+
+  show = groom(current.deal.shows[now.played.size], now.plan.grooming())
+  outlooks = all_notes.map(notes => Outlook(notes, show))
+  hunches = outlooks.map(outlook => outlook.hunch())
+  expect arrows(tab, "hunch")
+    == hunches.map(hunch => "{name_of(hunch.seat)} → {name_of(hunch.target)}")
+  expect tab.texts(css(".likelihood")) == hunches.map(hunch => "{hunch.chance}%")
+  chances = odds(outlooks, wishes)
+  expect tab.texts(css(".odds")) == wishes.order.map(seat => "{chances[seat]}% chance")
+}
+
+fn expect_playback(tab: BrowserTab, before: Model, outcome: Outcome) {
+  cards = before.cards()
+  var holding = copy all_seats
+  for fingers in outcome.turns {
+    wait(0.5s)
+    expect arrows(tab, "wish") == drawn(fingers)
+    wait(1.5s)
+    expect arrows(tab, "ring") == drawn(fingers.filter(finger => finger.is_in_ring))
+    wait(1s)
+    for finger in fingers {
+      if finger.is_in_ring { holding[finger.from] = finger.to }
+    }
+
+    for seat in all_seats {
+      expect is_holding(tab, name_of(seat), cards[holding[seat]].name)
+    }
+
+    expect tab.texts(css(".total strong")) == ["{before.score(0)}"]
+    wait(0.5s)
+  }
+
+  wait(1s)
+}
+
+fn drawn(fingers: [Finger]) -> List<Text> {
+  fingers.map(finger => "{name_of(finger.from)} → {name_of(finger.to)}")
+}
+
+fn expect_prize(tab: BrowserTab, before: Model, outcome: Outcome) {
+  prize = before.cards()[outcome.taken[0]]
+  points = before.worth(0, prize)
+  place = outcome.order.find(outcome.taken[0]) else panic("a ranking has every animal")
+  choice = ["first", "second", "third", "fourth", "fifth", "sixth"][place]
+  expect tab.texts(css(".prize .card-name")) == [prize.name]
+  expect tab.is_visible("Your {choice} choice, worth {points.with_noun("point", "points")}.")
+  expect tab.texts(css(".total strong")) == ["{before.score(0) + points}"]
+}
+
+fn expect_register(tab: BrowserTab, plain: Model) {
+  standings = all_seats.sorted_by(seat => -plain.score(seat))
+  expect tab.texts(css(".score")) == standings.map(seat => "{plain.score(seat)}")
+  expect tab.texts(css(".entrant")) == standings.map(
+    seat => "{1 + all_seats.count(other => plain.score(other) > plain.score(seat))}. {name_of(seat)}"
+  )
+  expect tab.texts(css(".fan .card-name")) == plain.homes[0].map(animal => animal.name)
+  for at, seat in standings {
+    (row, list) = (".register tbody tr:nth-of-type({at + 1})", plain.dealt.lists[seat])
+    expect labels(tab, "{row} .figurine", "").map(label => "{label.cut(' ').0}")
+      == plain.homes[seat].map(animal => animal.name)
+    expect labels(tab, "{row} .progress", "").map(label => label.cut_last(' ').1 else "").join(" ")
+      == "{list.first.label} {list.second.label} {list.third.label}"
+    expect tab.has_text(css(".curtain-call h2"), name_of(seat))
+      == (plain.score(seat) == plain.score(standings[0]))
+  }
+}
