@@ -18,7 +18,8 @@ view Page() {
       }
       match state.stage {
         :planning(show, wishes) => <Planning show={show} wishes={wishes}/>
-        :reviewing(round) => <Review key="{state.now.number}/{state.round_number}" round={round}/>
+        // Another tab may retry this deal, so a deal and a round number don't identify a swap.
+        :reviewing(round) => <Review key={state.now} round={round}/>
         :finished(ended) => <Results ended={ended}/>
       }
     </main>
