@@ -27,29 +27,54 @@ SPEC.md has the brief. These fill in what it leaves open.
 
 ## What's proved
 
-These hold for all rankings, and the claims are in site/src/rules.
+The claims are in site/src/rules, and hold for all rankings, deals and saves. Resolving a swap is also proved never to panic. The rest is about calls that return.
 
-- Everyone leaves a round with exactly one of that round's animals. None is shared or left behind.
+**A swap** (pointing.stet, swap.stet)
+
+- All six begin, and everyone in the circle points at their favorite of the animals still there.
+- Someone is in a ring just when following the fingers leads back to them. They leave with the animal that they pointed at, and just the others point again.
+- Within six turns everyone has left in a ring, with exactly one of that round's animals. None is shared or left behind.
 - Nobody leaves with an animal that they ranked below the one that they brought.
-- At each pointing, everyone points at their favorite of the animals still in the circle, and everyone in a ring gets the one that they pointed at.
-- The pointing ends within six turns, and no two apprentices are left ranking each other's animal above their own.
-- A rival ranks an animal that seems to add more points above one that seems to add fewer. An animal adds points exactly when it has a talent that the household lacks.
-- Grooming changes only the chosen animal, and no glamour reaches a household.
-- Playing a round never changes an earlier one, and there are at most five.
+- No two are left ranking each other's animal above their own, and no group could all have done better by trading among themselves.
 
-Two rules rest on what the code is given, and not on a claim. The function that resolves rings receives only the rankings, and the notebook receives only the rumors and the rounds that you've seen.
+**A game** (game.stet, session.stet)
+
+- Each round's swap is the one that the player's submitted ranking and the five rivals' own rankings resolve to, so nothing else sways it.
+- Each saved plan is played in its own round, on that round's cards, with its glamour and its ranking. With no ranking, it goes by points and ignores the glamour.
+- Grooming changes only the chosen animal, and no glamour reaches a household.
+- The bell plays the waiting plan once. That never changes an earlier round, and there are at most five.
+
+**Points** (needs.stet, rivals.stet)
+
+- Scores have the numbers given above, and one household is placed ahead of another just when it scores more.
+- An animal adds points exactly when it has a talent whose line isn't full, and it adds as many as it promised, glamours apart.
+- A rival ranks by the points that each animal seems to add to their own household, and breaks ties clockwise.
+
+**Secrets** (sight.stet, notebook.stet)
+
+- Two games that have looked alike so far give the same cards, starting order, notebook, hunches and odds, whatever the rivals' lists and the cards to come.
+- A swap records no more wishes of someone who has left, and the stage that shows every list comes only after the last review.
+- The notebook suspects just the lists that fit the rumor and the pointing. If the rumor is true, it never rules out the real one.
+
+The compiler keeps the views to that much: the whole game is private to state.stet, and package.stet stops a view from dealing it again from its number. The proof doesn't cover state.stet itself. It also leaves out one deliberate hint, "Without your glamour, you'd have had…", which comes from the rivals' real lists.
+
+## What's checked as it runs
+
+A save is refused, and a new game dealt, unless its deal number and seats are in range, it has at most five rounds, and each ranking has all six animals.
 
 ## What's only tested
 
-- That rings are found correctly, and that just those outside them point again. Generated rankings are compared with the textbook method.
-- The shuffle, the scoring's numbers, what counts as lacking, and how ties are broken.
-- That the notebook never rules out a rival's true list, and its percentages. The odds under the cards are estimates from 2,000 rehearsals, and can be a few points out.
-- The page: its arrows, cards, words and scores, dragging, saving, two tabs, and fitting a phone.
+- The deal: that it uses every card once, that its rumors are true, and that a number keeps its cards.
+- What you'd have won without your glamour, and that a save reads back as the same game. Generated games are compared with a plain model of the rules, in model.tests.
+- Grouping a pointing into the rings that the chronicle tells of, for all the ways that six can point.
+- That the notebook and the score leave out a round until it has been played back.
+- The notebook's percentages, the hunches and the odds. The odds are estimates from 2,000 rehearsals, and can be a few points out.
+- All that the page draws and does. deals.tests reads its cards, arrows and scores back against the model, through four whole games and from 24 saves, each on a different deal. Its words, dragging, two tabs and fitting a phone are tested mostly on deal 7.
 
-How the chimes sound isn't tested.
+How the chimes sound isn't tested, and nor is whether all deals are equally likely.
 
 ## The code
 
-site/src/rules has the game as plain functions, state.stet holds the one that's being played, views draws it, and art has the pictures.
+site/src/rules has the game as plain functions, state.stet holds the one that's being played, views draws what the player may see of it, and art has the pictures.
 
 The page uses Stet's look, sortable, data_table, dialog, tooltips and icons. The chronicle's pointings are toggle buttons and not widgets/tabs, since usually none of them is chosen.
