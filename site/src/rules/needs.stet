@@ -50,12 +50,7 @@ fn list_all_needs() -> List<Needs> {
   lists
 }
 
-pub proof fn no_list_is_missed(list: Needs) {
-  claim every_list.has(list)
-
-  prove Talent.all.has(list.first) and Talent.all.has(list.second) and Talent.all.has(list.third)
-  prove is_listed(every_list, list.first, list.second, list.third)
-}
+pub proof fn no_list_is_missed(list: Needs) { claim every_list.has(list) }
 
 pub fn total_stars(household: [Animal], talent: Talent) -> Int {
   claim result >= 0 and result == household.sum(animal => animal.stars(talent))

@@ -73,14 +73,6 @@ proof fn a_rival_points_by_their_list(dealt: Deal, earlier: [Round], round: Roun
   ranking = rank_by_need(rival, dealt.lists[rival], household(earlier, rival), round.show)
   prove every hands in round.swap.pointings {
     if hands.is_present[rival] { is_best_present(ranking, hands, hands.targets[rival]) }
-  } by {
-    cases rival
-  }
-
-  prove every hands in round.swap.pointings {
-    if hands.is_present[rival] { hands.targets[rival] == ranking.favorite(hands.is_present) }
-  } by {
-    only_the_favorite_is_best(ranking, hands, hands.targets[rival])
   }
 }
 
@@ -88,11 +80,6 @@ spec fn is_best_present(ranking: Ranking, hands: Pointing, animal: Seat) -> Bool
   hands.is_present[animal] and every other: Seat {
     not (hands.is_present[other] and ranking.prefers(other, animal))
   }
-}
-
-proof fn only_the_favorite_is_best(ranking: Ranking, hands: Pointing, animal: Seat) {
-  require is_best_present(ranking, hands, animal)
-  claim animal == ranking.favorite(hands.is_present)
 }
 
 fn explains(ranking: Ranking, seat: Seat, round: Round) -> Bool {

@@ -22,12 +22,10 @@ pub fn Pointing.is_in_ring(self, seat: Seat) -> Bool {
     six_steps_reach_all(self, seat, steps)
   }
 
+  // These show the prover that the six steps below are `follow`'s first six.
   prove @follow(seat, 1) == @targets[seat]
-  prove @follow(seat, 2) == @targets[@follow(seat, 1)]
-  prove @follow(seat, 3) == @targets[@follow(seat, 2)]
-  prove @follow(seat, 4) == @targets[@follow(seat, 3)]
-  prove @follow(seat, 5) == @targets[@follow(seat, 4)]
   prove @follow(seat, 6) == @targets[@follow(seat, 5)]
+
   first = @targets[seat]
   second = @targets[first]
   third = @targets[second]

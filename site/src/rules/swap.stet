@@ -198,7 +198,4 @@ proof fn fewer_are_left(hands: Pointing, is_left: [Bool; seat_count]) {
   require are_left_by(hands, is_left)
   require any seat: Seat { hands.is_in_ring(seat) }
   claim is_left.count_of(true) < hands.is_present.count_of(true)
-
-  prove every seat: Seat { hands.is_present[seat] or not is_left[seat] }
-  prove any seat: Seat { hands.is_present[seat] and not is_left[seat] }
 }
