@@ -83,6 +83,10 @@ spec fn is_best_present(ranking: Ranking, hands: Pointing, animal: Seat) -> Bool
 }
 
 fn explains(ranking: Ranking, seat: Seat, round: Round) -> Bool {
+  claim result == every hands in round.swap.pointings {
+    if hands.is_present[seat] { is_best_present(ranking, hands, hands.targets[seat]) }
+  }
+
   round.swap.pointings.all(
     hands => not hands.is_present[seat] or hands.targets[seat] == ranking.favorite(hands.is_present)
   )

@@ -14,6 +14,9 @@ pub data Sight { list: Needs, rumors: [Talent; seat_count], rounds: List<Round> 
 // A round is left out until its playback has ended.
 pub fn Sight.new(current: Game, is_playing_back: Bool) -> Sight {
   require not (is_playing_back and current.rounds.is_empty())
+  claim result.list == current.deal.lists[player] and result.rumors == current.deal.rumors
+  claim result.rounds.is_prefix_of(current.rounds)
+  claim current.rounds.size - result.rounds.size == (if is_playing_back { 1 } else { 0 })
 
   seen_count = current.rounds.size - (if is_playing_back { 1 } else { 0 })
   Sight {
@@ -26,6 +29,9 @@ pub fn Sight.new(current: Game, is_playing_back: Bool) -> Sight {
 pub fn Sight.housed(self) -> List<Animal> { household(@rounds, player) }
 
 pub fn Sight.notebook(self) -> List<Notes> {
+  claim result.size == rival_seats.size
+  claim every at, seat in rival_seats { result[at] == Notes(seat, @rumors[seat], @rounds) }
+
   rival_seats.map(seat => Notes(seat, @rumors[seat], @rounds))
 }
 
