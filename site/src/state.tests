@@ -1,5 +1,6 @@
 import test_tabs { css, open_tab, wait }
-import ./helpers { is_holding, open_deal, play_round }
+import ./helpers { is_holding, open_deal, open_muted, play_round }
+import ./rules/session { Plan }
 
 with test_tabs
 
@@ -25,6 +26,14 @@ test "a tab that has missed another's bell doesn't play a second round" {
   tab.click("Ring the bell")
   wait(30s)
   expect tab.count(css(".parchment .figurine")) == 1
+}
+
+test "a tab that's left on old scores doesn't erase the game that another has begun" {
+  tab = open_muted(Session { number: 7, played: List.filled(5, Plan {}) })
+  tab.store(:local, "session", `{"number":11,"played":[{},{},{}]}`, is_heard: false)
+  tab.click("Retry this deal")
+  tab.reload()
+  expect tab.texts(css(".rounds")) == ["Round 4 of 5"]
 }
 
 test "a damaged save gives a fresh game" {
