@@ -1,5 +1,7 @@
+import json
 import test_tabs { css, open_tab, wait }
 import ./helpers { is_holding, open_deal, open_muted, play_round }
+import ./rules/seats { all_seats }
 import ./rules/session { Plan }
 
 with test_tabs
@@ -34,6 +36,30 @@ test "a tab that's left on old scores doesn't erase the game that another has be
   tab.click("Retry this deal")
   tab.reload()
   expect tab.texts(css(".rounds")) == ["Round 4 of 5"]
+}
+
+test "no button on any screen changes a saved game that its tab hasn't shown" {
+  set_time_limit(2m)
+  shown = each(
+    Session { number: 7, played: [Plan {}], plan: Plan { ranking: Ranking { order: all_seats } } },
+    Session { number: 7, played: [Plan {}], is_reviewing: true },
+    Session { number: 7, played: List.filled(5, Plan {}) },
+  )
+  newer = json.encode(Session {
+    number: 11,
+    played: List.filled(3, Plan {}),
+    plan: Plan { ranking: Ranking { order: all_seats } },
+    is_reviewing: shown.is_reviewing,
+  })
+
+  tab = open_muted(shown)
+  for label in tab.texts(css("button")).filter(text => not text.is_empty()) {
+    tab.store(:local, "session", json.encode(shown))
+    tab.store(:local, "session", newer, is_heard: false)
+    tab.click(css("button", text: label))
+    if tab.count(css("dialog")) > 0 { tab.click(css("dialog .gilded")) }
+    expect (label, tab.stored(:local, "session")) == (label, some(newer))
+  }
 }
 
 test "a damaged save gives a fresh game" {
