@@ -24,6 +24,7 @@ SPEC.md has the brief. These fill in what it leaves open.
 - A rival ranks by the points that each animal seems to add to their own household. A tie goes to the nearest animal clockwise, with their own last.
 - Each rival lets slip one talent from their list. The rest of it, and their score, stay secret until the end.
 - The bell settles the round, so reloading doesn't take it back.
+- All tabs share one game. A press in a tab that has fallen behind only brings it up to date, even one that would start a new game.
 
 ## What's proved
 

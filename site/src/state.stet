@@ -93,5 +93,5 @@ pub fn move_on() { update(it => it.is_reviewing = false) }
 
 pub fn start(number: DealNumber) {
   stop_playback()
-  @saved.set(Session { number })
+  update(it => it = Session { number })
 }

@@ -74,6 +74,9 @@ test "the game goes on when it can't be saved" {
   tab.set_storage_full(true)
   for _ in 0..2 { play_round(tab) }
   expect tab.is_visible("Round 3 of 5")
+  tab.click("New game")
+  tab.click("Deal")
+  expect tab.is_visible("Round 1 of 5")
 }
 
 test "no run of random presses breaks the page" {
