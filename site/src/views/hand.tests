@@ -1,4 +1,4 @@
-import test_tabs { css, wait }
+import test_tabs { BrowserTab, css, wait }
 import ../helpers { open_deal, play_round }
 
 with test_tabs
@@ -38,4 +38,21 @@ test "the keys move a card, and sorting puts it back" {
   expect tab.texts(css(".worth"))[..2] == ["+3", "+7"]
   tab.click("Sort by points")
   expect tab.texts(css(".worth"))[..2] == ["+7", "+3"]
+}
+
+// Unlike `click`, this doesn't mind whether the bell is ready to be rung.
+fn press_bell(tab: BrowserTab) {
+  tab.point_at("Ring the bell", 20.0, 20.0)
+  tab.pointer_down()
+  wait(0.1s)
+  tab.pointer_up()
+}
+
+test "the bell doesn't give the player an animal that they've moved their own in front of" {
+  tab = open_deal(7)
+  tab.focus("Move Drizzle")
+  for key in ["space", "left", "left"] { tab.press(key) }
+  press_bell(tab)
+  tab.reload()
+  expect not tab.is_visible("Cinder is yours!")
 }
