@@ -1,5 +1,7 @@
+import json
 import test_tabs { BrowserTab, css, wait }
-import ../helpers { open_deal, play_round }
+import ../helpers { open_deal, open_muted, play_round }
+import ../rules/session { Session }
 
 with test_tabs
 
@@ -55,4 +57,39 @@ test "the bell doesn't give the player an animal that they've moved their own in
   press_bell(tab)
   tab.reload()
   expect not tab.is_visible("Cinder is yours!")
+}
+
+// A card that's being moved keeps its place in the document, so this goes by where each is drawn.
+fn left_to_right(tab: BrowserTab) -> List<Text> {
+  tab.texts(css(".hand .card-name"))
+    .sorted_by(name => tab.bounding_box(css(".hand .card-name", text: name)).x)
+}
+
+test "however a card is moved, the bell plays the order that's on the screen" {
+  set_time_limit(2m)
+  (is_by_keys, is_put_down, is_by_finger) =
+    (each(true, false), each(true, false), each(true, false))
+  tab = open_muted(Session { number: 58 })
+  handle = css(".hand li:nth-child(6) button")
+  if is_by_keys { tab.press_in(handle, "space") } else { tab.click(handle) }
+  for key in ["left", "left"] { tab.press(key) }
+  if is_put_down { tab.press("space") }
+
+  // The first press may only put the card back.
+  var shown = List<Text>()
+  for _ in 0..(if is_put_down { 1 } else { 2 }) {
+    if tab.count(css(".hand")) == 0 { break }
+    wait(1s)
+    shown = left_to_right(tab)
+    if is_by_finger {
+      tab.finger_down("Ring the bell", 20.0, 20.0)
+      tab.finger_up()
+    } else {
+      press_bell(tab)
+    }
+  }
+
+  saved = json.decode<Session>(tab.stored(:local, "session") else "")
+  expect saved.game().rounds.map(round => round.ranking.order.map(seat => round.show[seat].name))
+    == [shown]
 }
