@@ -3,7 +3,7 @@
 A card game in the browser. You and five rival apprentices each have a secret list of talents. In each of five rounds everyone is dealt a magical animal, and rings of compatible wishes all swap at once. The household that best fills its list wins.
 
 1. **Groom** one animal, yours or a rival's, so that it seems to have two more stars of a talent.
-2. **Rank** the six animals. Drag them, or use Space and the arrow keys on a card's number. They start in order of points.
+2. **Rank** the six animals. Drag them, or press Space on a card's number, then the arrow keys, then Space again. They start in order of points.
 3. **Ring the bell.** Everyone points at the owner of their favorite, closed rings trade and leave, and the rest point again.
 
 Your notebook works out what the rivals lack from where they've pointed, and shows how a glamour would change your odds. The game is saved in the browser, and a friend can play the same cards by entering its deal number under New game.

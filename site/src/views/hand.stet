@@ -1,5 +1,5 @@
 // The six cards, for the player to put in order.
-import extra/sortable { Sortable }
+import extra/sortable
 import ../art/card { Card }
 import ../cast { possessive }
 import ../rules/ranking { Ranking }
@@ -7,13 +7,12 @@ import ../rules/rivals { Show }
 import ../rules/seats { Seat, player }
 import ../state
 
-pub view Hand(show: Show, wishes: Ranking, chances: List<Int>) {
-  fn reorder(move: sortable.Move<Seat>) {
-    var order = copy wishes.order
-    move.apply(edit order, seat => seat)
-    state.rank(Ranking { order })
-  }
-
+pub view Hand(
+  show: Show,
+  wishes: Ranking,
+  chances: List<Int>,
+  sorting: sortable.board<Seat, Seat>,
+) {
   <section class="step">
     <header>
       <h2><b>"2"</b>"Rank"</h2>
@@ -26,15 +25,7 @@ pub view Hand(show: Show, wishes: Ranking, chances: List<Int>) {
         "Sort by points"
       </button>
     </header>
-    <Sortable
-      class="hand"
-      items={wishes.order}
-      id={seat => seat}
-      name={seat => show[seat].name}
-      label="Your ranking"
-      flow={:across}
-      on.move={reorder(value)}
-    >
+    <sortable.Column class="hand" board={sorting} index={0} label="Your ranking">
       view row(seat) {
         <div class="choice" class.unwanted={wishes.prefers(player, seat)}>
           <Card animal={show[seat]}/>
@@ -51,6 +42,6 @@ pub view Hand(show: Show, wishes: Ranking, chances: List<Int>) {
           </span>
         </div>
       }
-    </Sortable>
+    </sortable.Column>
   </section>
 }

@@ -42,21 +42,13 @@ test "the keys move a card, and sorting puts it back" {
   expect tab.texts(css(".worth"))[..2] == ["+7", "+3"]
 }
 
-// Unlike `click`, this doesn't mind whether the bell is ready to be rung.
-fn press_bell(tab: BrowserTab) {
-  tab.point_at("Ring the bell", 20.0, 20.0)
-  tab.pointer_down()
-  wait(0.1s)
-  tab.pointer_up()
-}
-
 test "the bell doesn't give the player an animal that they've moved their own in front of" {
   tab = open_deal(7)
   tab.focus("Move Drizzle")
   for key in ["space", "left", "left"] { tab.press(key) }
-  press_bell(tab)
+  tab.click("Ring the bell")
   tab.reload()
-  expect not tab.is_visible("Cinder is yours!")
+  expect tab.is_visible("Drizzle stays with you")
 }
 
 // A card that's being moved keeps its place in the document, so this goes by where each is drawn.
@@ -75,19 +67,9 @@ test "however a card is moved, the bell plays the order that's on the screen" {
   for key in ["left", "left"] { tab.press(key) }
   if is_put_down { tab.press("space") }
 
-  // The first press may only put the card back.
-  var shown = List<Text>()
-  for _ in 0..(if is_put_down { 1 } else { 2 }) {
-    if tab.count(css(".hand")) == 0 { break }
-    wait(1s)
-    shown = left_to_right(tab)
-    if is_by_finger {
-      tab.finger_down("Ring the bell", 20.0, 20.0)
-      tab.finger_up()
-    } else {
-      press_bell(tab)
-    }
-  }
+  wait(0.5s)
+  shown = left_to_right(tab)
+  if is_by_finger { tab.tap("Ring the bell") } else { tab.click("Ring the bell") }
 
   saved = json.decode<Session>(tab.stored(:local, "session") else "")
   expect saved.game().rounds.map(round => round.ranking.order.map(seat => round.show[seat].name))

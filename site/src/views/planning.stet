@@ -1,10 +1,11 @@
 // The part of a round before the bell.
 import icons { Icon }
+import extra/sortable
 import ../rules/forecast { odds, outlooks_from }
 import ../rules/game { groom }
 import ../rules/ranking { Ranking }
 import ../rules/rivals { Show }
-import ../rules/seats { all_seats, player }
+import ../rules/seats { Seat, all_seats, player }
 import ../state
 import ./arrow { Arrow }
 import ./brush { Brush, BrushMark }
@@ -15,6 +16,24 @@ import ./hunches { Hunches }
 pub view Planning(show: Show, wishes: Ranking) {
   live groomed = groom(show, state.now.plan.grooming())
   live outlooks = outlooks_from(state.all_notes, @groomed)
+  live sorting = sortable.board(
+    [wishes.order],
+    seat => seat,
+    seat => show[seat].name,
+    flow: :across,
+    on.move: reorder(value),
+  )
+
+  fn reorder(move: sortable.Move<Seat>) {
+    var order = copy wishes.order
+    move.apply(edit order, seat => seat)
+    state.rank(Ranking { order })
+  }
+
+  // A lifted card goes back when it loses the focus, which is before the bell hears its click.
+  fn put_card_down() {
+    if @sorting.planned is some(move) { reorder(move) }
+  }
 
   // On a phone, the bell is a long way below the circle.
   fn ring_bell() {
@@ -36,13 +55,13 @@ pub view Planning(show: Show, wishes: Ranking) {
   </Circle>
   <div class="desk planning">
     <Brush show={show}/>
-    <Hand show={show} wishes={wishes} chances={odds(@outlooks, wishes)}/>
+    <Hand show={show} wishes={wishes} chances={odds(@outlooks, wishes)} sorting={@sorting}/>
     <section class="step">
       <h2><b>"3"</b>"Swap"</h2>
       <p>
         "You get an animal when the pointing leads from its owner back to you. At worst, you keep {show[player].name}."
       </p>
-      <button class="gilded" on.click={ring_bell()}>
+      <button class="gilded" on.pointerdown={put_card_down()} on.click={ring_bell()}>
         <Icon name={icons.bell_ring}/>"Ring the bell"
       </button>
     </section>
