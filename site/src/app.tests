@@ -1,5 +1,6 @@
-import test_tabs { css, open_tab, wait }
-import ./helpers { is_holding, open_deal, play_round }
+import test_tabs { BrowserTab, css, open_tab, role, wait }
+import ./helpers { is_holding, open_deal, open_muted, play_round }
+import ./rules/session { Plan, Session }
 
 with test_tabs
 
@@ -35,4 +36,22 @@ test "every screen fits a phone, and the bell brings the circle into view" {
   }
 
   expect not tab.overflows_horizontally(css("html"))
+}
+
+// Presses Tab until the focus has been all round the page, and returns the tooltips that appeared.
+fn tips_by_keyboard(tab: BrowserTab) -> List<Text> {
+  var tips = List<Text>()
+  tab.press_in("How to play", "tab")
+  while not tab.is_focused("How to play") {
+    wait(0.4s)
+    tips.extend(tab.texts(role(:tooltip)))
+    tab.press("tab")
+  }
+
+  tips
+}
+
+test "the keyboard can find out what stars a rival's animal has" {
+  tab = open_muted(Session { number: 7, played: [Plan {}] })
+  expect tips_by_keyboard(tab).has("Drizzle the toad: 2 Storm, 1 Tide")
 }
