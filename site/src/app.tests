@@ -1,4 +1,5 @@
 import test_tabs { BrowserTab, css, open_tab, role, wait }
+import ./cast { Apprentice }
 import ./helpers { is_holding, open_deal, open_muted, play_round }
 import ./rules/session { Plan, Session }
 
@@ -54,4 +55,31 @@ fn tips_by_keyboard(tab: BrowserTab) -> List<Text> {
 test "the keyboard can find out what stars a rival's animal has" {
   tab = open_muted(Session { number: 7, played: [Plan {}] })
   expect tips_by_keyboard(tab).has("Drizzle the toad: 2 Storm, 1 Tide")
+}
+
+test "whatever a tooltip says can be reached by Tab, or is on a card in the circle or in the guide" {
+  set_time_limit(2m)
+  tab = open_muted(
+    each(
+      Session { number: 58, played: [Plan {}] },
+      Session { number: 58, played: [Plan { glamour: :fire }], is_reviewing: true },
+      Session { number: 58, played: List.filled(5, Plan {}) },
+    )
+  )
+  var told = tips_by_keyboard(tab)
+  for who in Apprentice.all {
+    card = css(".held[aria-label^={who.label}]")
+    if tab.count(card) > 0 {
+      told.push(tab.name_of(card).replace("{who.label}, with ", ""))
+    }
+  }
+
+  tab.press("enter")
+  for paragraph in tab.texts(css("dialog p")) {
+    for sentence in paragraph.split('.') { told.push(sentence.trim()) }
+  }
+
+  untold = "[data-tip]" + told.map(text => ":not([data-tip=\"{text}\"])").join("")
+  expect tab.count(css("[data-tip]")) > 0
+  expect tab.count(css(untold)) == 0
 }
