@@ -12,15 +12,16 @@ view Page() {
     <Masthead/>
     // The board takes the focus when the button that had it goes.
     <main class="board" tabindex="-1">
-      if state.stage is not :finished(_) {
-        <Parchment list={state.seen.list} housed={state.seen.housed()}/>
-        <Notebook/>
-      }
       match state.stage {
         :planning(show, wishes) => <Planning show={show} wishes={wishes}/>
         // Another tab may retry this deal, so a deal and a round number don't identify a swap.
         :reviewing(round) => <Review key={state.now} round={round}/>
         :finished(ended) => <Results ended={ended}/>
+      }
+      // These come last, so that Tab reaches the controls before the animals on the shelves.
+      if state.stage is not :finished(_) {
+        <Parchment list={state.seen.list} housed={state.seen.housed()}/>
+        <Notebook/>
       }
     </main>
     <tooltips.Tooltips/>

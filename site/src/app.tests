@@ -83,3 +83,10 @@ test "whatever a tooltip says can be reached by Tab, or is on a card in the circ
   expect tab.count(css("[data-tip]")) > 0
   expect tab.count(css(untold)) == 0
 }
+
+test "Tab goes straight to a new round's controls" {
+  tab = open_muted(Session { number: 7, played: [Plan {}], is_reviewing: true })
+  tab.press_in("Next round", "enter")
+  tab.press("tab")
+  expect tab.is_focused("Animal to groom")
+}

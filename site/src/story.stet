@@ -1,11 +1,17 @@
-// Puts a swap into words.
+// Puts the game into words.
 import ./cast { name_of }
 import ./rules/animals { Animal }
+import ./rules/needs { seal_points }
 import ./rules/pointing { Pointing }
 import ./rules/rivals { Show }
 import ./rules/seats { Seat, player }
 
 pub const ordinals: List<Text> = ["first", "second", "third", "fourth", "fifth", "sixth"]
+
+// Only a mouse can bring these tooltips up, so the guide says them too.
+pub const seal_tip: Text = "A full line of a list earns {seal_points} more points"
+pub const worth_tip = "A card's gold badge is the points that it would add to your score"
+pub const odds_tip = "A card's chance is your notebook's odds that you'll leave with it"
 
 // Gives "Bram", "Bram and Mei" or "Bram, Mei and Kofi".
 pub fn names(group: [Seat]) -> Text {

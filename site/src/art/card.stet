@@ -48,13 +48,14 @@ pub view Card(animal: Animal) {
 }
 
 // Just the animal, for a household's shelf.
-pub view Figurine(animal: Animal) {
+pub view Figurine(animal: Animal, ...svg) {
   <svg
     class="figurine"
     viewBox="0 0 100 100"
     role="img"
     aria-label={describe(animal)}
     data-tip={describe(animal)}
+    ...
   >
     <Creature animal={animal}/>
   </svg>

@@ -2,6 +2,7 @@
 import widgets/dialog
 import ../rules/animals { deck }
 import ../rules/seats { Seat }
+import ../story { odds_tip, seal_tip, worth_tip }
 import ./arrow { Arrow }
 import ./circle { Circle, HeldCard, Sitter }
 
@@ -27,6 +28,7 @@ pub view Guide(on.close) {
         <p>
           "Put the six animals in order. Your rivals rank by what their own households lack, and your notebook works out what that might be."
         </p>
+        <p>"{worth_tip}. {seal_tip}. {odds_tip}."</p>
         <h2><b>"3"</b>"Swap"</h2>
         <p>
           "Everyone points at the owner of their favorite. Any closed ring trades and leaves, and the rest point again. You never leave with an animal that you ranked below your own."

@@ -6,6 +6,7 @@ import ../rules/ranking { Ranking }
 import ../rules/rivals { Show }
 import ../rules/seats { Seat, player }
 import ../state
+import ../story { odds_tip, worth_tip }
 
 pub view Hand(
   show: Show,
@@ -29,15 +30,11 @@ pub view Hand(
       view row(seat) {
         <div class="choice" class.unwanted={wishes.prefers(player, seat)}>
           <Card animal={show[seat]}/>
-          <span class="worth" data-tip="The points that it would add to your score">
+          <span class="worth" data-tip={worth_tip}>
             "+{state.seen.list.gain(state.seen.housed(), show[seat])}"
           </span>
           <span class="owner" class.own={seat == player}>{possessive(seat)}</span>
-          <span
-            class="odds"
-            style.--filled="{chances[seat]}%"
-            data-tip="Your notebook's estimate that you'll leave with {show[seat].name}"
-          >
+          <span class="odds" style.--filled="{chances[seat]}%" data-tip={odds_tip}>
             "{chances[seat]}% chance"
           </span>
         </div>

@@ -4,6 +4,7 @@ import ../art/star { Star }
 import ../rules/animals { Animal }
 import ../rules/deal { round_count }
 import ../rules/needs { Line, Needs, seal_points, total_stars }
+import ../story { seal_tip }
 
 pub view Parchment(list: Needs, housed: List<Animal>) {
   <section class="parchment paper">
@@ -32,11 +33,7 @@ pub view Progress(list: Needs, line: Line, housed: List<Animal>) {
     for at in 0..line.stars {
       <Star talent={talent} finish={if at < stars { :solid } else { :missing }}/>
     }
-    <span
-      class="seal"
-      class.earned={stars == line.stars}
-      data-tip="A full line earns {seal_points} more points"
-    >
+    <span class="seal" class.earned={stars == line.stars} data-tip={seal_tip}>
       "+{seal_points}"
     </span>
   </span>
@@ -44,7 +41,7 @@ pub view Progress(list: Needs, line: Line, housed: List<Animal>) {
 
 pub view Shelf(housed: List<Animal>) {
   <span class="shelf">
-    for animal in housed { <Figurine animal={animal}/> }
+    for animal in housed { <Figurine animal={animal} tabindex="0"/> }
     for _ in housed.size..round_count { <span class="vacancy"></span> }
   </span>
 }
