@@ -24,3 +24,15 @@ test "the odds under the cards are within five points of the exact ones" {
   shown = tab.texts(css(".odds")).filter_map(text => text.cut('%').0.to_int())
   for place, chance in exact { expect (shown[place] - chance).abs() <= 5 }
 }
+
+test "an animal that the player goes on to win wasn't given no chance" {
+  tab = open_deal(13596)
+  play_round(tab)
+  chances = Map.of(
+    tab.texts(css(".hand .card-name")),
+    name => (name, tab.texts(css(".choice:has([aria-label^={name}]) .odds"))),
+  )
+  tab.click("Ring the bell")
+  tab.click("Skip to the end")
+  expect chances.get(tab.texts(css(".prize .card-name"))[0]) == ["1% chance"]
+}
