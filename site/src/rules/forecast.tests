@@ -1,4 +1,6 @@
+import random
 import ./seats { rival_seats }
+import ./swap { Rankings, resolve }
 
 fn wishing(first: [Seat]) -> Ranking {
   Ranking { order: first + all_seats.filter(seat => not first.has(seat)) }
@@ -27,4 +29,28 @@ test "an owner who may be tempted gives odds to match" {
   chances = odds(outlooks, wishing([3]))
   expect 20 <= chances[3] <= 30 and 70 <= chances[0] <= 80
   expect odds(outlooks, wishing([0, 3])) == [100, 0, 0, 0, 0, 0]
+}
+
+test "the odds are those of resolving every way that the rivals might rank" (seed: u32) {
+  var rng = random.new(seed)
+  mine = Ranking { order: rng.sample(all_seats, 6) }
+  outlooks = rival_seats.map(seat => Outlook {
+    seat,
+    rankings: List.filled_by(rng.between(1, 4), _ => Ranking { order: rng.sample(all_seats, 6) }),
+  })
+
+  var cases: List<Rankings> = [per_seat(_ => mine)]
+  for outlook in outlooks {
+    cases = cases.flat_map(
+      others => outlook.rankings.map(ranking => per_seat(seat => if seat == outlook.seat {
+        ranking
+      } else {
+        others[seat]
+      }))
+    )
+  }
+
+  prizes = cases.map(rankings => resolve(rankings).taken[player])
+  expect odds(outlooks, mine)
+    == all_seats.map(animal => percent(prizes.count(prize => prize == animal), prizes.size))
 }
