@@ -69,7 +69,7 @@ A save is refused, and a new game dealt, unless its deal number and seats are in
 - What you'd have won without your glamour, and that a save reads back as the same game. Generated games are compared with a plain model of the rules, in model.tests.
 - Grouping a pointing into the rings that the chronicle tells of, for all the ways that six can point.
 - That the notebook and the score leave out a round until it has been played back.
-- The notebook's percentages, the hunches and the odds. The odds are estimates from 2,000 rehearsals, and can be a few points out.
+- The notebook's percentages, the hunches and the odds. The odds count every combination of suspected lists, and are compared with resolving each one, for up to four rankings a rival. They're rounded, but 0% and 100% are kept for never and always.
 - All that the page draws and does. deals.tests reads its cards, arrows and scores back against the model, through four whole games and from 24 saves, each on a different deal. Its words, dragging, two tabs and fitting a phone are tested mostly on deal 7.
 
 How the chimes sound isn't tested, and nor is whether all deals are equally likely.

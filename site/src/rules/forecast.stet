@@ -1,13 +1,8 @@
 // Guesses how a round will go, from the notebook alone.
-import random
 import ./notebook { Notes, percent }
 import ./ranking { Ranking }
 import ./rivals { Show, rank_by_need }
 import ./seats { Seat, all_seats, per_seat, player, seat_count }
-import ./swap { Rankings, resolve }
-
-// With this many, an estimate is seldom off by more than two or three points.
-const rehearsal_count = 2000
 
 // A rival's rankings of this round's animals, with one for each list that they're suspected of.
 pub data Outlook { key seat: Seat, rankings: List<Ranking> }
@@ -32,18 +27,47 @@ pub fn outlooks_from(all_notes: [Notes], show: Show) -> List<Outlook> {
 
 pub fn hunches_from(outlooks: [Outlook]) -> List<Hunch> { outlooks.map(outlook => outlook.hunch()) }
 
-// Estimates the player's chance of leaving with each animal, by rehearsing the round against
-// suspected lists. The seed is fixed, so that the odds only move when the plan does.
+// Returns the player's chance of leaving with each animal, over all the ways that the rivals might
+// rank. A sample could miss a rare one, and call it impossible.
 pub fn odds(outlooks: [Outlook], ranking: Ranking) -> List<Int> {
-  var rng = random.new(0), wins = [0; seat_count]
-  var rankings: Rankings = per_seat(_ => ranking)
-  for _ in 0..rehearsal_count {
-    for outlook in outlooks {
-      rankings[outlook.seat] = outlook.rankings[rng.below(outlook.rankings.size)]
-    }
+  var possible = per_seat(_ => List.filled(1, ranking)), wins = [0; seat_count]
+  for outlook in outlooks { possible[outlook.seat] = outlook.rankings }
+  count_wins(edit possible, [true; seat_count], [player], edit wins)
+  wins.map(count => percent(count, wins.sum()))
+}
 
-    wins[resolve(rankings).taken[player]] += 1
+// There can be 60^5 ways, which is too many to resolve one by one. But rings may leave in any order
+// without changing who gets what, so this follows just the trail of fingers from the player. At its
+// end, the rankings that point the same way are counted together. `possible` ends up as it began.
+fn count_wins(
+  edit possible: [List<Ranking>; seat_count],
+  is_present: [Bool; seat_count],
+  trail: [Seat],
+  edit wins: [Int; seat_count],
+) {
+  seat = trail[trail.size - 1]
+  rankings = replace(edit possible[seat], [])
+  var by_target = per_seat(_ => List<Ranking>())
+  for ranking in rankings { by_target[ranking.favorite(is_present)].push(ranking) }
+
+  for target in all_seats {
+    if by_target[target].is_empty() { continue }
+    possible[seat] = replace(edit by_target[target], [])
+    match trail.find(target) {
+      none => count_wins(edit possible, is_present, trail + [target], edit wins)
+      // The ring has the player in it.
+      some(0) => {
+        var ways = 1
+        for remaining in possible { ways *= remaining.size }
+        wins[if seat == player { player } else { trail[1] }] += ways
+      }
+      // A ring of rivals leaves, and whoever pointed into it points again.
+      some(start) => {
+        is_left = per_seat(other => is_present[other] and not trail[start..].has(other))
+        count_wins(edit possible, is_left, trail[..start], edit wins)
+      }
+    }
   }
 
-  wins.map(count => percent(count, rehearsal_count))
+  possible[seat] = rankings
 }

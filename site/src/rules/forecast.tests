@@ -26,8 +26,7 @@ test "there's no hope of an animal whose owner is sure to keep it" {
 test "an owner who may be tempted gives odds to match" {
   var outlooks = contented_rivals()
   outlooks[2].rankings = [wishing([0]), wishing([3]), wishing([3]), wishing([3])]
-  chances = odds(outlooks, wishing([3]))
-  expect 20 <= chances[3] <= 30 and 70 <= chances[0] <= 80
+  expect odds(outlooks, wishing([3])) == [75, 0, 0, 25, 0, 0]
   expect odds(outlooks, wishing([0, 3])) == [100, 0, 0, 0, 0, 0]
 }
 

@@ -16,13 +16,13 @@ test "the hunches follow the glamour" {
   expect tab.texts(css(".likelihood")) == ["43%", "65%", "65%", "43%", "65%"]
 }
 
-test "the odds under the cards are within five points of the exact ones" {
+test "the odds under the cards are exact" {
   (is_groomed, exact) = each((false, [45, 16, 0, 7, 0, 32]), (true, [48, 52, 0, 0, 0, 0]))
   tab = open_deal(7)
   play_round(tab)
   if is_groomed { tab.click("Fire") }
   shown = tab.texts(css(".odds")).filter_map(text => text.cut('%').0.to_int())
-  for place, chance in exact { expect (shown[place] - chance).abs() <= 5 }
+  expect shown == exact
 }
 
 test "an animal that the player goes on to win wasn't given no chance" {
