@@ -1,5 +1,8 @@
 import test_tabs { css, wait }
-import ../helpers { arrows, is_holding, open_deal, play_round }
+import ../helpers { arrows, is_holding, open_deal, open_muted, play_round }
+import ../rules/model { Model }
+import ../rules/session { Plan, Session }
+import ../rules/sight { Sight }
 
 with test_tabs
 
@@ -48,6 +51,22 @@ test "the outcome says whether the glamour mattered" {
     expect tab.texts(css(".verdict")) == [verdict]
     tab.click("Next round")
   }
+}
+
+test "the outcome doesn't give away a list that the pointing has left in doubt" {
+  now = Session { number: 64, played: [Plan { glamour: :storm }], is_reviewing: true }
+  real = now.game()
+
+  // Of Isolde's suspected lists, only her real one leads to this prize when nothing is groomed.
+  prizes = Sight(real, false).notebook()[1].suspects.map(list => {
+    var plain = Model(real.deal)
+    plain.dealt.lists[2] = list
+    _ = plain.play(Plan {})
+    (plain.homes[0][0].name, list == real.deal.lists[2])
+  })
+
+  expect prizes == [("Rumble", false), ("Rumble", false), ("Rumble", false), ("Pepper", true)]
+  expect not open_muted(now).has_text(css(".verdict"), "Pepper")
 }
 
 // A tab that was asleep hears only the last of another's saves.
