@@ -8,7 +8,7 @@ import ./rules/playback { Beat, Frame, frames }
 import ./rules/ranking { Ranking }
 import ./rules/seats { Seat }
 import ./rules/session { Session }
-import ./rules/sight { Sight, Stage }
+import ./rules/sight { sight_of, stage_of }
 
 var first_deal = random_deal()
 
@@ -17,11 +17,7 @@ live saved =
 
 pub var is_first_visit = @saved.found is none
 pub live now = @saved.value
-
-// This has the rivals' lists and the cards to come, so views get only `stage` and `seen`.
-live current = @now.game()
-
-pub live stage = Stage(@now, @current)
+pub live stage = stage_of(@now)
 
 pub live round_number = @now.played.size + (if @now.is_planning() { 1 } else { 0 })
 
@@ -29,7 +25,7 @@ pub live round_number = @now.played.size + (if @now.is_planning() { 1 } else { 0
 pub var frame: Frame? = none
 pub live is_playing_back = @frame is not none
 
-pub live seen = Sight(@current, @is_playing_back and @now.is_reviewing)
+pub live seen = sight_of(@now, @is_playing_back)
 pub live all_notes = @seen.notebook()
 
 // This is worked out from the rivals' true lists, so it's only told of the round that was played.

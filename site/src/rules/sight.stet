@@ -1,4 +1,4 @@
-// What the player may know of a game. The views are given this, and not the game itself.
+// What the player may know of a game. The page is given this, and not the game itself.
 import ./animals { Animal, Talent }
 import ./forecast { hunches_from, odds, outlooks_from }
 import ./game { Game, Round, groom, household }
@@ -49,6 +49,12 @@ pub fn Stage.new(now: Session, current: Game) -> Stage {
   } else {
     :finished(current)
   }
+}
+
+pub fn stage_of(now: Session) -> Stage { Stage(now, now.game()) }
+
+pub fn sight_of(now: Session, is_playing_back: Bool) -> Sight {
+  Sight(now.game(), is_playing_back and now.is_reviewing)
 }
 
 // The rivals' lists may differ, and so may any cards that haven't been shown.
