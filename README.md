@@ -22,7 +22,8 @@ SPEC.md has the brief. These fill in what it leaves open.
 - A list asks for 5, 4 and 3 stars of three talents, at 3, 2 and 1 points a star. A full line earns 3 more, and spare stars earn nothing. Equal scores share a place.
 - Only you groom. A glamour always fools the rivals, and wears off before anything is scored.
 - A rival ranks by the points that each animal seems to add to their own household. A tie goes to the nearest animal clockwise, with their own last.
-- Each rival lets slip one talent from their list. The rest of it, and their score, stay secret until the end.
+- Each rival lets slip one talent from their list. The rest of it, and their score, stay secret until the end, but for what their pointing gives away.
+- After a round with a glamour, the notebook says what you'd have won without it. If it can't be sure, it gives your chance of the same animal.
 - The bell settles the round, so reloading doesn't take it back.
 - All tabs share one game. A press in a tab that has fallen behind only brings it up to date, even one that would start a new game.
 
@@ -53,11 +54,11 @@ The claims are in site/src/rules, and hold for all rankings, deals and saves. Re
 
 **Secrets** (sight.stet, notebook.stet)
 
-- Two games that have looked alike so far give the same cards, starting order, notebook, hunches and odds, whatever the rivals' lists and the cards to come.
+- Two games that have looked alike so far give the same cards, starting order, notebook, hunches and odds, with the glamour or without, whatever the rivals' lists and the cards to come.
 - A swap records no more wishes of someone who has left, and the stage that shows every list comes only after the last review.
 - The notebook suspects just the lists that fit the rumor and the pointing. If the rumor is true, it never rules out the real one.
 
-The compiler keeps the views to that much: the whole game is private to state.stet, and package.stet stops a view from dealing it again from its number. The proof doesn't cover state.stet itself. It also leaves out one deliberate hint, "Without your glamour, you'd have had…", which comes from the rivals' real lists.
+The compiler keeps the page to that much: package.stet lets only sight.stet turn a save into a game, and only state.stet ask it to. No proof covers state.stet, so it's only tested that it asks about the real save.
 
 ## What's checked as it runs
 
@@ -66,7 +67,7 @@ A save is refused, and a new game dealt, unless its deal number and seats are in
 ## What's only tested
 
 - The deal: that it uses every card once, that its rumors are true, and that a number keeps its cards.
-- What you'd have won without your glamour, and that a save reads back as the same game. Generated games are compared with a plain model of the rules, in model.tests.
+- That the odds without your glamour are right, and that a save reads back as the same game. Generated games are compared with a plain model of the rules, in model.tests.
 - Grouping a pointing into the rings that the chronicle tells of, for all the ways that six can point.
 - That the notebook and the score leave out a round until it has been played back.
 - The notebook's percentages, the hunches and the odds. The odds count every combination of suspected lists, and are compared with resolving each one, for up to four rankings a rival. They're rounded, but 0% and 100% are kept for never and always.
@@ -76,6 +77,6 @@ How the chimes sound isn't tested, and nor is whether all deals are equally like
 
 ## The code
 
-site/src/rules has the game as plain functions, state.stet holds the one that's being played, views draws what the player may see of it, and art has the pictures.
+site/src/rules has the game as plain functions, state.stet holds the save of the one that's being played, views draws what the player may see of it, and art has the pictures.
 
 The page uses Stet's look, sortable, data_table, dialog, tooltips and icons. The chronicle's pointings are toggle buttons and not widgets/tabs, since usually none of them is chosen.

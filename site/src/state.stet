@@ -1,7 +1,7 @@
 // The game in progress. It lives in the browser's storage, so it's the same in every tab.
 import storage
 import ./chimes
-import ./rules/animals { Animal, Talent }
+import ./rules/animals { Talent }
 import ./rules/deal { DealNumber, deal_count }
 import ./rules/notebook { Notes }
 import ./rules/playback { Beat, Frame, frames }
@@ -27,9 +27,6 @@ pub live is_playing_back = @frame is not none
 
 pub live seen = sight_of(@now, @is_playing_back)
 pub live all_notes = @seen.notebook()
-
-// This is worked out from the rivals' true lists, so it's only told of the round that was played.
-pub fn prize_without_glamour() -> Animal? { @now.prize_without_glamour() }
 
 pub fn notes_on(rival: Seat) -> Notes {
   @all_notes.first_where(notes => notes.seat == rival) else panic("the player isn't a rival")

@@ -1,6 +1,5 @@
 // Puts the game into words.
 import ./cast { name_of }
-import ./rules/animals { Animal }
 import ./rules/needs { seal_points }
 import ./rules/pointing { Pointing }
 import ./rules/rivals { Show }
@@ -47,11 +46,13 @@ pub fn tell_wait(hands: Pointing, show: Show) -> Text? {
   }
 }
 
-pub fn tell_glamour(prize: Animal, otherwise: Animal) -> Text {
-  if prize == otherwise {
-    "You'd have had the same without your glamour."
-  } else {
-    "Without your glamour, you'd have had {otherwise.name}."
+// The chances are those that each animal would have had without the glamour.
+pub fn tell_glamour(prize: Seat, chances: [Int], show: Show) -> Text {
+  match chances.find(100) {
+    some(sure) if sure == prize => "You'd have had the same without your glamour."
+    some(sure) => "Without your glamour, you'd have had {show[sure].name}."
+    none =>
+      "Without your glamour, your chance of {show[prize].name} would have been {chances[prize]}%."
   }
 }
 

@@ -1,7 +1,7 @@
 // All that the page saves: the deal's number, and the player's choices. The rest of a game is
 // worked out again from these, so a save can't hold a swap that the rules wouldn't make.
 import json { Json }
-import ./animals { Animal, Talent }
+import ./animals { Talent }
 import ./deal { Deal, DealNumber, round_count }
 import ./game { Game, Grooming, Round, groom, household }
 import ./ranking { Ranking }
@@ -81,15 +81,6 @@ pub proof fn history_stands(before: Session, after: Session, count: Size) {
   claim before.game().rounds[..count] == after.game().rounds[..count]
 
   if count > 0 { history_stands(before, after, count - 1) }
-}
-
-// Returns what the player would have won in the last round without grooming, if they did groom.
-pub fn Session.prize_without_glamour(self) -> Animal? {
-  var plans = copy @played
-  last = try plans.pop()
-  if last.glamour is none { return none }
-  plans.push(Plan { ..last, glamour: none })
-  Session { number: @number, played: plans }.game().rounds.last()?.animal_for(player)
 }
 
 pub fn Session.is_planning(self) -> Bool { not @is_reviewing and @played.size < round_count }

@@ -9,8 +9,6 @@ test "any game agrees with the plain model, and is the same after it's saved" (
   var now = Session { number }, plain = Model(Deal(number)), rng = random.new(seed)
   for at in 0..5 {
     plan = random_plan(edit rng)
-    var ungroomed = copy plain
-    _ = ungroomed.play(Plan { ranking: plan.ranking })
     outcome = plain.play(plan)
 
     now.plan = plan
@@ -18,7 +16,6 @@ test "any game agrees with the plain model, and is the same after it's saved" (
     now = json.decode<Session>(json.encode(now))
     current = now.game()
     expect current.rounds[at].ranking.order == outcome.order
-    expect now.prize_without_glamour() == plan.glamour.map(_ => ungroomed.homes[player][at])
     for seat in all_seats {
       expect household(current.rounds, seat) == plain.homes[seat]
       expect current.score(seat) == plain.score(seat)

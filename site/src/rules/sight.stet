@@ -6,7 +6,7 @@ import ./needs { Needs }
 import ./notebook { Notes }
 import ./ranking { Ranking }
 import ./rivals { Show }
-import ./seats { player, rival_seats, seat_count }
+import ./seats { per_seat, player, rival_seats, seat_count }
 import ./session { Session }
 
 pub data Sight { list: Needs, rumors: [Talent; seat_count], rounds: List<Round> }
@@ -33,6 +33,17 @@ pub fn Sight.notebook(self) -> List<Notes> {
   claim every at, seat in rival_seats { result[at] == Notes(seat, @rumors[seat], @rounds) }
 
   rival_seats.map(seat => Notes(seat, @rumors[seat], @rounds))
+}
+
+// If the last round had a glamour, returns the player's odds of each animal had there been none, by
+// what the notebook knows now.
+pub fn Sight.odds_without_glamour(self) -> List<Int>? {
+  last = try @rounds.last()
+  if last.show.all(animal => animal.glamour is none) { return none }
+
+  earlier = @rounds[..@rounds.size - 1]
+  all_notes = @notebook().map(notes => Notes { ..notes, animals: household(earlier, notes.seat) })
+  odds(outlooks_from(all_notes, per_seat(seat => last.show[seat].without_glamour())), last.ranking)
 }
 
 // Only the end has the whole game, with every list.
@@ -74,6 +85,7 @@ pub proof fn secrets_are_kept(now: Session, a: Game, b: Game, is_playing_back: B
   claim Stage(now, a) is :finished(_) or Stage(now, a) == Stage(now, b)
   claim Sight(a, is_playing_back) == Sight(b, is_playing_back)
   claim Sight(a, is_playing_back).notebook() == Sight(b, is_playing_back).notebook()
+  claim Sight(a, false).odds_without_glamour() == Sight(b, false).odds_without_glamour()
   claim if Stage(now, a) is :planning(show_a, wishes_a)
       and Stage(now, b) is :planning(show_b, wishes_b) {
     from_a = outlooks_from(Sight(a, false).notebook(), groom(show_a, now.plan.grooming()))

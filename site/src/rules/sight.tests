@@ -2,6 +2,7 @@ import random
 import ./deal { Deal, DealNumber }
 import ./model { Model, Outcome, random_plan }
 import ./needs { every_list }
+import ./notebook { percent }
 import ./session { Plan }
 
 type RoundsPlayed = Int where 0 <= it <= 5
@@ -52,4 +53,41 @@ test "while a round is played back, the player knows what they did before the be
     expect Sight(now.game(), true) == before and Sight(now.game(), false) != before
     now.is_reviewing = false
   }
+}
+
+test "the odds without a glamour allow for what would really have happened" (number: DealNumber) {
+  var now = Session { number }, plain = Model(Deal(number)), rng = random.new(-number)
+  for _ in 0..5 {
+    plan = random_plan(edit rng)
+    var ungroomed = copy plain
+    prize = ungroomed.play(Plan { ranking: plan.ranking }).taken[0]
+    _ = plain.play(plan)
+    now = Session { number, played: now.played + [plan] }
+    expect sight_of(now, false).odds_without_glamour().map(chances => chances[prize] > 0)
+      == plan.glamour.map(_ => true)
+  }
+}
+
+test "the odds without a glamour are those of replaying the round with every suspected list" {
+  number: DealNumber = each(1..=20)
+  var rng = random.new(-number), before = Model(Deal(number))
+  plans = List.filled_by(3, _ => Plan { ..random_plan(edit rng), glamour: :fire })
+  for plan in plans[..2] { _ = before.play(plan) }
+  seen = sight_of(Session { number, played: plans }, false)
+
+  var twins: List<Model> = [before]
+  for notes in seen.notebook() {
+    twins = twins.flat_map(other => notes.suspects.map(list => {
+      var twin = copy other
+      twin.dealt.lists[notes.seat] = list
+      twin
+    }))
+  }
+
+  var wins = [0; 6]
+  for edit twin in twins {
+    wins[twin.play(Plan { ranking: plans[2].ranking }).taken[0]] += 1
+  }
+
+  expect seen.odds_without_glamour() == wins.map(count => percent(count, twins.size))
 }

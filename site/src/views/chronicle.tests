@@ -39,17 +39,20 @@ test "the story says what went wrong, and a pointing can be seen again" {
   expect is_holding(tab, "Isolde", "Flint")
 }
 
-test "the outcome says whether the glamour mattered" {
+test "the outcome says whether the glamour mattered, as far as the notebook can tell" {
   tab = open_deal(7)
   for verdict in [
-    "You'd have had the same without your glamour.",
+    "Without your glamour, your chance of Cinder would have been 55%.",
     "Without your glamour, you'd have had Neap.",
+    "Without your glamour, your chance of Kettle would have been 50%.",
+    "Without your glamour, your chance of Nettle would have been 25%.",
+    "You'd have had the same without your glamour.",
   ] {
     tab.click("Fire")
     tab.click("Ring the bell")
     tab.click("Skip to the end")
     expect tab.texts(css(".verdict")) == [verdict]
-    tab.click("Next round")
+    tab.click(css(".outcome .gilded"))
   }
 }
 

@@ -81,8 +81,8 @@ view Prize(round: Round) {
       <p>
         "Your {ordinals[round.ranking.place(round.swap.taken[player])]} choice, worth {points.with_noun("point", "points")}."
       </p>
-      if state.prize_without_glamour() is some(otherwise) {
-        <p class="verdict">{tell_glamour(prize, otherwise)}</p>
+      if state.seen.odds_without_glamour() is some(chances) {
+        <p class="verdict">{tell_glamour(round.swap.taken[player], chances, round.show)}</p>
       }
     </div>
   </div>
