@@ -24,7 +24,7 @@ SPEC.md has the brief. These fill in what it leaves open.
 - A rival ranks by the points that each animal seems to add to their own household. A tie goes to the nearest animal clockwise, with their own last.
 - Each rival lets slip one talent from their list. The rest of it, and their score, stay secret until the end, but for what their pointing gives away.
 - After a round with a glamour, the notebook says what you'd have won without it. If it can't be sure, it gives your chance of the same animal.
-- The bell settles the round, so reloading doesn't take it back.
+- The bell settles the round, so reloading doesn't take it back. If it's clicked while a card is lifted, the card counts where it shows.
 - All tabs share one game. A press in a tab that has fallen behind only brings it up to date, even one that would start a new game.
 
 ## What's proved
@@ -39,12 +39,13 @@ The claims are in site/src/rules, and hold for all rankings, deals and saves. Re
 - Nobody leaves with an animal that they ranked below the one that they brought.
 - No two are left ranking each other's animal above their own, and no group could all have done better by trading among themselves.
 
-**A game** (game.stet, session.stet)
+**A game** (game.stet, session.stet, sight.stet)
 
 - Each round's swap is the one that the player's submitted ranking and the five rivals' own rankings resolve to, so nothing else sways it.
 - Each saved plan is played in its own round, on that round's cards, with its glamour and its ranking. With no ranking, it goes by points and ignores the glamour.
-- Grooming changes only the chosen animal, and no glamour reaches a household.
+- Grooming changes only the chosen animal's glamour, and each household gets the card as it was dealt.
 - The bell plays the waiting plan once. That never changes an earlier round, and there are at most five.
+- Every bell leads to a review of the very cards and ranking that the planning screen was given. Drawing them is only tested.
 
 **Points** (needs.stet, rivals.stet)
 
@@ -52,11 +53,11 @@ The claims are in site/src/rules, and hold for all rankings, deals and saves. Re
 - An animal adds points exactly when it has a talent whose line isn't full, and it adds as many as it promised, glamours apart.
 - A rival ranks by the points that each animal seems to add to their own household, and breaks ties clockwise.
 
-**Secrets** (sight.stet, notebook.stet)
+**Secrets** (sight.stet, notebook.stet, deal.stet)
 
 - Two games that have looked alike so far give the same cards, starting order, notebook, hunches and odds, with the glamour or without, whatever the rivals' lists and the cards to come.
 - A swap records no more wishes of someone who has left, and the stage that shows every list comes only after the last review.
-- The notebook suspects just the lists that fit the rumor and the pointing. If the rumor is true, it never rules out the real one.
+- The notebook suspects just the lists that fit the rumor and the pointing. Every rumor is true, so it never rules out the real one.
 
 The compiler keeps the page to that much: package.stet lets only sight.stet turn a save into a game, and only state.stet ask it to. No proof covers state.stet, so it's only tested that it asks about the real save.
 
@@ -66,12 +67,13 @@ A save is refused, and a new game dealt, unless its deal number and seats are in
 
 ## What's only tested
 
-- The deal: that it uses every card once, that its rumors are true, and that a number keeps its cards.
+- The deal: that it uses every card once, and that a number keeps its cards.
 - That the odds without your glamour are right, and that a save reads back as the same game. Generated games are compared with a plain model of the rules, in model.tests.
 - Grouping a pointing into the rings that the chronicle tells of, for all the ways that six can point.
 - That the notebook and the score leave out a round until it has been played back.
 - The notebook's percentages, the hunches and the odds. The odds count every combination of suspected lists, and are compared with resolving each one, for up to four rankings a rival. They're rounded, but 0% and 100% are kept for never and always.
 - All that the page draws and does. deals.tests reads its cards, arrows and scores back against the model, through four whole games and from 24 saves, each on a different deal. Its words, dragging, two tabs and fitting a phone are tested mostly on deal 7.
+- That whatever a tooltip says can be found out with the keyboard too.
 
 How the chimes sound isn't tested, and nor is whether all deals are equally likely.
 

@@ -37,6 +37,7 @@ pub fn Animal.stars(self, talent: Talent) -> Int {
 }
 
 pub fn Animal.groomed(self, glamour: Talent) -> Animal {
+  claim Animal { ..result, glamour: @glamour } == self
   claim every talent: Talent {
     if @glamour is none {
       result.stars(talent) == @stars(talent) + (if talent == glamour { 2 } else { 0 })

@@ -18,6 +18,9 @@ pub data Deal {
 } where shows.size == round_count
 
 pub fn Deal.new(number: DealNumber) -> Deal {
+  // Every rumor is true.
+  claim every seat, list in result.lists { list.lacks([], result.rumors[seat]) }
+
   var rng = random.new(number)
   cards = rng.sample(deck, deck.size)
   lists: [Needs; seat_count] = per_seat(_ => every_list[rng.below(every_list.size)])

@@ -1,7 +1,7 @@
 // All that the page saves: the deal's number, and the player's choices. The rest of a game is
 // worked out again from these, so a save can't hold a swap that the rules wouldn't make.
 import json { Json }
-import ./animals { Talent }
+import ./animals { Animal, Talent }
 import ./deal { Deal, DealNumber, round_count }
 import ./game { Game, Grooming, Round, groom, household }
 import ./ranking { Ranking }
@@ -81,6 +81,15 @@ pub proof fn history_stands(before: Session, after: Session, count: Size) {
   claim before.game().rounds[..count] == after.game().rounds[..count]
 
   if count > 0 { history_stands(before, after, count - 1) }
+}
+
+// Whatever was groomed, each household gets the very card that was dealt.
+pub proof fn animals_go_home_as_dealt(now: Session, at: Size, seat: Seat) {
+  require at < now.played.size
+
+  spec owner = now.game().rounds[at].swap.taken[seat]
+  claim household(now.game().rounds, seat)[at]
+    == Animal { ..Deal(now.number).shows[at][owner], glamour: none }
 }
 
 pub fn Session.is_planning(self) -> Bool { not @is_reviewing and @played.size < round_count }

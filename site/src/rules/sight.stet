@@ -7,7 +7,7 @@ import ./notebook { Notes }
 import ./ranking { Ranking }
 import ./rivals { Show }
 import ./seats { per_seat, player, rival_seats, seat_count }
-import ./session { Session }
+import ./session { Session, history_stands }
 
 pub data Sight { list: Needs, rumors: [Talent; seat_count], rounds: List<Round> }
 
@@ -66,6 +66,25 @@ pub fn stage_of(now: Session) -> Stage { Stage(now, now.game()) }
 
 pub fn sight_of(now: Session, is_playing_back: Bool) -> Sight {
   Sight(now.game(), is_playing_back and now.is_reviewing)
+}
+
+// Every bell leads to a review of the cards and the ranking that were on show.
+pub proof fn the_bell_plays_what_was_shown(now: Session) {
+  claim (stage_of(now) is :planning(_, _)) == (now.played.size < 5 and not now.is_reviewing)
+  claim if stage_of(now) is :planning(show, wishes) {
+    stage_of(after_bell(now)) is :reviewing(round)
+      and round.show == groom(show, now.plan.grooming())
+      and round.ranking == wishes
+      and not wishes.prefers(player, round.swap.taken[player])
+  }
+
+  history_stands(now, after_bell(now), now.played.size)
+}
+
+spec fn after_bell(now: Session) -> Session {
+  var next = now
+  next.ring_bell()
+  next
 }
 
 // The rivals' lists may differ, and so may any cards that haven't been shown.
