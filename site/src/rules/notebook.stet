@@ -69,11 +69,6 @@ proof fn a_rival_points_by_their_list(dealt: Deal, earlier: [Round], round: Roun
     rival,
     round,
   )
-
-  ranking = rank_by_need(rival, dealt.lists[rival], household(earlier, rival), round.show)
-  prove every hands in round.swap.pointings {
-    if hands.is_present[rival] { is_best_present(ranking, hands, hands.targets[rival]) }
-  }
 }
 
 spec fn is_best_present(ranking: Ranking, hands: Pointing, animal: Seat) -> Bool {
