@@ -14,6 +14,11 @@ It's written in Stet, whose pages are experimental. It has only been tried in Ch
     stet prove          # proves the claims
     stet test           # runs the tests, some of them in Chromium
 
+## Open questions
+
+- SPEC.md says that you may groom one animal. Here that can be a rival's, and then it fools its owner too. Should it be only your own?
+- A save that can't be read gives a new deal without a word, and another at each reload until the first move. Should the page say so?
+
 ## The rules
 
 SPEC.md has the brief. These fill in what it leaves open.
