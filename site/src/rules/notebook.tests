@@ -2,7 +2,9 @@ import random
 import ./deal { Deal, DealNumber }
 import ./game { Game, Grooming }
 import ./helpers { named }
+import ./model { Model }
 import ./seats { all_seats, rival_seats }
+import ./session { Plan, Session }
 
 expect [percent(0, 7), percent(1, 400), percent(2, 3), percent(399, 400), percent(7, 7)]
   == [0, 1, 67, 99, 100]
@@ -19,16 +21,37 @@ test "a talent isn't lacking under the lists that it has sealed" {
   expect notes.chance_of_lacking(:fire) == 33
 }
 
+// In the plain model, every list that fits the rumor would have pointed the same way.
+fn gave_nothing_away(dealt: Deal, plans: [Plan], rival: Seat) -> Bool {
+  every_list.filter(list => list.lacks([], dealt.rumors[rival])).all(list => {
+    var real = Model(dealt), twin = Model(dealt)
+    twin.dealt.lists[rival] = list
+    plans.all(plan => twin.play(plan) == real.play(plan))
+  })
+}
+
+// Bram is known to want Herb, and his own animal seems to have four stars of it.
+test "a choice that any list would make rules none out" {
+  plan = Plan { brushed: 1, glamour: :herb, ranking: Ranking { order: [5, 3, 1, 2, 0, 4] } }
+  played = Session { number: 236067, played: [plan] }.game()
+  expect rival_seats.map(seat => Notes(seat, played.deal.rumors[seat], played.rounds).suspects.size)
+    == [60, 41, 6, 20, 6]
+  expect rival_seats.filter(seat => gave_nothing_away(played.deal, [plan], seat)) == [1]
+}
+
 test "watching narrows the suspects, and never clears the true list" (
   number: DealNumber,
   groomings: [Grooming?; 5],
 ) {
-  var played = Game(Deal(number)), rng = random.new(number)
+  var played = Game(Deal(number)), rng = random.new(number), plans = List<Plan>()
   for grooming in groomings {
-    played.play(grooming, Ranking { order: rng.sample(all_seats, 6) })
+    ranking = Ranking { order: rng.sample(all_seats, 6) }
+    played.play(grooming, ranking)
+    plans.push(Plan { brushed: grooming?.animal else player, glamour: grooming?.glamour, ranking })
     for seat in rival_seats {
       suspects = Notes(seat, played.deal.rumors[seat], played.rounds).suspects
-      expect suspects.has(played.deal.lists[seat]) and suspects.size < 60
+      expect suspects.has(played.deal.lists[seat])
+      expect suspects.size < 60 or gave_nothing_away(played.deal, plans, seat)
     }
   }
 }
