@@ -6,7 +6,7 @@ A card game in the browser. You and five rival apprentices each have a secret li
 2. **Rank** the six animals. Drag them, or press Space on a card's number, then the arrow keys, then Space again. They start in order of points.
 3. **Ring the bell.** Everyone points at the owner of their favorite, closed rings trade and leave, and the rest point again.
 
-Your notebook works out what the rivals lack from where they've pointed, and shows how a glamour would change your odds. The game is saved in the browser, and a friend can play the same cards by entering its deal number under New game.
+Your notebook works out what the rivals lack from where they've pointed, and shows how a glamour would change your odds. The game is saved in the browser, and a friend can play the same cards by choosing its deal number and level under New game. The last screen shows both.
 
 It's written in Stet, whose pages are experimental. It has only been tried in Chromium, and needs Node 22.15 or later to run from source.
 
@@ -14,23 +14,31 @@ It's written in Stet, whose pages are experimental. It has only been tried in Ch
     stet prove          # proves the claims
     stet test           # runs the tests, some of them in Chromium
 
-## Open questions
-
-- SPEC.md says that you may groom one animal. Here that can be a rival's, and then it fools its owner too. Should it be only your own?
-- A save that can't be read gives a new deal without a word, and another at each reload until the first move. Should the page say so?
-
 ## The rules
 
 SPEC.md has the brief. These fill in what it leaves open.
 
 - The deck has 30 animals, each with two stars in one talent and one in another. Every game uses them all.
 - A list asks for 5, 4 and 3 stars of three talents, at 3, 2 and 1 points a star. A full line earns 3 more, and spare stars earn nothing. Equal scores share a place.
-- Only you groom. A glamour always fools the rivals, and wears off before anything is scored.
+- You may groom a rival's animal. A glamour wears off before anything is scored.
+- There are two levels. At Novice only you groom, as often as you like, and it always fools the rivals. Master's rules are below.
+- A first visit is Novice, and so is a save from before there were levels. New game starts on the current level, and Deal again and Retry this deal keep it. A deal number gives the same cards, lists and rumors at both.
 - A rival ranks by the points that each animal seems to add to their own household. A tie goes to the nearest animal clockwise, with their own last.
 - Each rival lets slip one talent from their list. The rest of it, and their score, stay secret until the end, but for what their pointing gives away.
 - After a round with a glamour, the notebook says what you'd have won without it. If it can't be sure, it gives your chance of the same animal.
 - The bell settles the round, so reloading doesn't take it back. If it's clicked while a card is lifted, the card counts where it shows.
 - All tabs share one game. A press in a tab that has fallen behind only brings it up to date, even one that would start a new game.
+- A save that can't be read quietly gives a new deal, at Novice.
+
+**At Master**
+
+1. You have three glamours for the whole game. One is spent when the bell rings with it on.
+2. One rival may groom each round, before you plan: Bram, Isolde, Kofi, Mei and then Tamsin. They find their favorite of the animals as dealt. Unless it's their own, they give their own animal a glamour of the talent that its owner let slip. That may be your rumor, which is marked on your list. You see the glamour, but aren't told the favorite.
+3. A rival's glamour fools the other rivals, but not you or its maker. You can't groom that animal.
+4. A rival who leaves a round with an animal wearing someone else's glamour, even the one that they brought, is wary from the next round on. A wary rival ranks the animals as dealt, and still grooms. The page says who has grown wary after every round, even the last.
+5. The notebook learns from a rival's grooming, or their not grooming, when you begin to plan that round. Hunches and odds allow for both glamours and for who is wary. "Without your glamour…" leaves the rival's glamour on, and goes by who was wary during that round.
+
+If a save has been edited to hold a fourth glamour, or one on the animal that a rival groomed, it opens, and that glamour is neither played nor spent.
 
 ## What's proved
 
