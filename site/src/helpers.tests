@@ -19,6 +19,10 @@ pub fn open_muted(saved: Session) -> BrowserTab {
   tab
 }
 
+pub fn saved_in(tab: BrowserTab) -> Session {
+  json.decode<Session>(tab.stored(:local, "session") else "")
+}
+
 pub fn is_holding(tab: BrowserTab, holder: Str, animal: Str) -> Bool {
   tab.count(css(".held[aria-label^='{holder}, with {animal} the']")) == 1
 }

@@ -3,6 +3,7 @@ import storage
 import ./chimes
 import ./rules/animals { Talent }
 import ./rules/deal { DealNumber, deal_count }
+import ./rules/level { Level }
 import ./rules/notebook { Notes }
 import ./rules/playback { Beat, Frame, frames }
 import ./rules/ranking { Ranking }
@@ -84,7 +85,7 @@ pub fn stop_playback() {
 
 pub fn move_on() { update(it => it.is_reviewing = false) }
 
-pub fn start(number: DealNumber) {
+pub fn start(number: DealNumber, level: Level) {
   stop_playback()
-  update(it => it = Session { number })
+  update(it => it = Session { number, level })
 }

@@ -1,5 +1,6 @@
 // Puts the game into words.
 import ./cast { name_of }
+import ./rules/level { Level }
 import ./rules/needs { seal_points }
 import ./rules/pointing { Pointing }
 import ./rules/rivals { Show }
@@ -11,6 +12,11 @@ pub const ordinals: List<Text> = ["first", "second", "third", "fourth", "fifth",
 pub const seal_tip: Text = "A full line of a list earns {seal_points} more points"
 pub const worth_tip = "A card's gold badge is the points that it would add to your score"
 pub const odds_tip = "A card's chance is your notebook's odds that you'll leave with it"
+
+pub table tell_level(level: Level) -> Str {
+  :novice => "Only you groom, as often as you like, and it always fools your rivals."
+  :master => "You have three glamours, your rivals groom too, and nobody is fooled twice."
+}
 
 // Gives "Bram", "Bram and Mei" or "Bram, Mei and Kofi".
 pub fn names(group: [Seat]) -> Text {

@@ -1,9 +1,10 @@
-// All that the page saves: the deal's number, and the player's choices. The rest of a game is
-// worked out again from these, so a save can't hold a swap that the rules wouldn't make.
+// All that the page saves: the deal's number, the level, and the player's choices. The rest of a
+// game is worked out again from these, so a save can't hold a swap that the rules wouldn't make.
 import json { Json }
 import ./animals { Animal, Talent }
 import ./deal { Deal, DealNumber, round_count }
 import ./game { Game, Grooming, Round, groom, household }
+import ./level { Level }
 import ./ranking { Ranking }
 import ./rivals { rank_by_need }
 import ./seats { Seat, player }
@@ -33,6 +34,7 @@ pub fn Plan.ranking_in(self, current: Game) -> Ranking {
 
 pub data Session {
   number: DealNumber,
+  level: Level = :novice,
   played: List<Plan> = [],
   plan: Plan = Plan {},
   // This is true from the bell until the player has finished looking at the round.
@@ -98,11 +100,14 @@ pub fn Session.ring_bell(edit self) {
   // Ringing twice plays just one round.
   claim not @is_planning()
   claim if old @is_planning() {
-    @played == old @played + [old @plan] and @number == old @number and @plan == Plan {}
+    @played == old @played + [old @plan]
+      and @number == old @number
+      and @level == old @level
+      and @plan == Plan {}
   } else {
     identical(self, old self)
   }
 
   if not @is_planning() { return }
-  self = Session { number: @number, played: @played + [@plan], is_reviewing: true }
+  self = Session { ..self, played: @played + [@plan], plan: Plan {}, is_reviewing: true }
 }

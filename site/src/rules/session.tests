@@ -56,6 +56,7 @@ test "a save that breaks the rules isn't read" {
     `{"number":7,"played":[{},{},{},{},{},{}]}`,
     `{"number":7,"is_reviewing":true}`,
     `{"number":0}`,
+    `{"number":7,"level":"wizard"}`,
   )
   expect json.try_decode<Session>(text) is none
 }

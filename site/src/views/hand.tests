@@ -1,6 +1,5 @@
-import json
 import test_tabs { BrowserTab, css, wait }
-import ../helpers { open_deal, open_muted, play_round }
+import ../helpers { open_deal, open_muted, play_round, saved_in }
 import ../rules/session { Session }
 
 with test_tabs
@@ -71,7 +70,8 @@ test "however a card is moved, the bell plays the order that's on the screen" {
   shown = left_to_right(tab)
   if is_by_finger { tab.tap("Ring the bell") } else { tab.click("Ring the bell") }
 
-  saved = json.decode<Session>(tab.stored(:local, "session") else "")
-  expect saved.game().rounds.map(round => round.ranking.order.map(seat => round.show[seat].name))
+  expect saved_in(tab)
+      .game().rounds
+      .map(round => round.ranking.order.map(seat => round.show[seat].name))
     == [shown]
 }

@@ -5,7 +5,8 @@ i { width: 0.6rem; height: 0.6rem; border: 1.5px solid #6d60b0; rotate: 45deg; }
 .past { border-color: var(--gold); background: var(--gold); }
 .present { border-color: var(--gold); box-shadow: 0 0 0.5rem var(--gold); }
 h2 { color: var(--gold); font-size: 1.5rem; }
-input { background: var(--night); }
+input:not([type="radio"]) { background: var(--night); }
+.level small { display: block; color: var(--mist); }
 
 @media (width <= 50rem) {
   .masthead { flex-wrap: wrap; padding-block: 0.5rem; }

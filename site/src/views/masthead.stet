@@ -2,7 +2,9 @@ import icons { Icon }
 import widgets/dialog
 import ../chimes
 import ../rules/deal { DealNumber, round_count }
+import ../rules/level { Level }
 import ../state
+import ../story { tell_level }
 import ./guide { Guide }
 
 pub view Masthead() {
@@ -40,11 +42,12 @@ pub view Masthead() {
 
 view NewGame(on.close) {
   var typed = ""
+  var level = state.now.level
   live number = DealNumber.of(@typed.trim().to_int() else 0)
   live is_wrong = @number is none and not @typed.is_blank()
 
   fn begin() {
-    state.start(@number else state.random_deal())
+    state.start(@number else state.random_deal(), @level)
     on.close()
   }
 
@@ -54,6 +57,20 @@ view NewGame(on.close) {
       <p>
         "You'll leave this one, which is deal {state.now.number}. A friend who enters that number gets the same cards and lists."
       </p>
+      <fieldset>
+        <legend>"Level"</legend>
+        for choice in Level.all {
+          <label class="level">
+            <input
+              type="radio"
+              name="level"
+              checked={@level == choice}
+              on.change={@level = choice}
+            />
+            <span><b>{choice.label}</b><small>{tell_level(choice)}</small></span>
+          </label>
+        }
+      </fieldset>
       <label>
         "Deal number"
         <input

@@ -1,5 +1,6 @@
 import test_tabs { css, open_tab, wait }
-import ../helpers { is_holding, open_deal, play_round }
+import ../helpers { is_holding, open_deal, open_muted, play_round, saved_in }
+import ../rules/session { Session }
 
 with test_tabs
 
@@ -34,6 +35,24 @@ test "a friend's deal can be started in the middle of a swap" {
   tab.click("Deal")
   wait(2s)
   expect is_holding(tab, "You", "Drizzle") and tab.is_visible("Ring the bell")
+}
+
+test "a first visit is Novice" { expect saved_in(open_tab("/")).level == :novice }
+
+test "New game offers both levels, and starts on the current one" {
+  (current, chosen) = (each(Level.novice, :master), each(Level.novice, :master))
+  tab = open_muted(Session { number: 11, level: current })
+  tab.click("New game")
+  expect tab.texts(css(".level b")) == ["Novice", "Master"]
+  expect tab.texts(css(".level small")) == Level.all.map(level => "{tell_level(level)}")
+  expect tab.texts(css(".level:has(:checked) b")) == [current.label]
+
+  tab.click(css(".level b", text: chosen.label))
+  expect saved_in(tab).level == current
+  tab.type("Deal number", "7")
+  tab.click("Deal")
+  expect saved_in(tab) == Session { number: 7, level: chosen }
+  expect is_holding(tab, "You", "Drizzle")
 }
 
 test "the sound stays off after a reload" {

@@ -11,6 +11,7 @@
 .curtain-call { display: grid; justify-items: center; gap: 0.75rem; text-align: center; }
 .curtain-call h2 { font-size: clamp(2rem, 4vw, 3rem); line-height: 1.1; outline: none; }
 .curtain-call p { color: var(--mist); font-size: 1.1rem; }
+.deal strong { color: var(--paper); }
 .triumph h2 { color: var(--gold); text-shadow: 0 0 2rem #f6a93c; }
 .triumph .fan { filter: drop-shadow(0 0 2.5rem #f6a93c99); }
 .fan { display: flex; justify-content: center; width: min(100%, 34rem); margin-block: 2rem 3.5rem; }

@@ -24,9 +24,18 @@ pub view Results(ended: Game) {
           <div style.--offset={at - 2}><Card animal={animal}/></div>
         }
       </div>
+      <p class="deal">
+        "This was "
+        <strong>"deal {state.now.number} at {state.now.level.label}"</strong>
+        ". A friend can play it from New game."
+      </p>
       <div class="row">
-        <button class="gilded" on.click={state.start(state.random_deal())}>"Deal again"</button>
-        <button class="sober" on.click={state.start(state.now.number)}>"Retry this deal"</button>
+        <button class="gilded" on.click={state.start(state.random_deal(), state.now.level)}>
+          "Deal again"
+        </button>
+        <button class="sober" on.click={state.start(state.now.number, state.now.level)}>
+          "Retry this deal"
+        </button>
       </div>
     </section>
     <Register ended={ended}/>

@@ -1,5 +1,7 @@
-import test_tabs { css }
-import ../helpers { labels, open_deal, play_round }
+import test_tabs { css, open_blank_tab }
+import ../helpers { labels, open_deal, open_muted, play_round, saved_in }
+import ../rules/level { Level }
+import ../rules/session { Plan, Session }
 
 with test_tabs
 
@@ -33,4 +35,29 @@ test "a retry has the same cards, and one glamour can win it" {
   expect tab.is_visible("You and Kofi share the day")
   tab.click("Deal again")
   expect tab.is_visible("Round 1 of 5") and tab.texts(css(".held")) != first_cards
+}
+
+test "the last screen shows the deal and the level, and both of its buttons keep the level" {
+  (level, told) = each((Level.novice, "deal 58 at Novice"), (Level.master, "deal 58 at Master"))
+  (button, is_same_deal) = each(("Retry this deal", true), ("Deal again", false))
+  tab = open_muted(Session { number: 58, level, played: List.filled(5, Plan {}) })
+  expect tab.texts(css(".deal strong")) == [told]
+  tab.click(button)
+  expect saved_in(tab).level == level and (saved_in(tab).number == 58) == is_same_deal
+}
+
+// The page wrote this save, and gave these scores, before it had levels.
+test "an old save with a glamour in all five rounds opens as the same game" {
+  tab = open_blank_tab()
+  tab.store(
+    :local,
+    "session",
+    `{"number":7,"played":[{"brushed":0,"glamour":"fire"},{"brushed":2,"glamour":"herb"},{"brushed":3,"glamour":"tide","ranking":{"order":[5,4,3,2,1,0]}},{"brushed":0,"glamour":"moon"},{"brushed":5,"glamour":"song"}],"plan":{"brushed":0},"is_reviewing":false}`,
+  )
+  tab.visit("/")
+  expect tab.texts(css(".deal strong")) == ["deal 7 at Novice"]
+  expect tab.texts(css(".fan .card-name")) == ["Cinder", "Neap", "Lullaby", "Squall", "Wick"]
+  expect tab.texts(css(".entrant"))
+    == ["1. Mei", "2. Isolde", "3. Kofi", "4. Bram", "4. Tamsin", "6. You"]
+  expect tab.texts(css(".score")) == ["35", "30", "29", "26", "26", "20"]
 }
