@@ -5,7 +5,7 @@ limits site
   may connect to self
   // A deal's number gives away its secrets, so the page sees a game only through sight.stet.
   only site/src/rules/session may use site/src/rules/deal.Deal.new
-  only site/src/rules/sight may use site/src/rules/session.stet except site/src/rules/session.Session.is_planning, site/src/rules/session.Session.ring_bell, site/src/rules/session.Plan.grooming
+  only site/src/rules/sight may use site/src/rules/session.stet except site/src/rules/session.Session.is_planning, site/src/rules/session.Session.ring_bell
   only site/src/state may use site/src/rules/sight.stage_of, site/src/rules/sight.sight_of
 
 ui site/

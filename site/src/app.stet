@@ -13,7 +13,11 @@ view Page() {
     // The board takes the focus when the button that had it goes.
     <main class="board" tabindex="-1">
       match state.stage {
-        :planning(show, wishes) => <Planning show={show} wishes={wishes}/>
+        :planning(show, grooming, wishes) => <Planning
+          show={show}
+          grooming={grooming}
+          wishes={wishes}
+        />
         // Another tab may retry this deal, so a deal and a round number don't identify a swap.
         :reviewing(round) => <Review key={state.now} round={round}/>
         :finished(ended) => <Results ended={ended}/>

@@ -19,7 +19,7 @@ with test_tabs
 test "a whole game shows what the model does, at every pointing" {
   set_time_limit(5m)
   number: DealNumber = each(1, 58, 4096, 999_999)
-  var now = Session { number }, plain = Model(Deal(number)), rng = random.new(-number)
+  var now = Session { number }, plain = Model(Deal(number), :novice), rng = random.new(-number)
   tab = open_muted(now)
   for _ in 0..5 {
     // Moving a card needs Chromium, so the ranking arrives as if from another tab.
@@ -52,7 +52,7 @@ test "a saved game opens where it was left" {
   number: DealNumber = rng.between(1, 999_999)
   played = List.filled_by(seed % 6, _ => random_plan(edit rng))
   now = Session { number, played, plan: random_plan(edit rng) }
-  var plain = Model(Deal(number))
+  var plain = Model(Deal(number), :novice)
   for plan in played { _ = plain.play(plan) }
 
   tab = open_muted(now)

@@ -52,6 +52,10 @@ pub fn tell_wait(hands: Pointing, show: Show) -> Text? {
   }
 }
 
+pub fn tell_glamours_left(count: Int) -> Text {
+  if count == 0 { "No glamours left." } else { "{count.with_noun("glamour", "glamours")} left." }
+}
+
 // The chances are those that each animal would have had without the glamour.
 pub fn tell_glamour(prize: Seat, chances: [Int], show: Show) -> Text {
   match chances.find(100) {

@@ -6,8 +6,8 @@ import ./star { StarShape }
 pub fn describe(animal: Animal) -> Text {
   var text =
     "{animal.name} the {animal.species.name}: 2 {animal.gift.label}, 1 {animal.knack.label}"
-  if animal.glamour is some(talent) {
-    text.add(", and a glamour of {glamour_stars} {talent.label}")
+  if animal.glamour is some(glamour) {
+    text.add(", and a glamour of {glamour_stars} {glamour.talent.label}")
   }
 
   text
@@ -16,8 +16,15 @@ pub fn describe(animal: Animal) -> Text {
 // A card of 108 by 152, centered on the origin, for use in a larger drawing.
 pub view CardShape(animal: Animal) {
   <g class="talent-{animal.gift.name}">
-    if animal.glamour is some(talent) {
-      <rect class="aura talent-{talent.name}" x="-58" y="-80" width="116" height="160" rx="12"/>
+    if animal.glamour is some(glamour) {
+      <rect
+        class="aura talent-{glamour.talent.name}"
+        x="-58"
+        y="-80"
+        width="116"
+        height="160"
+        rx="12"
+      />
     }
     <rect class="stock" x="-54" y="-76" width="108" height="152" rx="9"/>
     <rect class="backdrop" x="-48" y="-70" width="96" height="95" rx="5"/>
@@ -31,10 +38,10 @@ pub view CardShape(animal: Animal) {
     for at, talent in [animal.gift, animal.gift, animal.knack] key at {
       <g transform="translate({27 * (at - 1)} 59)"><StarShape talent={talent}/></g>
     }
-    if animal.glamour is some(talent) {
+    if animal.glamour is some(glamour) {
       for at in 0..glamour_stars {
         <g transform="translate(42 {30 * at - 62}) scale(1.2)">
-          <StarShape talent={talent} finish={:glamour}/>
+          <StarShape talent={glamour.talent} finish={:glamour}/>
         </g>
       }
     }

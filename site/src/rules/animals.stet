@@ -1,4 +1,5 @@
 // The deck of animals, and what grooming does to one.
+import ./seats { Seat }
 
 pub table Talent | label: Str {
   fire           | "Fire"
@@ -13,6 +14,8 @@ pub type Species = cat | owl | toad | fox | hare | bat | snail | moth | dragon |
 
 pub const glamour_stars = 2
 
+pub data Glamour { talent: Talent, maker: Seat }
+
 // An animal has two stars in its gift and one in its knack. Grooming gives it a glamour, which
 // looks like two more stars for as long as it's on show.
 pub data Animal {
@@ -20,27 +23,27 @@ pub data Animal {
   species: Species,
   gift: Talent,
   knack: Talent,
-  glamour: Talent? = none,
+  glamour: Glamour? = none,
 }
 
 // Returns the stars that it appears to have, which include a glamour's.
 pub fn Animal.stars(self, talent: Talent) -> Int {
   claim 0 <= result <= 5
-  claim result
-    == [some(@gift), some(@gift), some(@knack), @glamour, @glamour].count(star => star == talent)
+  spec lent = @glamour?.talent
+  claim result == [some(@gift), some(@gift), some(@knack), lent, lent].count(star => star == talent)
 
   var stars = 0
   if @gift == talent { stars += 2 }
   if @knack == talent { stars += 1 }
-  if @glamour == talent { stars += glamour_stars }
+  if @glamour?.talent == talent { stars += glamour_stars }
   stars
 }
 
-pub fn Animal.groomed(self, glamour: Talent) -> Animal {
-  claim Animal { ..result, glamour: @glamour } == self
+pub fn Animal.groomed(self, glamour: Glamour) -> Animal {
+  claim Animal { ..result, glamour: @glamour } == self and result.glamour == glamour
   claim every talent: Talent {
     if @glamour is none {
-      result.stars(talent) == @stars(talent) + (if talent == glamour { 2 } else { 0 })
+      result.stars(talent) == @stars(talent) + (if talent == glamour.talent { 2 } else { 0 })
     }
   }
 
@@ -48,6 +51,8 @@ pub fn Animal.groomed(self, glamour: Talent) -> Animal {
 }
 
 pub fn Animal.without_glamour(self) -> Animal { Animal { ..self, glamour: none } }
+
+pub fn Animal.is_groomed_by(self, seat: Seat) -> Bool { @glamour?.maker == seat }
 
 fn card(name: Str, species: Species, gift: Talent, knack: Talent) -> Animal {
   Animal { name, species, gift, knack }

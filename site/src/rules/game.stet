@@ -1,11 +1,16 @@
 // A game of five rounds.
-import ./animals { Animal, Talent }
+import ./animals { Animal, Glamour, Talent }
 import ./deal { Deal, round_count }
+import ./level { Level }
 import ./ranking { Ranking }
 import ./rivals { Show, rank_by_need }
 import ./seats { Seat, all_seats, per_seat, player, seat_count }
 import ./swap { Rankings, Swap, resolve }
 
+// How many glamours the player has for a whole game at Master.
+pub const glamour_limit = 3
+
+// The player's choice of an animal and a talent.
 pub data Grooming { animal: Seat, glamour: Talent }
 
 // A finished round, as the player saw it. The ranking is the player's own.
@@ -29,40 +34,65 @@ pub fn household(rounds: [Round], seat: Seat) -> List<Animal> {
 pub fn groom(show: Show, grooming: Grooming?) -> Show {
   claim every seat: Seat { grooming?.animal == seat or result[seat] == show[seat] }
   claim if grooming is some(chosen) {
-    result[chosen.animal] == show[chosen.animal].groomed(chosen.glamour)
+    result[chosen.animal] == Animal {
+      ..show[chosen.animal],
+      glamour: Glamour { talent: chosen.glamour, maker: player },
+    }
   }
 
   var groomed = show
   if grooming is some(chosen) {
-    groomed[chosen.animal] = show[chosen.animal].groomed(chosen.glamour)
+    groomed[chosen.animal] =
+      show[chosen.animal].groomed(Glamour { talent: chosen.glamour, maker: player })
   }
 
   groomed
 }
 
-pub type Game { pub readonly deal: Deal, pub readonly rounds: List<Round> }
+pub fn Round.has_players_glamour(self) -> Bool { @show.any(animal => animal.is_groomed_by(player)) }
+
+// There's no limit at Novice.
+pub fn glamours_left(level: Level, rounds: [Round]) -> Int? {
+  match level {
+    :novice => none
+    :master => glamour_limit - rounds.count(round => round.has_players_glamour())
+  }
+}
+
+pub type Game {
+  pub readonly deal: Deal,
+  pub readonly level: Level,
+  pub readonly rounds: List<Round>,
+}
   claim @rounds.size <= round_count
+  claim if @level == :master { @rounds.count(round => round.has_players_glamour()) <= 3 }
   claim every at, round in @rounds { is_as_ranked(@deal, @rounds[..at], round) }
 
-pub fn Game.new(take deal: Deal) -> Game { Game { deal, rounds: [] } }
+pub fn Game.new(take deal: Deal, level: Level) -> Game { Game { deal, level, rounds: [] } }
 
 pub fn Game.is_over(self) -> Bool { @rounds.size == round_count }
 
+// A save can be edited to ask for any grooming, so the limit is kept here and not by the page.
+pub fn allowed(grooming: Grooming?, level: Level, earlier: [Round]) -> Grooming? {
+  if glamours_left(level, earlier) == 0 { none } else { grooming }
+}
+
 // Does nothing once the game is over.
 pub fn Game.play(edit self, grooming: Grooming?, ranking: Ranking) {
-  claim identical(@deal, old @deal)
+  claim identical(@deal, old @deal) and @level == old @level
   claim @rounds.size == min(old @rounds.size + 1, round_count)
   claim every at, round in old @rounds { identical(@rounds[at], round) }
   claim if not old @is_over() {
     at = old @rounds.size
     round = @rounds[at]
-    round.show == groom(@deal.shows[at], grooming)
+    round.show == groom(@deal.shows[at], allowed(grooming, @level, old @rounds))
       and round.ranking == ranking
       and nobody_loses(old self, ranking, round)
   }
 
   if @is_over() { return }
-  @rounds.push(@next_round(groom(@deal.shows[@rounds.size], grooming), ranking))
+  show = groom(@deal.shows[@rounds.size], allowed(grooming, @level, @rounds))
+  @rounds.push(@next_round(show, ranking))
 }
 
 fn Game.next_round(self, show: Show, ranking: Ranking) -> Round {

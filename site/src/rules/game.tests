@@ -4,9 +4,10 @@ import ./deal { DealNumber }
 
 test "five rounds share out the whole deck, however they're played" (
   number: DealNumber,
+  level: Level,
   groomings: [Grooming?; 5],
 ) {
-  var game = Game(Deal(number)), rng = random.new(number)
+  var game = Game(Deal(number), level), rng = random.new(number)
   for grooming in groomings {
     expect not game.is_over()
     game.play(grooming, Ranking { order: rng.sample(all_seats, seat_count) })
@@ -20,12 +21,12 @@ test "five rounds share out the whole deck, however they're played" (
 test "a player who ranks their own animal first keeps it, but not its glamour" (
   number: DealNumber,
 ) {
-  var game = Game(Deal(number))
+  var game = Game(Deal(number), :novice)
   game.play(Grooming { animal: player, glamour: :song }, Ranking { order: all_seats })
   expect household(game.rounds, player) == [game.deal.shows[0][player]]
-  expect game.rounds[0].show[player].glamour == :song
+  expect game.rounds[0].show[player].glamour == Glamour { talent: :song, maker: player }
 }
 
 test "everyone shares first place before the first round" {
-  expect all_seats.map(seat => Game(Deal(1)).place(seat)) == [1, 1, 1, 1, 1, 1]
+  expect all_seats.map(seat => Game(Deal(1), :novice).place(seat)) == [1, 1, 1, 1, 1, 1]
 }

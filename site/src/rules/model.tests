@@ -1,18 +1,21 @@
 // A slow, plain game, written from README.md. It shares the deal with the real one, and no rule.
 import random
-import ./animals { Animal, Talent }
+import ./animals { Animal, Glamour, Talent }
 import ./deal { Deal }
+import ./level { Level }
 import ./ranking { Ranking }
 import ./seats { Seat, all_seats }
 import ./session { Plan }
 
-pub data Model { dealt: Deal, homes: List<List<Animal>> }
+pub data Model { dealt: Deal, level: Level, homes: List<List<Animal>>, spent: Int = 0 }
 
 pub data Finger { from: Seat, to: Seat, is_in_ring: Bool }
 
 pub data Outcome { order: List<Seat>, turns: List<List<Finger>>, taken: List<Seat> }
 
-pub fn Model.new(dealt: Deal) -> Model { Model { dealt, homes: List.filled(6, List<Animal>()) } }
+pub fn Model.new(dealt: Deal, level: Level) -> Model {
+  Model { dealt, level, homes: List.filled(6, List<Animal>()) }
+}
 
 // Returns the cards of the round that's about to be played.
 pub fn Model.cards(self) -> List<Animal> { @dealt.shows[@homes[0].size][..] }
@@ -25,7 +28,7 @@ pub fn Model.worth(self, seat: Seat, card: Animal) -> Int {
 
 fn stars_on(card: Animal) -> List<Talent> {
   var stars: List<Talent> = [card.gift, card.gift, card.knack]
-  if card.glamour is some(talent) { stars.extend([talent, talent]) }
+  if card.glamour is some(glamour) { stars.extend([glamour.talent, glamour.talent]) }
   stars
 }
 
@@ -44,10 +47,19 @@ pub fn Model.order_by_points(self, seat: Seat, cards: [Animal]) -> List<Seat> {
   clockwise.sorted_by(owner => -@worth(seat, cards[owner]))
 }
 
+// Returns the cards with whichever glamours are played.
+pub fn Model.groomed(self, plan: Plan) -> List<Animal> {
+  var cards = @cards()
+  if plan.glamour is some(talent) and (@level == :novice or @spent < 3) {
+    cards[plan.brushed].glamour = Glamour { talent, maker: 0 }
+  }
+
+  cards
+}
+
 pub fn Model.play(edit self, plan: Plan) -> Outcome {
   cards = @cards()
-  var seeming = copy cards
-  seeming[plan.brushed].glamour = plan.glamour
+  seeming = @groomed(plan)
   var orders = all_seats.map(seat => @order_by_points(seat, seeming))
   orders[0] = plan.ranking?.order else @order_by_points(0, cards)
 
@@ -68,6 +80,7 @@ pub fn Model.play(edit self, plan: Plan) -> Outcome {
   }
 
   for seat in all_seats { @homes[seat].push(cards[taken[seat]]) }
+  @spent += seeming.count(card => card.glamour?.maker == 0)
   Outcome { order: orders[0], turns, taken }
 }
 

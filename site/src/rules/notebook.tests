@@ -24,7 +24,7 @@ test "a talent isn't lacking under the lists that it has sealed" {
 // In the plain model, every list that fits the rumor would have pointed the same way.
 fn gave_nothing_away(dealt: Deal, plans: [Plan], rival: Seat) -> Bool {
   every_list.filter(list => list.lacks([], dealt.rumors[rival])).all(list => {
-    var real = Model(dealt), twin = Model(dealt)
+    var real = Model(dealt, :novice), twin = Model(dealt, :novice)
     twin.dealt.lists[rival] = list
     plans.all(plan => twin.play(plan) == real.play(plan))
   })
@@ -43,7 +43,7 @@ test "watching narrows the suspects, and never clears the true list" (
   number: DealNumber,
   groomings: [Grooming?; 5],
 ) {
-  var played = Game(Deal(number)), rng = random.new(number), plans = List<Plan>()
+  var played = Game(Deal(number), :novice), rng = random.new(number), plans = List<Plan>()
   for grooming in groomings {
     ranking = Ranking { order: rng.sample(all_seats, 6) }
     played.play(grooming, ranking)

@@ -1,3 +1,4 @@
+import ./animals { Glamour }
 import ./helpers { animal, named }
 
 const list = Needs { first: :fire, second: :tide, third: :moon }
@@ -24,6 +25,6 @@ test "a tie goes clockwise, with one's own animal last" {
 
 test "grooming can tempt a rival away from their favorite" {
   var show = sample_show()
-  show[2] = show[2].groomed(:fire)
+  show[2] = show[2].groomed(Glamour { talent: :fire, maker: 0 })
   expect rank_by_need(1, list, [], show).order == [2, 4, 5, 1, 3, 0]
 }

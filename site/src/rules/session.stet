@@ -3,7 +3,7 @@
 import json { Json }
 import ./animals { Animal, Talent }
 import ./deal { Deal, DealNumber, round_count }
-import ./game { Game, Grooming, Round, groom, household }
+import ./game { Game, Grooming, Round, allowed, groom, household }
 import ./level { Level }
 import ./ranking { Ranking }
 import ./rivals { rank_by_need }
@@ -44,16 +44,20 @@ pub data Session {
 pub Session is Json
 
 pub fn Session.game(self) -> Game {
-  claim result.deal == Deal(@number) and result.rounds.size == @played.size
+  claim result.deal == Deal(@number)
+    and result.level == @level
+    and result.rounds.size == @played.size
   claim every at, plan in @played {
-    plan.was_played(result.deal, result.rounds[..at], result.rounds[at])
+    plan.was_played(result.deal, @level, result.rounds[..at], result.rounds[at])
   }
 
-  var current = Game(Deal(@number))
+  var current = Game(Deal(@number), @level)
   for count, next in @played {
-    invariant current.deal == Deal(@number) and current.rounds.size == count
+    invariant current.deal == Deal(@number)
+      and current.level == @level
+      and current.rounds.size == count
     invariant every at in 0..count {
-      @played[at].was_played(current.deal, current.rounds[..at], current.rounds[at])
+      @played[at].was_played(current.deal, @level, current.rounds[..at], current.rounds[at])
     }
 
     current.play(next.grooming(), next.ranking_in(current))
@@ -62,11 +66,11 @@ pub fn Session.game(self) -> Game {
   current
 }
 
-// The round has the next six cards with this plan's glamour, and this plan's ranking. If the player
-// chose none, that's by the points of the cards as they were dealt.
-spec fn Plan.was_played(self, dealt: Deal, earlier: [Round], round: Round) -> Bool {
+// The round has the next six cards with this plan's glamour, if it's allowed, and this plan's
+// ranking. If the player chose none, that's by the points of the cards as they were dealt.
+spec fn Plan.was_played(self, dealt: Deal, level: Level, earlier: [Round], round: Round) -> Bool {
   cards = dealt.shows[earlier.size]
-  round.show == groom(cards, @grooming()) and match @ranking {
+  round.show == groom(cards, allowed(@grooming(), level, earlier)) and match @ranking {
     some(chosen) => round.ranking == chosen
     none =>
       round.ranking == rank_by_need(player, dealt.lists[player], household(earlier, player), cards)
@@ -77,6 +81,7 @@ spec fn Plan.was_played(self, dealt: Deal, earlier: [Round], round: Round) -> Bo
 // round.
 pub proof fn history_stands(before: Session, after: Session, count: Size) {
   require before.number == after.number
+    and before.level == after.level
     and count <= before.played.size
     and count <= after.played.size
   require before.played[..count] == after.played[..count]

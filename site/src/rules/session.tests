@@ -4,18 +4,21 @@ import ./seats { all_seats }
 
 test "any game agrees with the plain model, and is the same after it's saved" (
   number: DealNumber,
+  level: Level,
   seed: u32,
 ) {
-  var now = Session { number }, plain = Model(Deal(number)), rng = random.new(seed)
+  var now = Session { number, level }, plain = Model(Deal(number), level), rng = random.new(seed)
   for at in 0..5 {
     plan = random_plan(edit rng)
+    cards = plain.groomed(plan)
     outcome = plain.play(plan)
 
     now.plan = plan
     now.ring_bell()
     now = json.decode<Session>(json.encode(now))
     current = now.game()
-    expect current.rounds[at].ranking.order == outcome.order
+    expect current.rounds[at].show[..] == cards
+      and current.rounds[at].ranking.order == outcome.order
     for seat in all_seats {
       expect household(current.rounds, seat) == plain.homes[seat]
       expect current.score(seat) == plain.score(seat)
@@ -29,8 +32,15 @@ test "the bell plays the plan once, and clears it for the next round" {
   var now = Session { number: 7, plan: Plan { brushed: 3, glamour: :herb } }
   now.ring_bell()
   now.ring_bell()
-  expect now.game().rounds.map(round => round.show[3].glamour) == [some(Talent.herb)]
+  expect now.game().rounds.map(round => round.show[3].glamour?.talent) == [some(Talent.herb)]
   expect now.plan == Plan {}
+}
+
+test "a save that asks for five glamours gets three at Master" {
+  (level, played) = each((Level.novice, 5), (Level.master, 3))
+  rounds =
+    Session { number: 7, level, played: List.filled(5, Plan { glamour: :fire }) }.game().rounds
+  expect rounds.map(round => round.has_players_glamour()) == List.filled_by(5, at => at < played)
 }
 
 test "there's no sixth round" {
@@ -44,7 +54,8 @@ test "there's no sixth round" {
 }
 
 test "a glamour doesn't sway the player's own ranking" {
-  expect Plan { brushed: 1, glamour: :fire }.ranking_in(Game(Deal(7))).order == [4, 2, 0, 3, 1, 5]
+  expect Plan { brushed: 1, glamour: :fire }.ranking_in(Game(Deal(7), :novice)).order
+    == [4, 2, 0, 3, 1, 5]
 }
 
 test "a save that breaks the rules isn't read" {

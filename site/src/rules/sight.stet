@@ -1,7 +1,8 @@
 // What the player may know of a game. The page is given this, and not the game itself.
 import ./animals { Animal, Talent }
 import ./forecast { hunches_from, odds, outlooks_from }
-import ./game { Game, Round, groom, household }
+import ./game { Game, Grooming, Round, allowed, glamours_left, groom, household }
+import ./level { Level }
 import ./needs { Needs }
 import ./notebook { Notes }
 import ./ranking { Ranking }
@@ -9,17 +10,19 @@ import ./rivals { Show }
 import ./seats { per_seat, player, rival_seats, seat_count }
 import ./session { Session, history_stands }
 
-pub data Sight { list: Needs, rumors: [Talent; seat_count], rounds: List<Round> }
+pub data Sight { level: Level, list: Needs, rumors: [Talent; seat_count], rounds: List<Round> }
 
 // A round is left out until its playback has ended.
 pub fn Sight.new(current: Game, is_playing_back: Bool) -> Sight {
   require not (is_playing_back and current.rounds.is_empty())
+  claim result.level == current.level
   claim result.list == current.deal.lists[player] and result.rumors == current.deal.rumors
   claim result.rounds.is_prefix_of(current.rounds)
   claim current.rounds.size - result.rounds.size == (if is_playing_back { 1 } else { 0 })
 
   seen_count = current.rounds.size - (if is_playing_back { 1 } else { 0 })
   Sight {
+    level: current.level,
     list: current.deal.lists[player],
     rumors: current.deal.rumors,
     rounds: current.rounds[..seen_count],
@@ -27,6 +30,8 @@ pub fn Sight.new(current: Game, is_playing_back: Bool) -> Sight {
 }
 
 pub fn Sight.housed(self) -> List<Animal> { household(@rounds, player) }
+
+pub fn Sight.glamours_left(self) -> Int? { glamours_left(@level, @rounds) }
 
 pub fn Sight.notebook(self) -> List<Notes> {
   claim result.size == rival_seats.size
@@ -47,14 +52,18 @@ pub fn Sight.odds_without_glamour(self) -> List<Int>? {
 }
 
 // Only the end has the whole game, with every list.
-pub type Stage = planning(Show, Ranking) | reviewing(Round) | finished(Game)
+pub type Stage = planning(Show, Grooming?, Ranking) | reviewing(Round) | finished(Game)
 
 pub fn Stage.new(now: Session, current: Game) -> Stage {
   require current.rounds.size == now.played.size
   claim (result is :finished(_)) == (current.is_over() and not now.is_reviewing)
 
   if now.is_planning() {
-    :planning(current.deal.shows[current.rounds.size], now.plan.ranking_in(current))
+    :planning(
+      current.deal.shows[current.rounds.size],
+      allowed(now.plan.grooming(), current.level, current.rounds),
+      now.plan.ranking_in(current),
+    )
   } else if now.is_reviewing {
     :reviewing(current.rounds[current.rounds.size - 1])
   } else {
@@ -68,12 +77,12 @@ pub fn sight_of(now: Session, is_playing_back: Bool) -> Sight {
   Sight(now.game(), is_playing_back and now.is_reviewing)
 }
 
-// Every bell leads to a review of the cards and the ranking that were on show.
+// Every bell leads to a review of the cards, the glamour and the ranking that were on show.
 pub proof fn the_bell_plays_what_was_shown(now: Session) {
-  claim (stage_of(now) is :planning(_, _)) == (now.played.size < 5 and not now.is_reviewing)
-  claim if stage_of(now) is :planning(show, wishes) {
+  claim (stage_of(now) is :planning(_, _, _)) == (now.played.size < 5 and not now.is_reviewing)
+  claim if stage_of(now) is :planning(show, grooming, wishes) {
     stage_of(after_bell(now)) is :reviewing(round)
-      and round.show == groom(show, now.plan.grooming())
+      and round.show == groom(show, grooming)
       and round.ranking == wishes
       and not wishes.prefers(player, round.swap.taken[player])
   }
@@ -89,7 +98,8 @@ spec fn after_bell(now: Session) -> Session {
 
 // The rivals' lists may differ, and so may any cards that haven't been shown.
 spec fn look_alike(now: Session, a: Game, b: Game) -> Bool {
-  a.deal.lists[player] == b.deal.lists[player]
+  a.level == b.level
+    and a.deal.lists[player] == b.deal.lists[player]
     and a.deal.rumors == b.deal.rumors
     and a.rounds == b.rounds
     and if now.is_planning() {
@@ -105,10 +115,10 @@ pub proof fn secrets_are_kept(now: Session, a: Game, b: Game, is_playing_back: B
   claim Sight(a, is_playing_back) == Sight(b, is_playing_back)
   claim Sight(a, is_playing_back).notebook() == Sight(b, is_playing_back).notebook()
   claim Sight(a, false).odds_without_glamour() == Sight(b, false).odds_without_glamour()
-  claim if Stage(now, a) is :planning(show_a, wishes_a)
-      and Stage(now, b) is :planning(show_b, wishes_b) {
-    from_a = outlooks_from(Sight(a, false).notebook(), groom(show_a, now.plan.grooming()))
-    from_b = outlooks_from(Sight(b, false).notebook(), groom(show_b, now.plan.grooming()))
+  claim if Stage(now, a) is :planning(show_a, grooming_a, wishes_a)
+      and Stage(now, b) is :planning(show_b, grooming_b, wishes_b) {
+    from_a = outlooks_from(Sight(a, false).notebook(), groom(show_a, grooming_a))
+    from_b = outlooks_from(Sight(b, false).notebook(), groom(show_b, grooming_b))
     hunches_from(from_a) == hunches_from(from_b)
       and odds(from_a, wishes_a) == odds(from_b, wishes_b)
   }

@@ -8,14 +8,14 @@ import ./session { Plan }
 type RoundsPlayed = Int where 0 <= it <= 5
 
 fn played_with(dealt: Deal, plans: [Plan]) -> Game {
-  var current = Game(dealt)
+  var current = Game(dealt, :novice)
   for plan in plans { current.play(plan.grooming(), plan.ranking_in(current)) }
   current
 }
 
 // The model keeps only the fingers that were raised, so it can't mistake a secret for a sight.
 fn watched(dealt: Deal, plans: [Plan]) -> List<Outcome> {
-  var plain = Model(dealt)
+  var plain = Model(dealt, :novice)
   plans.map(plan => plain.play(plan))
 }
 
@@ -56,7 +56,7 @@ test "while a round is played back, the player knows what they did before the be
 }
 
 test "the odds without a glamour allow for what would really have happened" (number: DealNumber) {
-  var now = Session { number }, plain = Model(Deal(number)), rng = random.new(-number)
+  var now = Session { number }, plain = Model(Deal(number), :novice), rng = random.new(-number)
   for _ in 0..5 {
     plan = random_plan(edit rng)
     var ungroomed = copy plain
@@ -70,7 +70,7 @@ test "the odds without a glamour allow for what would really have happened" (num
 
 test "the odds without a glamour are those of replaying the round with every suspected list" {
   number: DealNumber = each(1..=20)
-  var rng = random.new(-number), before = Model(Deal(number))
+  var rng = random.new(-number), before = Model(Deal(number), :novice)
   plans = List.filled_by(3, _ => Plan { ..random_plan(edit rng), glamour: :fire })
   for plan in plans[..2] { _ = before.play(plan) }
   seen = sight_of(Session { number, played: plans }, false)

@@ -6,10 +6,12 @@ import ../rules/animals { Talent, glamour_stars }
 import ../rules/rivals { Show }
 import ../rules/seats { Seat, all_seats }
 import ../state
+import ../story { tell_glamours_left }
 import ./geometry { card_point }
 
-pub view Brush(show: Show) {
-  live plan = state.now.plan
+pub view Brush(show: Show, glamour: Talent?) {
+  live brushed = state.now.plan.brushed
+  live left = state.seen.glamours_left()
 
   <section class="step brush">
     <header>
@@ -17,7 +19,8 @@ pub view Brush(show: Show) {
       <select
         id="brushed"
         aria-label="Animal to groom"
-        value={@plan.brushed}
+        disabled={@left == 0}
+        value={@brushed}
         on.change={state.move_brush(value)}
       >
         for seat in all_seats {
@@ -29,7 +32,8 @@ pub view Brush(show: Show) {
       for talent in Talent.all {
         <button
           class="talent-{talent.name}"
-          aria-pressed={@plan.glamour == talent}
+          disabled={@left == 0}
+          aria-pressed={glamour == talent}
           on.click={state.toggle_glamour(talent)}
         >
           <Star talent={talent}/>{talent.label}
@@ -37,10 +41,15 @@ pub view Brush(show: Show) {
       }
     </div>
     <p>
-      if @plan.glamour is some(talent) {
-        "Rivals see {glamour_stars} extra {talent.label} stars on {show[@plan.brushed].name} until the round ends. Press {talent.label} again to undo."
+      if @left is some(count) {
+        <strong class="allowance">{tell_glamours_left(count)}</strong> " "
+      }
+      if @left == 0 {
+        "You can't groom again in this game."
+      } else if glamour is some(talent) {
+        "Rivals see {glamour_stars} extra {talent.label} stars on {show[@brushed].name} until the round ends. Press {talent.label} again to undo."
       } else {
-        "Tempt your rivals! Pick a talent, and {show[@plan.brushed].name} will seem to have {glamour_stars} more stars of it this round."
+        "Tempt your rivals! Pick a talent, and {show[@brushed].name} will seem to have {glamour_stars} more stars of it this round."
       }
     </p>
   </section>

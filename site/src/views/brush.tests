@@ -1,5 +1,7 @@
 import test_tabs { css }
-import ../helpers { labels, open_deal, play_round }
+import ../helpers { labels, open_deal, open_muted, play_round }
+import ../rules/session { Plan, Session }
+import ../rules/level { Level }
 
 with test_tabs
 
@@ -40,4 +42,28 @@ test "a glamour scores nothing, and is gone by the next round" {
   play_round(tab)
   expect tab.texts(css(".total strong")) == ["7"]
   expect tab.count(css(".glamour")) == 0 and tab.count(css(".pots [aria-pressed=true]")) == 0
+}
+
+test "at Master, trying a glamour is free, and the bell spends it" {
+  tab = open_muted(Session { number: 7, level: :master })
+  for talent in ["Fire", "Herb", "Moon", "Song", "Song"] { tab.click(talent) }
+  expect tab.texts(css(".allowance")) == ["3 glamours left."]
+  play_round(tab)
+  tab.click("Fire")
+  expect tab.texts(css(".allowance")) == ["3 glamours left."]
+  tab.click("Ring the bell")
+  tab.click("Skip to the end")
+  expect tab.texts(css(".allowance")) == ["2 glamours left."]
+}
+
+test "there's no fourth glamour at Master, even if the save asks for one" {
+  (level, is_spent) = each((Level.novice, false), (Level.master, true))
+  fire = Plan { glamour: :fire }
+  tab = open_muted(Session { number: 7, level, played: [fire, fire, fire], plan: fire })
+  expect tab.is_disabled("Fire") == is_spent and tab.is_disabled("Animal to groom") == is_spent
+  expect tab.has_text(css(".brush p"), "No glamours left. You can't groom again") == is_spent
+  expect tab.count(css(".allowance")) == (if is_spent { 1 } else { 0 })
+  for selector in [".brush-mark", ".pots [aria-pressed=true]", ".held[aria-label*='a glamour']"] {
+    expect tab.count(css(selector)) == (if is_spent { 0 } else { 1 })
+  }
 }

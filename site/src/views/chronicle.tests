@@ -62,7 +62,7 @@ test "the outcome doesn't give away a list that the pointing has left in doubt" 
 
   // Of Isolde's suspected lists, only her real one leads to this prize when nothing is groomed.
   prizes = Sight(real, false).notebook()[1].suspects.map(list => {
-    var plain = Model(real.deal)
+    var plain = Model(real.deal, :novice)
     plain.dealt.lists[2] = list
     _ = plain.play(Plan {})
     (plain.homes[0][0].name, list == real.deal.lists[2])

@@ -2,7 +2,7 @@
 import icons { Icon }
 import extra/sortable
 import ../rules/forecast { odds, outlooks_from }
-import ../rules/game { groom }
+import ../rules/game { Grooming, groom }
 import ../rules/ranking { Ranking }
 import ../rules/rivals { Show }
 import ../rules/seats { Seat, all_seats, player }
@@ -13,8 +13,9 @@ import ./circle { Circle, HeldCard, Sitter }
 import ./hand { Hand }
 import ./hunches { Hunches }
 
-pub view Planning(show: Show, wishes: Ranking) {
-  live groomed = groom(show, state.now.plan.grooming())
+pub view Planning(show: Show, grooming: Grooming?, wishes: Ranking) {
+  live groomed = groom(show, grooming)
+  live can_groom = state.seen.glamours_left() != 0
   live outlooks = outlooks_from(state.all_notes, @groomed)
   live sorting = sortable.board(
     [wishes.order],
@@ -47,14 +48,14 @@ pub view Planning(show: Show, wishes: Ranking) {
     for seat in all_seats {
       <Sitter seat={seat}/>
       // Clicking a card is a shortcut for the select in Brush, which is how the keyboard does it.
-      <g role="presentation" on.click={state.move_brush(seat)}>
-        <HeldCard animal={@groomed[seat]} holder={seat} class="dealt"/>
+      <g role="presentation" on.click={if @can_groom { state.move_brush(seat) }}>
+        <HeldCard animal={@groomed[seat]} holder={seat} class="dealt" class.groomable={@can_groom}/>
       </g>
     }
-    <BrushMark seat={state.now.plan.brushed}/>
+    if @can_groom { <BrushMark seat={state.now.plan.brushed}/> }
   </Circle>
   <div class="desk planning">
-    <Brush show={show}/>
+    <Brush show={show} glamour={grooming?.glamour}/>
     <Hand show={show} wishes={wishes} chances={odds(@outlooks, wishes)} sorting={@sorting}/>
     <section class="step">
       <h2><b>"3"</b>"Swap"</h2>

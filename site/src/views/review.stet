@@ -5,7 +5,7 @@ import ../rules/game { Round, household }
 import ../rules/playback { Frame, holder }
 import ../rules/seats { Seat, all_seats, player }
 import ../state
-import ../story { ordinals, tell_glamour }
+import ../story { ordinals, tell_glamour, tell_glamours_left }
 import ./arrow { Arrow }
 import ./chronicle { Chronicle }
 import ./circle { Circle, HeldCard, Sitter }
@@ -23,6 +23,9 @@ pub view Review(round: Round) {
         <button class="sober" autofocus on.click={state.stop_playback()}>"Skip to the end"</button>
       } else {
         <Prize round={round}/>
+        if state.seen.glamours_left() is some(count) {
+          <p><strong class="allowance">{tell_glamours_left(count)}</strong></p>
+        }
         <button class="gilded" autofocus on.click={state.move_on()}>
           if state.round_number < round_count { "Next round" } else { "See the scores" }
         </button>
