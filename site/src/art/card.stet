@@ -1,4 +1,6 @@
+import ../cast { possessive }
 import ../rules/animals { Animal, glamour_stars }
+import ../rules/seats { player }
 import ./creature { Creature }
 import ./star { StarShape }
 
@@ -7,7 +9,8 @@ pub fn describe(animal: Animal) -> Text {
   var text =
     "{animal.name} the {animal.species.name}: 2 {animal.gift.label}, 1 {animal.knack.label}"
   if animal.glamour is some(glamour) {
-    text.add(", and a glamour of {glamour_stars} {glamour.talent.label}")
+    whose = if glamour.maker == player { "a" } else { possessive(glamour.maker) }
+    text.add(", and {whose} glamour of {glamour_stars} {glamour.talent.label}")
   }
 
   text

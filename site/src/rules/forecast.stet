@@ -1,4 +1,5 @@
 // Guesses how a round will go, from the notebook alone.
+import ./game { seen_by }
 import ./notebook { Notes, percent }
 import ./ranking { Ranking }
 import ./rivals { Show, rank_by_need }
@@ -11,7 +12,8 @@ pub data Outlook { key seat: Seat, rankings: List<Ranking> }
 pub data Hunch { key seat: Seat, target: Seat, chance: Int }
 
 pub fn Outlook.new(notes: Notes, show: Show) -> Outlook {
-  rankings = notes.suspects.map(list => rank_by_need(notes.seat, list, notes.animals, show))
+  seeming = seen_by(notes.seat, show)
+  rankings = notes.suspects.map(list => rank_by_need(notes.seat, list, notes.animals, seeming))
   Outlook { seat: notes.seat, rankings }
 }
 

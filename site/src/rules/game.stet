@@ -2,8 +2,9 @@
 import ./animals { Animal, Glamour, Talent }
 import ./deal { Deal, round_count }
 import ./level { Level }
+import ./needs { Needs }
 import ./ranking { Ranking }
-import ./rivals { Show, rank_by_need }
+import ./rivals { Show, bait, rank_by_need, without_glamour_of }
 import ./seats { Seat, all_seats, per_seat, player, seat_count }
 import ./swap { Rankings, Swap, resolve }
 
@@ -49,6 +50,33 @@ pub fn groom(show: Show, grooming: Grooming?) -> Show {
   groomed
 }
 
+// Returns the rival who may groom in the round that follows these.
+pub fn groomer(level: Level, earlier: [Round]) -> Seat? {
+  if level == :master { Seat.of(earlier.size + 1) } else { none }
+}
+
+// Returns the next round's cards as the player finds them, which is after a rival's turn to groom.
+pub fn opening(dealt: Deal, level: Level, earlier: [Round]) -> Show {
+  require earlier.size < round_count
+
+  var cards = dealt.shows[earlier.size]
+  if groomer(level, earlier) is some(rival)
+      and bait(rival, dealt.lists[rival], household(earlier, rival), dealt.rumors, cards)
+        is some(talent) {
+    cards[rival] = cards[rival].groomed(Glamour { talent, maker: rival })
+  }
+
+  cards
+}
+
+// Returns the cards as they seem to a rival, who isn't fooled by their own glamour.
+pub fn seen_by(rival: Seat, show: Show) -> Show { without_glamour_of(rival, show) }
+
+// How a rival with this list would rank, in the round that follows these.
+pub fn rank_as_seen(rival: Seat, list: Needs, earlier: [Round], show: Show) -> Ranking {
+  rank_by_need(rival, list, household(earlier, rival), seen_by(rival, show))
+}
+
 pub fn Round.has_players_glamour(self) -> Bool { @show.any(animal => animal.is_groomed_by(player)) }
 
 // There's no limit at Novice.
@@ -72,9 +100,20 @@ pub fn Game.new(take deal: Deal, level: Level) -> Game { Game { deal, level, rou
 
 pub fn Game.is_over(self) -> Bool { @rounds.size == round_count }
 
-// A save can be edited to ask for any grooming, so the limit is kept here and not by the page.
-pub fn allowed(grooming: Grooming?, level: Level, earlier: [Round]) -> Grooming? {
-  if glamours_left(level, earlier) == 0 { none } else { grooming }
+// A save can be edited to ask for any grooming, so the limits are kept here and not by the page.
+pub fn allowed(grooming: Grooming?, level: Level, earlier: [Round], show: Show) -> Grooming? {
+  chosen = try grooming
+  if can_groom(show[chosen.animal], level, earlier) { chosen } else { none }
+}
+
+pub fn can_groom(animal: Animal, level: Level, earlier: [Round]) -> Bool {
+  animal.glamour is none and glamours_left(level, earlier) != 0
+}
+
+pub fn Game.opening(self) -> Show {
+  require not @is_over()
+
+  opening(@deal, @level, @rounds)
 }
 
 // Does nothing once the game is over.
@@ -85,14 +124,14 @@ pub fn Game.play(edit self, grooming: Grooming?, ranking: Ranking) {
   claim if not old @is_over() {
     at = old @rounds.size
     round = @rounds[at]
-    round.show == groom(@deal.shows[at], allowed(grooming, @level, old @rounds))
+    round.show == groom(old @opening(), allowed(grooming, @level, old @rounds, old @opening()))
       and round.ranking == ranking
       and nobody_loses(old self, ranking, round)
   }
 
   if @is_over() { return }
-  show = groom(@deal.shows[@rounds.size], allowed(grooming, @level, @rounds))
-  @rounds.push(@next_round(show, ranking))
+  show = @opening()
+  @rounds.push(@next_round(groom(show, allowed(grooming, @level, @rounds, show)), ranking))
 }
 
 fn Game.next_round(self, show: Show, ranking: Ranking) -> Round {
@@ -102,7 +141,8 @@ fn Game.next_round(self, show: Show, ranking: Ranking) -> Round {
 
   // However the player ranks, no rival ends up with an animal that looked worse than their own.
   claim every seat: Seat {
-    seat == player or @gain(seat, show[result.swap.taken[seat]]) >= @gain(seat, show[seat])
+    seat == player
+      or @seeming_gain(seat, show, result.swap.taken[seat]) >= @seeming_gain(seat, show, seat)
   }
 
   rankings: Rankings = per_seat(seat => if seat == player { ranking } else { @rank(seat, show) })
@@ -114,11 +154,11 @@ fn Game.next_round(self, show: Show, ranking: Ranking) -> Round {
 pub spec fn is_as_ranked(dealt: Deal, earlier: [Round], round: Round) -> Bool {
   round.swap == resolve([
     round.ranking,
-    rank_by_need(1, dealt.lists[1], household(earlier, 1), round.show),
-    rank_by_need(2, dealt.lists[2], household(earlier, 2), round.show),
-    rank_by_need(3, dealt.lists[3], household(earlier, 3), round.show),
-    rank_by_need(4, dealt.lists[4], household(earlier, 4), round.show),
-    rank_by_need(5, dealt.lists[5], household(earlier, 5), round.show),
+    rank_as_seen(1, dealt.lists[1], earlier, round.show),
+    rank_as_seen(2, dealt.lists[2], earlier, round.show),
+    rank_as_seen(3, dealt.lists[3], earlier, round.show),
+    rank_as_seen(4, dealt.lists[4], earlier, round.show),
+    rank_as_seen(5, dealt.lists[5], earlier, round.show),
   ])
 }
 
@@ -128,22 +168,23 @@ spec fn nobody_loses(before: Game, ranking: Ranking, round: Round) -> Bool {
   taken = round.swap.taken
   not ranking.prefers(player, taken[player]) and every seat: Seat {
     seat == player
-      or before.gain(seat, round.show[taken[seat]]) >= before.gain(seat, round.show[seat])
+      or before.seeming_gain(seat, round.show, taken[seat])
+        >= before.seeming_gain(seat, round.show, seat)
   }
 }
 
 pub fn Game.rank(self, seat: Seat, show: Show) -> Ranking {
   claim every a: Seat {
     every b: Seat {
-      @gain(seat, show[a]) <= @gain(seat, show[b]) or result.prefers(a, b)
+      @seeming_gain(seat, show, a) <= @seeming_gain(seat, show, b) or result.prefers(a, b)
     }
   }
 
-  rank_by_need(seat, @deal.lists[seat], household(@rounds, seat), show)
+  rank_as_seen(seat, @deal.lists[seat], @rounds, show)
 }
 
-pub fn Game.gain(self, seat: Seat, animal: Animal) -> Int {
-  @deal.lists[seat].gain(household(@rounds, seat), animal)
+spec fn Game.seeming_gain(self, seat: Seat, show: Show, animal: Seat) -> Int {
+  @deal.lists[seat].gain(household(@rounds, seat), seen_by(seat, show)[animal])
 }
 
 pub fn Game.score(self, seat: Seat) -> Int { @deal.lists[seat].score(household(@rounds, seat)) }

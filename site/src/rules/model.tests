@@ -50,7 +50,15 @@ pub fn Model.order_by_points(self, seat: Seat, cards: [Animal]) -> List<Seat> {
 // Returns the cards with whichever glamours are played.
 pub fn Model.groomed(self, plan: Plan) -> List<Animal> {
   var cards = @cards()
-  if plan.glamour is some(talent) and (@level == :novice or @spent < 3) {
+  rival = all_seats[@homes[0].size + 1]
+  owner = @order_by_points(rival, cards)[0]
+  is_answering = @level == :master and owner != rival
+  if is_answering {
+    cards[rival].glamour = Glamour { talent: @dealt.rumors[owner], maker: rival }
+  }
+
+  is_barred = (is_answering and plan.brushed == rival) or (@level == :master and @spent == 3)
+  if plan.glamour is some(talent) and not is_barred {
     cards[plan.brushed].glamour = Glamour { talent, maker: 0 }
   }
 
@@ -60,7 +68,13 @@ pub fn Model.groomed(self, plan: Plan) -> List<Animal> {
 pub fn Model.play(edit self, plan: Plan) -> Outcome {
   cards = @cards()
   seeming = @groomed(plan)
-  var orders = all_seats.map(seat => @order_by_points(seat, seeming))
+  var orders = all_seats.map(
+    seat => @order_by_points(seat, all_seats.map(owner => if seeming[owner].glamour?.maker == seat {
+      cards[owner]
+    } else {
+      seeming[owner]
+    }))
+  )
   orders[0] = plan.ranking?.order else @order_by_points(0, cards)
 
   var waiting = copy all_seats, taken = copy all_seats, turns = List<List<Finger>>()

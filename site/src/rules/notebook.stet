@@ -1,7 +1,7 @@
 // What a careful player could work out about a rival. Nothing here is given a secret list.
 import ./animals { Animal, Talent }
 import ./deal { Deal }
-import ./game { Game, Round, household, is_as_ranked }
+import ./game { Game, Round, household, is_as_ranked, rank_as_seen, seen_by }
 import ./needs { Line, Needs, every_list, no_list_is_missed }
 import ./pointing { Pointing }
 import ./ranking { Ranking }
@@ -25,9 +25,8 @@ pub fn Notes.new(seat: Seat, rumor: Talent, rounds: [Round]) -> Notes {
     }
 
     animals_then = household(rounds[..at], seat)
-    suspects.retain(
-      list => explains(rank_by_need(seat, list, animals_then, round.show), seat, round)
-    )
+    seeming = seen_by(seat, round.show)
+    suspects.retain(list => explains(rank_by_need(seat, list, animals_then, seeming), seat, round))
   }
 
   Notes { seat, animals: household(rounds, seat), suspects }
@@ -36,11 +35,7 @@ pub fn Notes.new(seat: Seat, rumor: Talent, rounds: [Round]) -> Notes {
 // The list has the rumored talent, and explains this many of the rounds.
 spec fn fits(list: Needs, seat: Seat, rumor: Talent, rounds: [Round], count: Int) -> Bool {
   (rumor == list.first or rumor == list.second or rumor == list.third) and every at in 0..count {
-    explains(
-      rank_by_need(seat, list, household(rounds[..at], seat), rounds[at].show),
-      seat,
-      rounds[at],
-    )
+    explains(rank_as_seen(seat, list, rounds[..at], rounds[at].show), seat, rounds[at])
   }
 }
 
@@ -53,7 +48,7 @@ pub proof fn the_truth_stays_a_suspect(played: Game, rival: Seat, rumor: Talent)
   no_list_is_missed(list)
   prove every at in 0..played.rounds.size {
     explains(
-      rank_by_need(rival, list, household(played.rounds[..at], rival), played.rounds[at].show),
+      rank_as_seen(rival, list, played.rounds[..at], played.rounds[at].show),
       rival,
       played.rounds[at],
     )
@@ -64,11 +59,7 @@ pub proof fn the_truth_stays_a_suspect(played: Game, rival: Seat, rumor: Talent)
 
 proof fn a_rival_points_by_their_list(dealt: Deal, earlier: [Round], round: Round, rival: Seat) {
   require rival != player and is_as_ranked(dealt, earlier, round)
-  claim explains(
-    rank_by_need(rival, dealt.lists[rival], household(earlier, rival), round.show),
-    rival,
-    round,
-  )
+  claim explains(rank_as_seen(rival, dealt.lists[rival], earlier, round.show), rival, round)
 }
 
 spec fn is_best_present(ranking: Ranking, hands: Pointing, animal: Seat) -> Bool {

@@ -1,11 +1,30 @@
-// How an apprentice ranks the animals on show.
-import ./animals { Animal }
+// How an apprentice ranks the animals on show, and how a rival grooms.
+import ./animals { Animal, Talent }
 import ./needs { Needs }
 import ./ranking { Ranking }
-import ./seats { Seat, all_seats, seat_count }
+import ./seats { Seat, all_seats, per_seat, seat_count }
 
 // The six animals of a round, by the seat that brought each.
 pub type Show = [Animal; seat_count]
+
+pub fn as_dealt(show: Show) -> Show { per_seat(seat => show[seat].without_glamour()) }
+
+pub fn without_glamour_of(maker: Seat, show: Show) -> Show {
+  claim every seat: Seat {
+    result[seat]
+      == if show[seat].glamour?.maker == maker {
+        Animal { ..show[seat], glamour: none }
+      } else {
+        show[seat]
+      }
+  }
+
+  per_seat(seat => if show[seat].is_groomed_by(maker) {
+    show[seat].without_glamour()
+  } else {
+    show[seat]
+  })
+}
 
 // Ranks by the points that each animal would add to this household, and sees nobody else's.
 // A tie goes to the nearest animal clockwise, so an apprentice's own comes last of its equals.
@@ -28,6 +47,19 @@ pub fn rank_by_need(seat: Seat, needs: Needs, household: [Animal], show: Show) -
       other => (-needs.gain(household, show[other]), steps_clockwise(seat, other))
     ),
   }
+}
+
+// Returns the talent that a rival would give their own animal, to tempt the owner of their
+// favorite.
+pub fn bait(
+  seat: Seat,
+  needs: Needs,
+  household: [Animal],
+  rumors: [Talent; seat_count],
+  cards: Show,
+) -> Talent? {
+  favorite = rank_by_need(seat, needs, household, cards).order[0]
+  if favorite == seat { none } else { rumors[favorite] }
 }
 
 fn steps_clockwise(from: Seat, to: Seat) -> Int {

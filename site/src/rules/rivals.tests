@@ -28,3 +28,13 @@ test "grooming can tempt a rival away from their favorite" {
   show[2] = show[2].groomed(Glamour { talent: :fire, maker: 0 })
   expect rank_by_need(1, list, [], show).order == [2, 4, 5, 1, 3, 0]
 }
+
+test "a rival's bait is the rumor of their favorite's owner, unless that's themselves" {
+  rumors: [Talent; 6] = [:fire, :tide, :herb, :moon, :storm, :song]
+  expect bait(1, list, [], rumors, sample_show()) == :storm
+  expect bait(4, list, [], rumors, sample_show()) is none
+
+  // Once Fire is sealed, the favorite is Puddle.
+  fiery = named(["Cinder", "Bellows", "Tango"])
+  expect bait(1, list, fiery, rumors, sample_show()) == :herb
+}

@@ -3,7 +3,7 @@
 import json { Json }
 import ./animals { Animal, Talent }
 import ./deal { Deal, DealNumber, round_count }
-import ./game { Game, Grooming, Round, allowed, groom, household }
+import ./game { Game, Grooming, Round, allowed, groom, household, opening }
 import ./level { Level }
 import ./ranking { Ranking }
 import ./rivals { rank_by_need }
@@ -24,7 +24,7 @@ pub fn Plan.grooming(self) -> Grooming? {
   Grooming { animal: @brushed, glamour: try @glamour }
 }
 
-// The player isn't fooled by their own glamour, so this ranks the animals as they were dealt.
+// The player isn't fooled by any glamour, so this ranks the animals as they were dealt.
 pub fn Plan.ranking_in(self, current: Game) -> Ranking {
   require not current.is_over()
   claim if @ranking is some(chosen) { result == chosen }
@@ -66,11 +66,12 @@ pub fn Session.game(self) -> Game {
   current
 }
 
-// The round has the next six cards with this plan's glamour, if it's allowed, and this plan's
-// ranking. If the player chose none, that's by the points of the cards as they were dealt.
+// The round has the next six cards with any rival's glamour, this plan's glamour if it's allowed,
+// and this plan's ranking. If the player chose none, that's by the points of the cards as dealt.
 spec fn Plan.was_played(self, dealt: Deal, level: Level, earlier: [Round], round: Round) -> Bool {
   cards = dealt.shows[earlier.size]
-  round.show == groom(cards, allowed(@grooming(), level, earlier)) and match @ranking {
+  show = opening(dealt, level, earlier)
+  round.show == groom(show, allowed(@grooming(), level, earlier, show)) and match @ranking {
     some(chosen) => round.ranking == chosen
     none =>
       round.ranking == rank_by_need(player, dealt.lists[player], household(earlier, player), cards)

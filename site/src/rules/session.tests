@@ -1,4 +1,6 @@
 import random
+import ./animals { Glamour }
+import ./game { glamours_left }
 import ./model { Model, random_plan }
 import ./seats { all_seats }
 
@@ -41,6 +43,13 @@ test "a save that asks for five glamours gets three at Master" {
   rounds =
     Session { number: 7, level, played: List.filled(5, Plan { glamour: :fire }) }.game().rounds
   expect rounds.map(round => round.has_players_glamour()) == List.filled_by(5, at => at < played)
+}
+
+test "a save can't put a glamour over a rival's, and isn't charged for asking" {
+  played =
+    Session { number: 7, level: :master, played: [Plan { brushed: 1, glamour: :fire }] }.game()
+  expect played.rounds[0].show[1].glamour == Glamour { talent: :herb, maker: 1 }
+  expect glamours_left(:master, played.rounds) == 3
 }
 
 test "there's no sixth round" {

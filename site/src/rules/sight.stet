@@ -1,13 +1,13 @@
 // What the player may know of a game. The page is given this, and not the game itself.
 import ./animals { Animal, Talent }
 import ./forecast { hunches_from, odds, outlooks_from }
-import ./game { Game, Grooming, Round, allowed, glamours_left, groom, household }
+import ./game { Game, Grooming, Round, allowed, can_groom, glamours_left, groom, household }
 import ./level { Level }
 import ./needs { Needs }
 import ./notebook { Notes }
 import ./ranking { Ranking }
-import ./rivals { Show }
-import ./seats { per_seat, player, rival_seats, seat_count }
+import ./rivals { Show, without_glamour_of }
+import ./seats { player, rival_seats, seat_count }
 import ./session { Session, history_stands }
 
 pub data Sight { level: Level, list: Needs, rumors: [Talent; seat_count], rounds: List<Round> }
@@ -33,6 +33,8 @@ pub fn Sight.housed(self) -> List<Animal> { household(@rounds, player) }
 
 pub fn Sight.glamours_left(self) -> Int? { glamours_left(@level, @rounds) }
 
+pub fn Sight.can_groom(self, animal: Animal) -> Bool { can_groom(animal, @level, @rounds) }
+
 pub fn Sight.notebook(self) -> List<Notes> {
   claim result.size == rival_seats.size
   claim every at, seat in rival_seats { result[at] == Notes(seat, @rumors[seat], @rounds) }
@@ -40,15 +42,15 @@ pub fn Sight.notebook(self) -> List<Notes> {
   rival_seats.map(seat => Notes(seat, @rumors[seat], @rounds))
 }
 
-// If the last round had a glamour, returns the player's odds of each animal had there been none, by
-// what the notebook knows now.
+// If the player groomed in the last round, returns their odds of each animal had they not, by what
+// the notebook knows now.
 pub fn Sight.odds_without_glamour(self) -> List<Int>? {
   last = try @rounds.last()
-  if last.show.all(animal => animal.glamour is none) { return none }
+  if not last.has_players_glamour() { return none }
 
   earlier = @rounds[..@rounds.size - 1]
   all_notes = @notebook().map(notes => Notes { ..notes, animals: household(earlier, notes.seat) })
-  odds(outlooks_from(all_notes, per_seat(seat => last.show[seat].without_glamour())), last.ranking)
+  odds(outlooks_from(all_notes, without_glamour_of(player, last.show)), last.ranking)
 }
 
 // Only the end has the whole game, with every list.
@@ -59,9 +61,10 @@ pub fn Stage.new(now: Session, current: Game) -> Stage {
   claim (result is :finished(_)) == (current.is_over() and not now.is_reviewing)
 
   if now.is_planning() {
+    show = current.opening()
     :planning(
-      current.deal.shows[current.rounds.size],
-      allowed(now.plan.grooming(), current.level, current.rounds),
+      show,
+      allowed(now.plan.grooming(), current.level, current.rounds, show),
       now.plan.ranking_in(current),
     )
   } else if now.is_reviewing {
@@ -102,9 +105,7 @@ spec fn look_alike(now: Session, a: Game, b: Game) -> Bool {
     and a.deal.lists[player] == b.deal.lists[player]
     and a.deal.rumors == b.deal.rumors
     and a.rounds == b.rounds
-    and if now.is_planning() {
-      a.deal.shows[now.played.size] == b.deal.shows[now.played.size]
-    }
+    and if now.is_planning() { a.opening() == b.opening() }
 }
 
 // Two games that have looked alike so far give the same stage, notebook, hunches and odds.

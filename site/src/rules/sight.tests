@@ -55,16 +55,19 @@ test "while a round is played back, the player knows what they did before the be
   }
 }
 
-test "the odds without a glamour allow for what would really have happened" (number: DealNumber) {
-  var now = Session { number }, plain = Model(Deal(number), :novice), rng = random.new(-number)
+test "the odds without a glamour allow for what would really have happened" (
+  number: DealNumber,
+  level: Level,
+) {
+  var now = Session { number, level }, plain = Model(Deal(number), level), rng = random.new(-number)
   for _ in 0..5 {
     plan = random_plan(edit rng)
     var ungroomed = copy plain
     prize = ungroomed.play(Plan { ranking: plan.ranking }).taken[0]
     _ = plain.play(plan)
-    now = Session { number, played: now.played + [plan] }
+    now = Session { number, level, played: now.played + [plan], is_reviewing: true }
     expect sight_of(now, false).odds_without_glamour().map(chances => chances[prize] > 0)
-      == plan.glamour.map(_ => true)
+      == if plain.spent > ungroomed.spent { some(true) } else { none }
   }
 }
 

@@ -4,7 +4,7 @@ import extra/sortable
 import ../rules/forecast { odds, outlooks_from }
 import ../rules/game { Grooming, groom }
 import ../rules/ranking { Ranking }
-import ../rules/rivals { Show }
+import ../rules/rivals { Show, as_dealt }
 import ../rules/seats { Seat, all_seats, player }
 import ../state
 import ./arrow { Arrow }
@@ -15,7 +15,6 @@ import ./hunches { Hunches }
 
 pub view Planning(show: Show, grooming: Grooming?, wishes: Ranking) {
   live groomed = groom(show, grooming)
-  live can_groom = state.seen.glamours_left() != 0
   live outlooks = outlooks_from(state.all_notes, @groomed)
   live sorting = sortable.board(
     [wishes.order],
@@ -48,15 +47,30 @@ pub view Planning(show: Show, grooming: Grooming?, wishes: Ranking) {
     for seat in all_seats {
       <Sitter seat={seat}/>
       // Clicking a card is a shortcut for the select in Brush, which is how the keyboard does it.
-      <g role="presentation" on.click={if @can_groom { state.move_brush(seat) }}>
-        <HeldCard animal={@groomed[seat]} holder={seat} class="dealt" class.groomable={@can_groom}/>
+      <g
+        role="presentation"
+        on.click={if state.seen.can_groom(show[seat]) { state.move_brush(seat) }}
+      >
+        <HeldCard
+          animal={@groomed[seat]}
+          holder={seat}
+          class="dealt"
+          class.groomable={state.seen.can_groom(show[seat])}
+        />
       </g>
     }
-    if @can_groom { <BrushMark seat={state.now.plan.brushed}/> }
+    if state.seen.can_groom(show[state.now.plan.brushed]) {
+      <BrushMark seat={state.now.plan.brushed}/>
+    }
   </Circle>
   <div class="desk planning">
     <Brush show={show} glamour={grooming?.glamour}/>
-    <Hand show={show} wishes={wishes} chances={odds(@outlooks, wishes)} sorting={@sorting}/>
+    <Hand
+      show={as_dealt(show)}
+      wishes={wishes}
+      chances={odds(@outlooks, wishes)}
+      sorting={@sorting}
+    />
     <section class="step">
       <h2><b>"3"</b>"Swap"</h2>
       <p>
