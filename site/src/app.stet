@@ -24,7 +24,11 @@ view Page() {
       }
       // These come last, so that Tab reaches the controls before the animals on the shelves.
       if state.stage is not :finished(_) {
-        <Parchment list={state.seen.list} housed={state.seen.housed()}/>
+        <Parchment
+          list={state.seen.list}
+          rumor={state.seen.own_rumor()}
+          housed={state.seen.housed()}
+        />
         <Notebook/>
       }
     </main>

@@ -1,5 +1,6 @@
 // Puts the game into words.
 import ./cast { name_of }
+import ./rules/animals { Animal }
 import ./rules/level { Level }
 import ./rules/needs { seal_points }
 import ./rules/pointing { Pointing }
@@ -50,6 +51,11 @@ pub fn tell_wait(hands: Pointing, show: Show) -> Text? {
   } else {
     "You still hope for {show[wanted].name}."
   }
+}
+
+pub fn tell_grooming(rival: Seat, own: Animal) -> Text {
+  glamour = own.glamour else return "{name_of(rival)} didn't groom this round."
+  "{name_of(rival)} gave {own.name} a {glamour.talent.label} glamour. You can't groom {own.name}, since an animal wears only one."
 }
 
 pub fn tell_glamours_left(count: Int) -> Text {

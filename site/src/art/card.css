@@ -5,3 +5,4 @@
 .twinkle { fill: var(--paper); opacity: 0.8; }
 .card-name { font: 700 16px var(--font-heading); fill: var(--ink); text-anchor: middle; }
 .aura { fill: var(--talent); filter: drop-shadow(0 0 8px var(--talent)); }
+.aura.rivals { fill: var(--night); stroke: var(--talent); stroke-width: 4; stroke-dasharray: 9 6; filter: none; }

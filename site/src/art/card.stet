@@ -22,6 +22,7 @@ pub view CardShape(animal: Animal) {
     if animal.glamour is some(glamour) {
       <rect
         class="aura talent-{glamour.talent.name}"
+        class.rivals={glamour.maker != player}
         x="-58"
         y="-80"
         width="116"
@@ -44,7 +45,10 @@ pub view CardShape(animal: Animal) {
     if animal.glamour is some(glamour) {
       for at in 0..glamour_stars {
         <g transform="translate(42 {30 * at - 62}) scale(1.2)">
-          <StarShape talent={glamour.talent} finish={:glamour}/>
+          <StarShape
+            talent={glamour.talent}
+            finish={if glamour.maker == player { :glamour } else { :bait }}
+          />
         </g>
       }
     }

@@ -7,3 +7,5 @@
 .missing .emblem { stroke-width: 2; }
 .glamour { filter: drop-shadow(0 0 3px white); }
 .glamour .outline { stroke: white; stroke-width: 1.6; }
+.bait { color: var(--talent); }
+.bait .outline { fill: var(--night); stroke-width: 1.6; }

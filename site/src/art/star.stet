@@ -3,8 +3,9 @@ import ../rules/animals { Talent }
 
 const outline = "M0-12 3.7-8.9 8.5-8.5 8.9-3.7 12 0 8.9 3.7 8.5 8.5 3.7 8.9 0 12-3.7 8.9-8.5 8.5-8.9 3.7-12 0-8.9-3.7-8.5-8.5-3.7-8.9Z"
 
-// A star is one that an animal has, one that a glamour lends it, or one that a list still lacks.
-pub type Finish = solid | glamour | missing
+// A star is one that an animal has, one that the player's glamour or a rival's lends it, or one
+// that a list still lacks.
+pub type Finish = solid | glamour | bait | missing
 
 table emblem(talent: Talent) -> icons.Drawing {
   :fire  => icons.flame

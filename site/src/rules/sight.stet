@@ -1,13 +1,15 @@
 // What the player may know of a game. The page is given this, and not the game itself.
 import ./animals { Animal, Talent }
 import ./forecast { hunches_from, odds, outlooks_from }
-import ./game { Game, Grooming, Round, allowed, can_groom, glamours_left, groom, household }
+import ./game {
+  Game, Grooming, Round, allowed, can_groom, glamours_left, groom, groomer, household,
+}
 import ./level { Level }
 import ./needs { Needs }
 import ./notebook { Notes }
 import ./ranking { Ranking }
 import ./rivals { Show, without_glamour_of }
-import ./seats { player, rival_seats, seat_count }
+import ./seats { Seat, player, rival_seats, seat_count }
 import ./session { Session, history_stands }
 
 pub data Sight { level: Level, list: Needs, rumors: [Talent; seat_count], rounds: List<Round> }
@@ -31,7 +33,14 @@ pub fn Sight.new(current: Game, is_playing_back: Bool) -> Sight {
 
 pub fn Sight.housed(self) -> List<Animal> { household(@rounds, player) }
 
+// The player's own rumor matters only where the rivals groom.
+pub fn Sight.own_rumor(self) -> Talent? {
+  if @level == :master { @rumors[player] } else { none }
+}
+
 pub fn Sight.glamours_left(self) -> Int? { glamours_left(@level, @rounds) }
+
+pub fn Sight.groomer(self) -> Seat? { groomer(@level, @rounds) }
 
 pub fn Sight.can_groom(self, animal: Animal) -> Bool { can_groom(animal, @level, @rounds) }
 

@@ -24,7 +24,9 @@ pub view Brush(show: Show, glamour: Talent?) {
         on.change={state.move_brush(value)}
       >
         for seat in all_seats {
-          <option value={seat}>"{show[seat].name} ({possessive(seat)})"</option>
+          <option value={seat} disabled={show[seat].glamour is not none}>
+            "{show[seat].name} ({possessive(seat)})"
+          </option>
         }
       </select>
     </header>
@@ -32,7 +34,7 @@ pub view Brush(show: Show, glamour: Talent?) {
       for talent in Talent.all {
         <button
           class="talent-{talent.name}"
-          disabled={@left == 0}
+          disabled={not state.seen.can_groom(show[@brushed])}
           aria-pressed={glamour == talent}
           on.click={state.toggle_glamour(talent)}
         >
@@ -46,6 +48,8 @@ pub view Brush(show: Show, glamour: Talent?) {
       }
       if @left == 0 {
         "You can't groom again in this game."
+      } else if show[@brushed].glamour is not none {
+        "Choose another animal to groom."
       } else if glamour is some(talent) {
         "Rivals see {glamour_stars} extra {talent.label} stars on {show[@brushed].name} until the round ends. Press {talent.label} again to undo."
       } else {

@@ -67,3 +67,25 @@ test "there's no fourth glamour at Master, even if the save asks for one" {
     expect tab.count(css(selector)) == (if is_spent { 0 } else { 1 })
   }
 }
+
+test "the brush can't be moved to the animal that a rival groomed, and the page says why" {
+  tab = open_muted(Session { number: 7, level: :master })
+  expect tab.texts(css(".news"))
+    == ["Bram gave Shanty a Herb glamour. You can't groom Shanty, since an animal wears only one."]
+  expect tab.texts(css("option:disabled")) == ["Shanty (Bram's)"]
+
+  tab.click("Fire")
+  tab.click(css(".held[aria-label^=Bram]"))
+  expect tab.name_of(css(".held:has(.star.glamour):has(.aura:not(.rivals))"))
+    == "You, with Drizzle the toad: 2 Storm, 1 Tide, and a glamour of 2 Fire"
+  expect tab.name_of(css(".held:has(.star.bait):has(.aura.rivals)"))
+    == "Bram, with Shanty the hare: 2 Tide, 1 Song, and Bram's glamour of 2 Herb"
+}
+
+test "a save that has the brush on a rival's glamour shows just the rival's" {
+  tab = open_muted(Session { number: 7, level: :master, plan: Plan { brushed: 1, glamour: :fire } })
+  expect tab.count(css(".aura")) == 1 and tab.count(css(".held .bait.talent-herb")) == 2
+  expect tab.is_disabled("Fire") and tab.has_text(css(".brush p"), "Choose another animal")
+  tab.type("Animal to groom", "Echo (Kofi's)")
+  expect tab.count(css(".aura")) == 2 and not tab.is_disabled("Fire")
+}

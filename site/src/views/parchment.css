@@ -10,6 +10,7 @@
 h2 { font-size: 1.2rem; border-bottom: 1px solid #2a1e3f33; }
 h3 { font-size: 1.05rem; }
 small { color: #62527a; }
+.rumor { padding: 0 0.35rem; border-radius: 1rem; background: var(--ink); color: var(--paper); font-size: 0.7rem; white-space: nowrap; }
 .line { display: grid; grid-template-columns: auto 1fr auto; align-items: baseline; gap: 0.1rem 0.5rem; }
 .progress { grid-column: 1 / -1; display: flex; align-items: center; gap: 0.1rem; }
 .shelf { display: grid; grid-template-columns: repeat(5, minmax(0, 1fr)); gap: 0.15rem; }

@@ -1,19 +1,22 @@
 // The player's secret list, with their household and score.
 import ../art/card { Figurine }
 import ../art/star { Star }
-import ../rules/animals { Animal }
+import ../rules/animals { Animal, Talent }
 import ../rules/deal { round_count }
 import ../rules/needs { Line, Needs, seal_points, total_stars }
 import ../story { seal_tip }
 
-pub view Parchment(list: Needs, housed: List<Animal>) {
+pub view Parchment(list: Needs, rumor: Talent?, housed: List<Animal>) {
   <section class="parchment paper">
     <h2>"Your secret list"</h2>
     for line in Line.all {
       stars = total_stars(housed, list.talent(line))
       <div class="line">
         <h3>{list.talent(line).label}</h3>
-        <small>"{line.points_per_star.with_noun("point", "points")} a star"</small>
+        <small>
+          "{line.points_per_star.with_noun("point", "points")} a star"
+          if rumor == list.talent(line) { " " <mark class="rumor">"your rumor"</mark> }
+        </small>
         <strong>{line.points(stars)}</strong>
         <Progress list={list} line={line} housed={housed}/>
       </div>

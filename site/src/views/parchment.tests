@@ -1,5 +1,6 @@
 import test_tabs { css }
-import ../helpers { labels, open_deal, play_round }
+import ../helpers { labels, open_deal, open_muted, play_round }
+import ../rules/session { Session }
 
 test "the list fills up as animals come home" with test_tabs {
   tab = open_deal(7)
@@ -16,4 +17,10 @@ test "the list fills up as animals come home" with test_tabs {
   expect labels(tab, ".line", " .progress") == ["2 of 5 Fire", "2 of 4 Moon", "3 of 3 Storm"]
   expect tab.count(css(".parchment .star.solid")) == 7 and tab.count(css(".seal.earned")) == 1
   expect tab.texts(css(".parchment strong")) == ["6", "4", "6", "16"]
+}
+
+test "the list marks the player's rumor, at Master alone" with test_tabs {
+  marked = css(".line:has(.rumor) h3")
+  expect open_muted(Session { number: 10, level: :master }).texts(marked) == ["Song"]
+  expect open_muted(Session { number: 10 }).count(marked) == 0
 }

@@ -1,4 +1,5 @@
-.planning { grid-template-columns: 16.5rem minmax(0, 1fr) 12.5rem; }
+.planning { grid-template-columns: 16.5rem minmax(0, 1fr) 12.5rem; row-gap: 0.5rem; }
+.news { grid-column: 1 / -1; display: flex; align-items: center; gap: 0.5rem; padding-bottom: 0.4rem; border-bottom: 1px solid var(--edge); font-size: 0.9rem; }
 .dealt { animation: deal 0.6s ease-out; }
 .groomable { cursor: pointer; }
 .groomable:hover { scale: 1.04; }

@@ -1,12 +1,14 @@
 // The part of a round before the bell.
 import icons { Icon }
 import extra/sortable
+import ../art/star { Star }
 import ../rules/forecast { odds, outlooks_from }
 import ../rules/game { Grooming, groom }
 import ../rules/ranking { Ranking }
 import ../rules/rivals { Show, as_dealt }
 import ../rules/seats { Seat, all_seats, player }
 import ../state
+import ../story { tell_grooming }
 import ./arrow { Arrow }
 import ./brush { Brush, BrushMark }
 import ./circle { Circle, HeldCard, Sitter }
@@ -64,6 +66,12 @@ pub view Planning(show: Show, grooming: Grooming?, wishes: Ranking) {
     }
   </Circle>
   <div class="desk planning">
+    if state.seen.groomer() is some(rival) {
+      <p class="news" role="status">
+        if show[rival].glamour is some(glamour) { <Star talent={glamour.talent} finish={:bait}/> }
+        <span>{tell_grooming(rival, show[rival])}</span>
+      </p>
+    }
     <Brush show={show} glamour={grooming?.glamour}/>
     <Hand
       show={as_dealt(show)}
