@@ -73,7 +73,8 @@ fn expect_planning(tab: BrowserTab, now: Session, plain: Model) {
 // The model has no notebook, so this only checks that the page asks the rules the right questions.
 fn expect_deductions(tab: BrowserTab, now: Session, wishes: Ranking) {
   current = now.game()
-  all_notes = rival_seats.map(seat => Notes(seat, current.deal.rumors[seat], current.rounds))
+  all_notes =
+    rival_seats.map(seat => Notes(seat, current.deal.rumors[seat], now.level, current.rounds))
   expect tab.texts(css(".notebook .chance"))
       .map(text => text.replace("yes", "100%").replace("no", "0%"))
     == all_notes.flat_map(notes => Talent.all.map(talent => "{notes.chance_of_lacking(talent)}%"))

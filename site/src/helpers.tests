@@ -35,10 +35,21 @@ pub fn labels(tab: BrowserTab, parent: Str, child: Str) -> List<Text> {
   )
 }
 
-pub fn play_round(tab: BrowserTab) {
+pub fn ring_and_skip(tab: BrowserTab) {
   tab.click("Ring the bell")
   tab.click("Skip to the end")
+}
+
+pub fn play_round(tab: BrowserTab) {
+  ring_and_skip(tab)
   tab.click(css(".outcome .gilded"))
+}
+
+// Returns who is marked as wary, and expects the circle and the notebook to agree.
+pub fn marked_wary(tab: BrowserTab) -> List<Text> {
+  marked = tab.texts(css(".rival:has(.wary) b"))
+  expect tab.texts(css(".sitter:has(.wary) .name-tag + text")) == marked
+  marked
 }
 
 // Returns the arrows of one kind that are drawn, in the order of the seats that they start from.

@@ -58,6 +58,14 @@ pub fn tell_grooming(rival: Seat, own: Animal) -> Text {
   "{name_of(rival)} gave {own.name} a {glamour.talent.label} glamour. You can't groom {own.name}, since an animal wears only one."
 }
 
+pub fn tell_wary(newly_wary: [Seat]) -> Text {
+  match newly_wary {
+    [] => "Nobody grew wary this round."
+    [only] => "{name_of(only)} has grown wary."
+    else => "{names(newly_wary)} have grown wary."
+  }
+}
+
 pub fn tell_glamours_left(count: Int) -> Text {
   if count == 0 { "No glamours left." } else { "{count.with_noun("glamour", "glamours")} left." }
 }

@@ -12,7 +12,7 @@ pub data Outlook { key seat: Seat, rankings: List<Ranking> }
 pub data Hunch { key seat: Seat, target: Seat, chance: Int }
 
 pub fn Outlook.new(notes: Notes, show: Show) -> Outlook {
-  seeming = seen_by(notes.seat, show)
+  seeming = seen_by(notes.seat, notes.is_wary, show)
   rankings = notes.suspects.map(list => rank_by_need(notes.seat, list, notes.animals, seeming))
   Outlook { seat: notes.seat, rankings }
 }

@@ -4,7 +4,7 @@ import ./deal { Deal, round_count }
 import ./level { Level }
 import ./needs { Needs }
 import ./ranking { Ranking }
-import ./rivals { Show, bait, rank_by_need, without_glamour_of }
+import ./rivals { Show, as_dealt, bait, rank_by_need, without_glamour_of }
 import ./seats { Seat, all_seats, per_seat, player, seat_count }
 import ./swap { Rankings, Swap, resolve }
 
@@ -69,12 +69,36 @@ pub fn opening(dealt: Deal, level: Level, earlier: [Round]) -> Show {
   cards
 }
 
-// Returns the cards as they seem to a rival, who isn't fooled by their own glamour.
-pub fn seen_by(rival: Seat, show: Show) -> Show { without_glamour_of(rival, show) }
+// True once a rival has left one of these rounds with an animal wearing someone else's glamour.
+pub fn is_wary(seat: Seat, level: Level, rounds: [Round]) -> Bool {
+  claim result
+    == (level == :master and seat != player and any round in rounds {
+      round.show[round.swap.taken[seat]].glamour is some(glamour) and glamour.maker != seat
+    })
+
+  level == :master and seat != player and rounds.any(round => round.fooled(seat))
+}
+
+fn Round.fooled(self, seat: Seat) -> Bool {
+  animal = @show[@swap.taken[seat]]
+  animal.glamour is not none and not animal.is_groomed_by(seat)
+}
+
+// Returns the cards as they seem to a rival. Nobody is fooled by their own glamour.
+pub fn seen_by(rival: Seat, is_rival_wary: Bool, show: Show) -> Show {
+  if is_rival_wary { as_dealt(show) } else { without_glamour_of(rival, show) }
+}
 
 // How a rival with this list would rank, in the round that follows these.
-pub fn rank_as_seen(rival: Seat, list: Needs, earlier: [Round], show: Show) -> Ranking {
-  rank_by_need(rival, list, household(earlier, rival), seen_by(rival, show))
+pub fn rank_as_seen(
+  rival: Seat,
+  list: Needs,
+  level: Level,
+  earlier: [Round],
+  show: Show,
+) -> Ranking {
+  seeming = seen_by(rival, is_wary(rival, level, earlier), show)
+  rank_by_need(rival, list, household(earlier, rival), seeming)
 }
 
 pub fn Round.has_players_glamour(self) -> Bool { @show.any(animal => animal.is_groomed_by(player)) }
@@ -94,7 +118,7 @@ pub type Game {
 }
   claim @rounds.size <= round_count
   claim if @level == :master { @rounds.count(round => round.has_players_glamour()) <= 3 }
-  claim every at, round in @rounds { is_as_ranked(@deal, @rounds[..at], round) }
+  claim every at, round in @rounds { is_as_ranked(@deal, @level, @rounds[..at], round) }
 
 pub fn Game.new(take deal: Deal, level: Level) -> Game { Game { deal, level, rounds: [] } }
 
@@ -136,7 +160,7 @@ pub fn Game.play(edit self, grooming: Grooming?, ranking: Ranking) {
 
 fn Game.next_round(self, show: Show, ranking: Ranking) -> Round {
   claim result.show == show and result.ranking == ranking
-  claim is_as_ranked(@deal, @rounds, result)
+  claim is_as_ranked(@deal, @level, @rounds, result)
   claim nobody_loses(self, ranking, result)
 
   // However the player ranks, no rival ends up with an animal that looked worse than their own.
@@ -150,15 +174,15 @@ fn Game.next_round(self, show: Show, ranking: Ranking) -> Round {
 }
 
 // The swap is the one that these six rankings resolve to: the one that the player submitted, and
-// each rival's own, from their own list and their household before this round.
-pub spec fn is_as_ranked(dealt: Deal, earlier: [Round], round: Round) -> Bool {
+// each rival's own, from their own list and the rounds before this one.
+pub spec fn is_as_ranked(dealt: Deal, level: Level, earlier: [Round], round: Round) -> Bool {
   round.swap == resolve([
     round.ranking,
-    rank_as_seen(1, dealt.lists[1], earlier, round.show),
-    rank_as_seen(2, dealt.lists[2], earlier, round.show),
-    rank_as_seen(3, dealt.lists[3], earlier, round.show),
-    rank_as_seen(4, dealt.lists[4], earlier, round.show),
-    rank_as_seen(5, dealt.lists[5], earlier, round.show),
+    rank_as_seen(1, dealt.lists[1], level, earlier, round.show),
+    rank_as_seen(2, dealt.lists[2], level, earlier, round.show),
+    rank_as_seen(3, dealt.lists[3], level, earlier, round.show),
+    rank_as_seen(4, dealt.lists[4], level, earlier, round.show),
+    rank_as_seen(5, dealt.lists[5], level, earlier, round.show),
   ])
 }
 
@@ -180,11 +204,12 @@ pub fn Game.rank(self, seat: Seat, show: Show) -> Ranking {
     }
   }
 
-  rank_as_seen(seat, @deal.lists[seat], @rounds, show)
+  rank_as_seen(seat, @deal.lists[seat], @level, @rounds, show)
 }
 
 spec fn Game.seeming_gain(self, seat: Seat, show: Show, animal: Seat) -> Int {
-  @deal.lists[seat].gain(household(@rounds, seat), seen_by(seat, show)[animal])
+  seeming = seen_by(seat, is_wary(seat, @level, @rounds), show)
+  @deal.lists[seat].gain(household(@rounds, seat), seeming[animal])
 }
 
 pub fn Game.score(self, seat: Seat) -> Int { @deal.lists[seat].score(household(@rounds, seat)) }

@@ -7,7 +7,13 @@ import ./ranking { Ranking }
 import ./seats { Seat, all_seats }
 import ./session { Plan }
 
-pub data Model { dealt: Deal, level: Level, homes: List<List<Animal>>, spent: Int = 0 }
+pub data Model {
+  dealt: Deal,
+  level: Level,
+  homes: List<List<Animal>>,
+  spent: Int = 0,
+  wary: List<Seat> = [],
+}
 
 pub data Finger { from: Seat, to: Seat, is_in_ring: Bool }
 
@@ -69,11 +75,14 @@ pub fn Model.play(edit self, plan: Plan) -> Outcome {
   cards = @cards()
   seeming = @groomed(plan)
   var orders = all_seats.map(
-    seat => @order_by_points(seat, all_seats.map(owner => if seeming[owner].glamour?.maker == seat {
-      cards[owner]
-    } else {
-      seeming[owner]
-    }))
+    seat => @order_by_points(
+      seat,
+      all_seats.map(owner => if @wary.has(seat) or seeming[owner].glamour?.maker == seat {
+        cards[owner]
+      } else {
+        seeming[owner]
+      }),
+    )
   )
   orders[0] = plan.ranking?.order else @order_by_points(0, cards)
 
@@ -94,6 +103,12 @@ pub fn Model.play(edit self, plan: Plan) -> Outcome {
   }
 
   for seat in all_seats { @homes[seat].push(cards[taken[seat]]) }
+  if @level == :master {
+    @wary = all_seats[1..].filter(
+      seat => @wary.has(seat) or (seeming[taken[seat]].glamour?.maker else seat) != seat
+    )
+  }
+
   @spent += seeming.count(card => card.glamour?.maker == 0)
   Outcome { order: orders[0], turns, taken }
 }

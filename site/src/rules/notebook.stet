@@ -1,7 +1,8 @@
 // What a careful player could work out about a rival. Nothing here is given a secret list.
 import ./animals { Animal, Talent }
 import ./deal { Deal }
-import ./game { Game, Round, household, is_as_ranked, rank_as_seen, seen_by }
+import ./game { Game, Round, household, is_as_ranked, is_wary, rank_as_seen, seen_by }
+import ./level { Level }
 import ./needs { Line, Needs, every_list, no_list_is_missed }
 import ./pointing { Pointing }
 import ./ranking { Ranking }
@@ -9,57 +10,77 @@ import ./rivals { Show, rank_by_need }
 import ./seats { Seat, player }
 
 // The suspects are the lists that would explain everything that this rival has done.
-pub data Notes { seat: Seat, animals: List<Animal>, suspects: List<Needs> }
+pub data Notes { seat: Seat, animals: List<Animal>, is_wary: Bool, suspects: List<Needs> }
 
-pub fn Notes.new(seat: Seat, rumor: Talent, rounds: [Round]) -> Notes {
+pub fn Notes.new(seat: Seat, rumor: Talent, level: Level, rounds: [Round]) -> Notes {
   claim result.seat == seat and result.animals == household(rounds, seat)
+  claim result.is_wary == is_wary(seat, level, rounds)
   claim every list: Needs {
     result.suspects.has(list)
-      == (every_list.has(list) and fits(list, seat, rumor, rounds, rounds.size))
+      == (every_list.has(list) and fits(list, seat, rumor, level, rounds, rounds.size))
   }
 
   var suspects = every_list.filter(list => Line.all.any(line => list.talent(line) == rumor))
   for at, round in rounds {
     invariant every list: Needs {
-      suspects.has(list) == (every_list.has(list) and fits(list, seat, rumor, rounds, at))
+      suspects.has(list) == (every_list.has(list) and fits(list, seat, rumor, level, rounds, at))
     }
 
     animals_then = household(rounds[..at], seat)
-    seeming = seen_by(seat, round.show)
+    seeming = seen_by(seat, is_wary(seat, level, rounds[..at]), round.show)
     suspects.retain(list => explains(rank_by_need(seat, list, animals_then, seeming), seat, round))
   }
 
-  Notes { seat, animals: household(rounds, seat), suspects }
+  Notes { seat, animals: household(rounds, seat), is_wary: is_wary(seat, level, rounds), suspects }
 }
 
 // The list has the rumored talent, and explains this many of the rounds.
-spec fn fits(list: Needs, seat: Seat, rumor: Talent, rounds: [Round], count: Int) -> Bool {
+spec fn fits(
+  list: Needs,
+  seat: Seat,
+  rumor: Talent,
+  level: Level,
+  rounds: [Round],
+  count: Int,
+) -> Bool {
   (rumor == list.first or rumor == list.second or rumor == list.third) and every at in 0..count {
-    explains(rank_as_seen(seat, list, rounds[..at], rounds[at].show), seat, rounds[at])
+    explains(rank_as_seen(seat, list, level, rounds[..at], rounds[at].show), seat, rounds[at])
   }
 }
 
 // So long as the rumor is true, the notebook never rules out a rival's real list.
 pub proof fn the_truth_stays_a_suspect(played: Game, rival: Seat, rumor: Talent) {
   require rival != player and played.deal.lists[rival].lacks([], rumor)
-  claim Notes(rival, rumor, played.rounds).suspects.has(played.deal.lists[rival])
+  claim Notes(rival, rumor, played.level, played.rounds).suspects.has(played.deal.lists[rival])
 
   list = played.deal.lists[rival]
   no_list_is_missed(list)
   prove every at in 0..played.rounds.size {
     explains(
-      rank_as_seen(rival, list, played.rounds[..at], played.rounds[at].show),
+      rank_as_seen(rival, list, played.level, played.rounds[..at], played.rounds[at].show),
       rival,
       played.rounds[at],
     )
   } by {
-    a_rival_points_by_their_list(played.deal, played.rounds[..at], played.rounds[at], rival)
+    a_rival_points_by_their_list(
+      played.deal,
+      played.level,
+      played.rounds[..at],
+      played.rounds[at],
+      rival,
+    )
   }
 }
 
-proof fn a_rival_points_by_their_list(dealt: Deal, earlier: [Round], round: Round, rival: Seat) {
-  require rival != player and is_as_ranked(dealt, earlier, round)
-  claim explains(rank_as_seen(rival, dealt.lists[rival], earlier, round.show), rival, round)
+proof fn a_rival_points_by_their_list(
+  dealt: Deal,
+  level: Level,
+  earlier: [Round],
+  round: Round,
+  rival: Seat,
+) {
+  require rival != player and is_as_ranked(dealt, level, earlier, round)
+  claim explains(rank_as_seen(rival, dealt.lists[rival], level, earlier, round.show), rival, round)
 }
 
 spec fn is_best_present(ranking: Ranking, hands: Pointing, animal: Seat) -> Bool {

@@ -10,14 +10,14 @@ expect [percent(0, 7), percent(1, 400), percent(2, 3), percent(399, 400), percen
   == [0, 1, 67, 99, 100]
 
 test "at first, only the rumor is certain" {
-  notes = Notes(2, :herb, [])
+  notes = Notes(2, :herb, :novice, [])
   expect notes.suspects.size == 60
   expect Talent.all.map(talent => notes.chance_of_lacking(talent)) == [40, 40, 100, 40, 40, 40]
 }
 
 test "a talent isn't lacking under the lists that it has sealed" {
   // Four stars of Fire fill a second or a third line, but not a first.
-  notes = Notes { ..Notes(2, :fire, []), animals: named(["Kettle", "Pepper"]) }
+  notes = Notes { ..Notes(2, :fire, :novice, []), animals: named(["Kettle", "Pepper"]) }
   expect notes.chance_of_lacking(:fire) == 33
 }
 
@@ -34,8 +34,9 @@ fn gave_nothing_away(dealt: Deal, plans: [Plan], rival: Seat) -> Bool {
 test "a choice that any list would make rules none out" {
   plan = Plan { brushed: 1, glamour: :herb, ranking: Ranking { order: [5, 3, 1, 2, 0, 4] } }
   played = Session { number: 236067, played: [plan] }.game()
-  expect rival_seats.map(seat => Notes(seat, played.deal.rumors[seat], played.rounds).suspects.size)
-    == [60, 41, 6, 20, 6]
+  expect rival_seats.map(
+    seat => Notes(seat, played.deal.rumors[seat], :novice, played.rounds).suspects.size
+  ) == [60, 41, 6, 20, 6]
   expect rival_seats.filter(seat => gave_nothing_away(played.deal, [plan], seat)) == [1]
 }
 
@@ -49,7 +50,7 @@ test "watching narrows the suspects, and never clears the true list" (
     played.play(grooming, ranking)
     plans.push(Plan { brushed: grooming?.animal else player, glamour: grooming?.glamour, ranking })
     for seat in rival_seats {
-      suspects = Notes(seat, played.deal.rumors[seat], played.rounds).suspects
+      suspects = Notes(seat, played.deal.rumors[seat], :novice, played.rounds).suspects
       expect suspects.has(played.deal.lists[seat])
       expect suspects.size < 60 or gave_nothing_away(played.deal, plans, seat)
     }

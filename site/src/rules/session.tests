@@ -1,6 +1,6 @@
 import random
 import ./animals { Glamour }
-import ./game { glamours_left }
+import ./game { glamours_left, is_wary }
 import ./model { Model, random_plan }
 import ./seats { all_seats }
 
@@ -24,6 +24,7 @@ test "any game agrees with the plain model, and is the same after it's saved" (
     for seat in all_seats {
       expect household(current.rounds, seat) == plain.homes[seat]
       expect current.score(seat) == plain.score(seat)
+      expect is_wary(seat, level, current.rounds) == plain.wary.has(seat)
     }
 
     now.is_reviewing = false

@@ -2,7 +2,7 @@
 import ./animals { Animal, Talent }
 import ./forecast { hunches_from, odds, outlooks_from }
 import ./game {
-  Game, Grooming, Round, allowed, can_groom, glamours_left, groom, groomer, household,
+  Game, Grooming, Round, allowed, can_groom, glamours_left, groom, groomer, household, is_wary,
 }
 import ./level { Level }
 import ./needs { Needs }
@@ -44,11 +44,20 @@ pub fn Sight.groomer(self) -> Seat? { groomer(@level, @rounds) }
 
 pub fn Sight.can_groom(self, animal: Animal) -> Bool { can_groom(animal, @level, @rounds) }
 
+// Returns the rivals who were wary once this many rounds had been played.
+pub fn Sight.wary_after(self, count: Size) -> List<Seat> {
+  require count <= @rounds.size
+
+  rival_seats.filter(seat => is_wary(seat, @level, @rounds[..count]))
+}
+
+pub fn Sight.wary(self) -> List<Seat> { @wary_after(@rounds.size) }
+
 pub fn Sight.notebook(self) -> List<Notes> {
   claim result.size == rival_seats.size
-  claim every at, seat in rival_seats { result[at] == Notes(seat, @rumors[seat], @rounds) }
+  claim every at, seat in rival_seats { result[at] == Notes(seat, @rumors[seat], @level, @rounds) }
 
-  rival_seats.map(seat => Notes(seat, @rumors[seat], @rounds))
+  rival_seats.map(seat => Notes(seat, @rumors[seat], @level, @rounds))
 }
 
 // If the player groomed in the last round, returns their odds of each animal had they not, by what
@@ -58,7 +67,12 @@ pub fn Sight.odds_without_glamour(self) -> List<Int>? {
   if not last.has_players_glamour() { return none }
 
   earlier = @rounds[..@rounds.size - 1]
-  all_notes = @notebook().map(notes => Notes { ..notes, animals: household(earlier, notes.seat) })
+  all_notes = @notebook().map(notes => Notes {
+    ..notes,
+    animals: household(earlier, notes.seat),
+    is_wary: is_wary(notes.seat, @level, earlier),
+  })
+
   odds(outlooks_from(all_notes, without_glamour_of(player, last.show)), last.ranking)
 }
 

@@ -6,4 +6,12 @@
 .sitter { transition: filter 0.4s; }
 .name-tag { fill: var(--night); stroke: var(--edge); }
 .sitter text { font: 700 17px var(--font-heading); fill: var(--paper); text-anchor: middle; }
+.wary { color: var(--ink); translate: 0 -32px; }
+.wary rect { fill: var(--paper); stroke: var(--ink); }
+.wary .eye { width: 16px; height: 16px; }
+.wary text { font: 700 15px var(--font-sans); fill: var(--ink); }
 .held { transition: translate 0.9s ease-in-out, filter 0.4s; }
+
+@media (width <= 32rem) {
+  .wary { scale: 1.35; }
+}

@@ -1,4 +1,5 @@
 // The courtyard's circle, and the pieces that stand on it.
+import icons { Icon }
 import ../art/card { CardShape, describe }
 import ../art/portrait { PortraitShape }
 import ../cast { name_of }
@@ -22,7 +23,7 @@ pub view Circle(children: view()) {
   </svg>
 }
 
-pub view Sitter(seat: Seat, ...g) {
+pub view Sitter(seat: Seat, is_wary: Bool = false, ...g) {
   at = seat_point(seat)
 
   <g class="sitter" transform="translate({at.x} {at.y})" ...>
@@ -32,6 +33,13 @@ pub view Sitter(seat: Seat, ...g) {
       <rect class="name-tag" x="-34" y="-12" width="68" height="24" rx="12"/>
       <text y="6">{name_of(seat)}</text>
     </g>
+    if is_wary {
+      <g class="wary" role="img" aria-label="{name_of(seat)} is wary">
+        <rect x="-33" y="-10" width="66" height="20" rx="10"/>
+        <Icon name={icons.eye} class="eye" x="-28" y="-8" width="16" height="16"/>
+        <text x="9" y="4.5">"wary"</text>
+      </g>
+    }
   </g>
 }
 

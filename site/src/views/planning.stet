@@ -47,7 +47,7 @@ pub view Planning(show: Show, grooming: Grooming?, wishes: Ranking) {
     <Arrow key={wishes.order[0]} from={player} to={wishes.order[0]} kind={:wish}/>
     <Hunches outlooks={@outlooks}/>
     for seat in all_seats {
-      <Sitter seat={seat}/>
+      <Sitter seat={seat} is_wary={state.seen.wary().has(seat)}/>
       // Clicking a card is a shortcut for the select in Brush, which is how the keyboard does it.
       <g
         role="presentation"

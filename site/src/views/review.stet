@@ -5,7 +5,7 @@ import ../rules/game { Round, household }
 import ../rules/playback { Frame, holder }
 import ../rules/seats { Seat, all_seats, player }
 import ../state
-import ../story { ordinals, tell_glamour, tell_glamours_left }
+import ../story { ordinals, tell_glamour, tell_glamours_left, tell_wary }
 import ./arrow { Arrow }
 import ./chronicle { Chronicle }
 import ./circle { Circle, HeldCard, Sitter }
@@ -24,7 +24,13 @@ pub view Review(round: Round) {
       } else {
         <Prize round={round}/>
         if state.seen.glamours_left() is some(count) {
-          <p><strong class="allowance">{tell_glamours_left(count)}</strong></p>
+          <p>
+            <span class="grown-wary">
+              {tell_wary(state.seen.wary().filter(seat => not wary_before_round().has(seat)))}
+            </span>
+            " "
+            <strong class="allowance">{tell_glamours_left(count)}</strong>
+          </p>
         }
         <button class="gilded" autofocus on.click={state.move_on()}>
           if state.round_number < round_count { "Next round" } else { "See the scores" }
@@ -36,6 +42,9 @@ pub view Review(round: Round) {
 
 // With no frame, this shows all of the round's rings together.
 view Scene(round: Round, frame: Frame?) {
+  // A pointing goes with who was wary at the time.
+  live wary = if frame is none { state.seen.wary() } else { wary_before_round() }
+
   <Circle>
     for seat in all_seats {
       if frame is some(now) {
@@ -51,7 +60,9 @@ view Scene(round: Round, frame: Frame?) {
         <Arrow from={seat} to={round.swap.taken[seat]} kind={:ring}/>
       }
     }
-    for seat in all_seats { <Sitter seat={seat} class.gone={has_gone(frame, seat)}/> }
+    for seat in all_seats {
+      <Sitter seat={seat} is_wary={@wary.has(seat)} class.gone={has_gone(frame, seat)}/>
+    }
     for seat in all_seats {
       <HeldCard
         animal={round.show[seat]}
@@ -61,6 +72,8 @@ view Scene(round: Round, frame: Frame?) {
     }
   </Circle>
 }
+
+fn wary_before_round() -> List<Seat> { state.seen.wary_after(state.round_number - 1) }
 
 fn has_gone(frame: Frame?, seat: Seat) -> Bool {
   frame is some(now) and not now.hands.is_present[seat]

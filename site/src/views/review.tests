@@ -1,5 +1,8 @@
 import test_tabs { BrowserTab, css, wait }
-import ../helpers { arrows, is_holding, open_deal, play_round }
+import ../helpers {
+  arrows, is_holding, marked_wary, open_deal, open_muted, play_round, ring_and_skip,
+}
+import ../rules/session { Plan, Session }
 
 with test_tabs
 
@@ -59,6 +62,31 @@ test "a prize's points go by the household as it was, and include the seal that 
   tab.click("Skip to the end")
   expect tab.is_visible("Flicker is yours!")
     and tab.is_visible("Your first choice, worth 7 points.")
+}
+
+test "who has grown wary is told when the playback ends, and not before" {
+  tab = open_muted(Session { number: 7, level: :master, plan: Plan { glamour: :fire } })
+  tab.click("Ring the bell")
+  while tab.is_visible("Skip to the end") {
+    expect marked_wary(tab).is_empty() and tab.count(css(".grown-wary")) == 0
+    wait(1s)
+  }
+
+  expect tab.texts(css(".grown-wary")) == ["Isolde and Mei have grown wary."]
+  expect marked_wary(tab) == ["Isolde", "Mei"]
+  expect tab.texts(css(".wary")) == ["wary", "wary", "wary", "wary"]
+
+  // They weren't wary yet when they pointed.
+  tab.click(css(".chronicle li:first-child button"))
+  expect tab.count(css(".sitter .wary")) == 0
+  tab.click("Next round")
+  expect marked_wary(tab) == ["Isolde", "Mei"]
+}
+
+test "nobody grows wary at Novice" {
+  tab = open_muted(Session { number: 7, plan: Plan { glamour: :fire } })
+  ring_and_skip(tab)
+  expect marked_wary(tab).is_empty() and tab.count(css(".grown-wary")) == 0
 }
 
 fn nearest_sitter(tab: BrowserTab, selector: Str) -> Text? {

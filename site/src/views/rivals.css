@@ -16,6 +16,18 @@ p { margin-bottom: 0.25rem; color: var(--mist); font-size: 0.8rem; line-height: 
 .rival { max-width: 11rem; }
 .rival b { font-family: var(--font-heading); font-size: 0.95rem; }
 
+.wary {
+  display: inline-flex;
+  align-items: center;
+  gap: 0.15rem;
+  padding: 0 0.3rem;
+  border-radius: 1rem;
+  background: var(--paper);
+  color: var(--ink);
+  font: 700 0.7rem / 1rem var(--font-sans);
+  vertical-align: middle;
+}
+
 .chance {
   display: block;
   min-width: 1.75rem;

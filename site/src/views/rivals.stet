@@ -1,5 +1,6 @@
 // The player's notebook, with each rival's household and what they seem to lack.
 import fields
+import icons { Icon }
 import extra/data_table
 import ../art/star { Star }
 import ../cast { name_of }
@@ -38,7 +39,13 @@ pub view Notebook() {
         if Talent.from_name(field) is some(talent) {
           <Chance notes={notes} talent={talent}/>
         } else {
-          <div class="rival"><b>{row.name}</b><Shelf housed={notes.animals}/></div>
+          <div class="rival">
+            <b>{row.name}</b>
+            if notes.is_wary {
+              " " <span class="wary"><Icon name={icons.eye}/>"wary"</span>
+            }
+            <Shelf housed={notes.animals}/>
+          </div>
         }
       }
     </data_table.Table>
