@@ -4,15 +4,14 @@ import random
 import test_tabs { BrowserTab, css, wait }
 import ./cast { name_of }
 import ./helpers { arrows, is_holding, labels, open_muted }
-import ./rules/animals { Talent }
+import ./rules/animals { Animal, Talent }
 import ./rules/deal { Deal, DealNumber }
 import ./rules/forecast { Outlook, odds }
-import ./rules/game { groom }
 import ./rules/model { Finger, Model, Outcome, random_plan }
-import ./rules/notebook { Notes }
 import ./rules/ranking { Ranking }
-import ./rules/seats { all_seats, rival_seats }
+import ./rules/seats { all_seats, per_seat }
 import ./rules/session { Plan, Session }
+import ./rules/sight { sight_of }
 
 with test_tabs
 
@@ -67,19 +66,17 @@ fn expect_planning(tab: BrowserTab, now: Session, plain: Model) {
   expect tab.texts(css(".worth")) == order.map(seat => "+{plain.worth(0, cards[seat])}")
   expect arrows(tab, "wish") == ["You → {name_of(order[0])}"]
   expect tab.texts(css(".total strong")) == ["{plain.score(0)}"]
-  expect_deductions(tab, now, Ranking { order })
+  expect_deductions(tab, now, plain.groomed(now.plan), Ranking { order })
 }
 
 // The model has no notebook, so this only checks that the page asks the rules the right questions.
-fn expect_deductions(tab: BrowserTab, now: Session, wishes: Ranking) {
-  current = now.game()
-  all_notes =
-    rival_seats.map(seat => Notes(seat, current.deal.rumors[seat], now.level, current.rounds))
+fn expect_deductions(tab: BrowserTab, now: Session, cards: [Animal], wishes: Ranking) {
+  all_notes = sight_of(now, false).notebook()
   expect tab.texts(css(".notebook .chance"))
       .map(text => text.replace("yes", "100%").replace("no", "0%"))
     == all_notes.flat_map(notes => Talent.all.map(talent => "{notes.chance_of_lacking(talent)}%"))
 
-  show = groom(current.deal.shows[now.played.size], now.plan.grooming())
+  show = per_seat(seat => cards[seat])
   outlooks = all_notes.map(notes => Outlook(notes, show))
   hunches = outlooks.map(outlook => outlook.hunch())
   expect arrows(tab, "hunch")

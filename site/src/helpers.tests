@@ -45,6 +45,11 @@ pub fn play_round(tab: BrowserTab) {
   tab.click(css(".outcome .gilded"))
 }
 
+// Bram's row is 0.
+pub fn notebook_row(tab: BrowserTab, number: Int) -> Text {
+  tab.texts(css(".notebook .chance")).chunks(6).list()[number].join(" ")
+}
+
 // Returns who is marked as wary, and expects the circle and the notebook to agree.
 pub fn marked_wary(tab: BrowserTab) -> List<Text> {
   marked = tab.texts(css(".rival:has(.wary) b"))

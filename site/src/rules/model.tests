@@ -17,7 +17,12 @@ pub data Model {
 
 pub data Finger { from: Seat, to: Seat, is_in_ring: Bool }
 
-pub data Outcome { order: List<Seat>, turns: List<List<Finger>>, taken: List<Seat> }
+pub data Outcome {
+  shown: List<Animal>,
+  order: List<Seat>,
+  turns: List<List<Finger>>,
+  taken: List<Seat>,
+}
 
 pub fn Model.new(dealt: Deal, level: Level) -> Model {
   Model { dealt, level, homes: List.filled(6, List<Animal>()) }
@@ -110,7 +115,7 @@ pub fn Model.play(edit self, plan: Plan) -> Outcome {
   }
 
   @spent += seeming.count(card => card.glamour?.maker == 0)
-  Outcome { order: orders[0], turns, taken }
+  Outcome { shown: seeming, order: orders[0], turns, taken }
 }
 
 // Most of these groom, and most have a ranking of their own.

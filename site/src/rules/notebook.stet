@@ -6,8 +6,8 @@ import ./level { Level }
 import ./needs { Line, Needs, every_list, no_list_is_missed }
 import ./pointing { Pointing }
 import ./ranking { Ranking }
-import ./rivals { Show, rank_by_need }
-import ./seats { Seat, player }
+import ./rivals { Show, as_dealt, bait, rank_by_need }
+import ./seats { Seat, player, seat_count }
 
 // The suspects are the lists that would explain everything that this rival has done.
 pub data Notes { seat: Seat, animals: List<Animal>, is_wary: Bool, suspects: List<Needs> }
@@ -48,7 +48,37 @@ spec fn fits(
   }
 }
 
-// So long as the rumor is true, the notebook never rules out a rival's real list.
+// Keeps the lists that would have groomed just as this rival did, in the round that followed
+// `earlier`. The glamour shows a talent, and not which of the owners who let it slip was meant.
+pub fn Notes.learn_from_grooming(
+  edit self,
+  rumors: [Talent; seat_count],
+  earlier: [Round],
+  show: Show,
+) {
+  claim self == Notes { ..old self, suspects: @suspects }
+  claim every list: Needs {
+    @suspects.has(list)
+      == ((old @suspects).has(list) and explains_grooming(list, @seat, rumors, earlier, show))
+  }
+
+  seat = @seat
+  @suspects.retain(list => explains_grooming(list, seat, rumors, earlier, show))
+}
+
+pub fn explains_grooming(
+  list: Needs,
+  rival: Seat,
+  rumors: [Talent; seat_count],
+  earlier: [Round],
+  show: Show,
+) -> Bool {
+  own = show[rival]
+  bait(rival, list, household(earlier, rival), rumors, as_dealt(show))
+    == if own.is_groomed_by(rival) { own.glamour?.talent } else { none }
+}
+
+// So long as the rumor is true, the pointing never rules out a rival's real list.
 pub proof fn the_truth_stays_a_suspect(played: Game, rival: Seat, rumor: Talent) {
   require rival != player and played.deal.lists[rival].lacks([], rumor)
   claim Notes(rival, rumor, played.level, played.rounds).suspects.has(played.deal.lists[rival])

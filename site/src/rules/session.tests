@@ -12,14 +12,13 @@ test "any game agrees with the plain model, and is the same after it's saved" (
   var now = Session { number, level }, plain = Model(Deal(number), level), rng = random.new(seed)
   for at in 0..5 {
     plan = random_plan(edit rng)
-    cards = plain.groomed(plan)
     outcome = plain.play(plan)
 
     now.plan = plan
     now.ring_bell()
     now = json.decode<Session>(json.encode(now))
     current = now.game()
-    expect current.rounds[at].show[..] == cards
+    expect current.rounds[at].show[..] == outcome.shown
       and current.rounds[at].ranking.order == outcome.order
     for seat in all_seats {
       expect household(current.rounds, seat) == plain.homes[seat]

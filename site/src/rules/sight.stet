@@ -12,15 +12,23 @@ import ./rivals { Show, without_glamour_of }
 import ./seats { Seat, player, rival_seats, seat_count }
 import ./session { Session, history_stands }
 
-pub data Sight { level: Level, list: Needs, rumors: [Talent; seat_count], rounds: List<Round> }
+pub data Sight {
+  level: Level,
+  list: Needs,
+  rumors: [Talent; seat_count],
+  rounds: List<Round>,
+  // The cards of the round that's being planned or played back, with any rival's glamour.
+  opening: Show?,
+}
 
 // A round is left out until its playback has ended.
-pub fn Sight.new(current: Game, is_playing_back: Bool) -> Sight {
-  require not (is_playing_back and current.rounds.is_empty())
+pub fn Sight.new(now: Session, current: Game, is_playing_back: Bool) -> Sight {
+  require current.rounds.size == now.played.size and (now.is_reviewing or not is_playing_back)
   claim result.level == current.level
   claim result.list == current.deal.lists[player] and result.rumors == current.deal.rumors
   claim result.rounds.is_prefix_of(current.rounds)
   claim current.rounds.size - result.rounds.size == (if is_playing_back { 1 } else { 0 })
+  claim (result.opening is not none) == (now.is_planning() or is_playing_back)
 
   seen_count = current.rounds.size - (if is_playing_back { 1 } else { 0 })
   Sight {
@@ -28,6 +36,13 @@ pub fn Sight.new(current: Game, is_playing_back: Bool) -> Sight {
     list: current.deal.lists[player],
     rumors: current.deal.rumors,
     rounds: current.rounds[..seen_count],
+    opening: if is_playing_back {
+      without_glamour_of(player, current.rounds[seen_count].show)
+    } else if now.is_planning() {
+      current.opening()
+    } else {
+      none
+    },
   }
 }
 
@@ -55,9 +70,26 @@ pub fn Sight.wary(self) -> List<Seat> { @wary_after(@rounds.size) }
 
 pub fn Sight.notebook(self) -> List<Notes> {
   claim result.size == rival_seats.size
-  claim every at, seat in rival_seats { result[at] == Notes(seat, @rumors[seat], @level, @rounds) }
+  claim every at, seat in rival_seats { result[at] == @notes_on(seat) }
 
-  rival_seats.map(seat => Notes(seat, @rumors[seat], @level, @rounds))
+  rival_seats.map(seat => @notes_on(seat))
+}
+
+fn Sight.notes_on(self, rival: Seat) -> Notes {
+  require rival != player
+
+  var notes = Notes(rival, @rumors[rival], @level, @rounds)
+  turn = rival - 1
+  if @level == :master and @show_in(turn) is some(show) {
+    notes.learn_from_grooming(@rumors, @rounds[..turn], show)
+  }
+
+  notes
+}
+
+// Returns a round's cards, if the player has been shown them. The first round is 0.
+fn Sight.show_in(self, at: Size) -> Show? {
+  if at == @rounds.size { @opening } else { @rounds.get(at)?.show }
 }
 
 // If the player groomed in the last round, returns their odds of each animal had they not, by what
@@ -100,7 +132,7 @@ pub fn Stage.new(now: Session, current: Game) -> Stage {
 pub fn stage_of(now: Session) -> Stage { Stage(now, now.game()) }
 
 pub fn sight_of(now: Session, is_playing_back: Bool) -> Sight {
-  Sight(now.game(), is_playing_back and now.is_reviewing)
+  Sight(now, now.game(), is_playing_back and now.is_reviewing)
 }
 
 // Every bell leads to a review of the cards, the glamour and the ranking that were on show.
@@ -122,7 +154,7 @@ spec fn after_bell(now: Session) -> Session {
   next
 }
 
-// The rivals' lists may differ, and so may any cards that haven't been shown.
+// The rivals' lists may differ, and so may any cards and grooming that haven't been shown.
 spec fn look_alike(now: Session, a: Game, b: Game) -> Bool {
   a.level == b.level
     and a.deal.lists[player] == b.deal.lists[player]
@@ -136,13 +168,13 @@ pub proof fn secrets_are_kept(now: Session, a: Game, b: Game, is_playing_back: B
   require a.rounds.size == now.played.size and look_alike(now, a, b)
   require now.is_reviewing or not is_playing_back
   claim Stage(now, a) is :finished(_) or Stage(now, a) == Stage(now, b)
-  claim Sight(a, is_playing_back) == Sight(b, is_playing_back)
-  claim Sight(a, is_playing_back).notebook() == Sight(b, is_playing_back).notebook()
-  claim Sight(a, false).odds_without_glamour() == Sight(b, false).odds_without_glamour()
+  claim Sight(now, a, is_playing_back) == Sight(now, b, is_playing_back)
+  claim Sight(now, a, is_playing_back).notebook() == Sight(now, b, is_playing_back).notebook()
+  claim Sight(now, a, false).odds_without_glamour() == Sight(now, b, false).odds_without_glamour()
   claim if Stage(now, a) is :planning(show_a, grooming_a, wishes_a)
       and Stage(now, b) is :planning(show_b, grooming_b, wishes_b) {
-    from_a = outlooks_from(Sight(a, false).notebook(), groom(show_a, grooming_a))
-    from_b = outlooks_from(Sight(b, false).notebook(), groom(show_b, grooming_b))
+    from_a = outlooks_from(Sight(now, a, false).notebook(), groom(show_a, grooming_a))
+    from_b = outlooks_from(Sight(now, b, false).notebook(), groom(show_b, grooming_b))
     hunches_from(from_a) == hunches_from(from_b)
       and odds(from_a, wishes_a) == odds(from_b, wishes_b)
   }

@@ -7,50 +7,57 @@ import ./session { Plan }
 
 type RoundsPlayed = Int where 0 <= it <= 5
 
-fn played_with(dealt: Deal, plans: [Plan]) -> Game {
-  var current = Game(dealt, :novice)
-  for plan in plans { current.play(plan.grooming(), plan.ranking_in(current)) }
+fn played_with(dealt: Deal, now: Session) -> Game {
+  var current = Game(dealt, now.level)
+  for plan in now.played { current.play(plan.grooming(), plan.ranking_in(current)) }
   current
 }
 
-// The model keeps only the fingers that were raised, so it can't mistake a secret for a sight.
-fn watched(dealt: Deal, plans: [Plan]) -> List<Outcome> {
-  var plain = Model(dealt, :novice)
-  plans.map(plan => plain.play(plan))
+// The model keeps only the cards that were shown and the fingers that were raised, so it can't
+// mistake a secret for a sight.
+fn watched(dealt: Deal, now: Session) -> (List<Outcome>, List<Animal>) {
+  var plain = Model(dealt, now.level)
+  outcomes = now.played.map(plan => plain.play(plan))
+  (outcomes, if now.is_reviewing { [] } else { plain.groomed(Plan {}) })
 }
 
-test "another list and other cards to come change nothing, unless the pointing differed" (
+test "another list and other cards to come change nothing, unless what was seen differed" (
   number: DealNumber,
+  level: Level,
   count: RoundsPlayed,
+  is_lingering: Bool,
 ) {
   var rng = random.new(-number)
   plans = List.filled_by(count, _ => random_plan(edit rng))
-  now = Session { number, played: plans, plan: random_plan(edit rng), is_reviewing: count == 5 }
+  is_reviewing = count == 5 or (count > 0 and is_lingering)
+  now = Session { number, level, played: plans, plan: random_plan(edit rng), is_reviewing }
   real = now.game()
-  (seen, fingers) = (Sight(real, false), watched(real.deal, plans))
+  (seen, fingers) = (Sight(now, real, false), watched(real.deal, now))
   notes = seen.notebook()[rng.below(5)]
 
   var other = copy real.deal
-  for at in count + 1..5 { rng.shuffle(edit other.shows[at]) }
+  for at in count + (if is_reviewing { 0 } else { 1 })..5 { rng.shuffle(edit other.shows[at]) }
   for list in every_list {
     other.lists[notes.seat] = list
-    is_alike = list.lacks([], other.rumors[notes.seat]) and watched(other, plans) == fingers
+    is_alike = list.lacks([], other.rumors[notes.seat]) and watched(other, now) == fingers
     expect notes.suspects.has(list) == is_alike
     if is_alike {
-      twin = played_with(other, plans)
-      expect Sight(twin, false) == seen and Stage(now, twin) == Stage(now, real)
+      twin = played_with(other, now)
+      expect Sight(now, twin, false) == seen and Stage(now, twin) == Stage(now, real)
     }
   }
 }
 
 test "while a round is played back, the player knows what they did before the bell" (
   number: DealNumber,
+  level: Level,
 ) {
-  var now = Session { number }
+  var now = Session { number, level }, rng = random.new(-number)
   while now.is_planning() {
-    before = Sight(now.game(), false)
+    now.plan = random_plan(edit rng)
+    before = sight_of(now, false)
     now.ring_bell()
-    expect Sight(now.game(), true) == before and Sight(now.game(), false) != before
+    expect sight_of(now, true) == before and sight_of(now, false) != before
     now.is_reviewing = false
   }
 }
@@ -73,10 +80,14 @@ test "the odds without a glamour allow for what would really have happened" (
 
 test "the odds without a glamour are those of replaying the round with every suspected list" {
   number: DealNumber = each(1..=20)
-  var rng = random.new(-number), before = Model(Deal(number), :novice)
-  plans = List.filled_by(3, _ => Plan { ..random_plan(edit rng), glamour: :fire })
+  level = each(Level.novice, :master)
+  var rng = random.new(-number), before = Model(Deal(number), level)
+  var plans = List.filled_by(3, _ => Plan { ..random_plan(edit rng), glamour: :fire })
+
+  // It's Kofi's turn to groom, so his animal may not be free.
+  if level == :master and plans[2].brushed == 3 { plans[2].brushed = 0 }
   for plan in plans[..2] { _ = before.play(plan) }
-  seen = sight_of(Session { number, played: plans }, false)
+  seen = sight_of(Session { number, level, played: plans, is_reviewing: true }, false)
 
   var twins: List<Model> = [before]
   for notes in seen.notebook() {

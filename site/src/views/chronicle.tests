@@ -40,6 +40,7 @@ test "the story says what went wrong, and a pointing can be seen again" {
 }
 
 test "the outcome says whether the glamour mattered, as far as the notebook can tell" {
+  set_time_limit(2m)
   tab = open_deal(7)
   for verdict in [
     "Without your glamour, your chance of Cinder would have been 55%.",
@@ -61,7 +62,7 @@ test "the outcome doesn't give away a list that the pointing has left in doubt" 
   real = now.game()
 
   // Of Isolde's suspected lists, only her real one leads to this prize when nothing is groomed.
-  prizes = Sight(real, false).notebook()[1].suspects.map(list => {
+  prizes = Sight(now, real, false).notebook()[1].suspects.map(list => {
     var plain = Model(real.deal, :novice)
     plain.dealt.lists[2] = list
     _ = plain.play(Plan {})

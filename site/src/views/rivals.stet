@@ -25,7 +25,11 @@ pub view Notebook() {
   <section class="notebook">
     <h2>"Your notebook"</h2>
     <p>
-      "The chance that each rival still lacks a talent, from one rumor apiece and from where they've pointed."
+      "The chance that each rival still lacks a talent, "
+      match state.seen.level {
+        :novice => "from one rumor apiece and from where they've pointed."
+        :master => "from one rumor apiece, their grooming and pointing."
+      }
     </p>
     <data_table.Table table={@table} label="What your rivals lack" cards={false} class="ledger">
       view header(_, column) {

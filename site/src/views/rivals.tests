@@ -1,21 +1,35 @@
-import test_tabs { BrowserTab, css }
-import ../helpers { open_deal }
-
-fn row(tab: BrowserTab, number: Int) -> Text {
-  tab.texts(css(".notebook .chance")).chunks(6).list()[number].join(" ")
-}
+import test_tabs { css }
+import ../helpers { notebook_row, open_deal, open_muted }
+import ../rules/session { Session }
 
 // The chances come from a separate program, which tried all 120 lists on deal 7.
 test "the notebook learns from a round once it has been shown" with test_tabs {
   tab = open_deal(7)
   expect tab.texts(css(".rival")) == ["Bram", "Isolde", "Kofi", "Mei", "Tamsin"]
-  expect row(tab, 0) == "40% yes 40% 40% 40% 40%"
+  expect notebook_row(tab, 0) == "40% yes 40% 40% 40% 40%"
   tab.click("Ring the bell")
-  expect row(tab, 0) == "40% yes 40% 40% 40% 40%" and tab.count(css(".rival .figurine")) == 0
+  expect notebook_row(tab, 0) == "40% yes 40% 40% 40% 40%"
+    and tab.count(css(".rival .figurine")) == 0
 
   tab.click("Skip to the end")
-  expect row(tab, 0) == "yes yes no no no yes"
-  expect row(tab, 3) == "no 33% 67% yes no yes"
-  expect row(tab, 4) == "13% 33% yes 40% yes 13%"
+  expect notebook_row(tab, 0) == "yes yes no no no yes"
+  expect notebook_row(tab, 3) == "no 33% 67% yes no yes"
+  expect notebook_row(tab, 4) == "13% 33% yes 40% yes 13%"
   expect tab.texts(css(".rival:has([aria-label^=Drizzle])")) == ["Tamsin"]
+}
+
+test "the notebook learns from a rival's grooming when planning begins, and no sooner"
+    with test_tabs {
+  tab = open_muted(Session { number: 10, level: :master })
+  bram = notebook_row(tab, 0)
+  expect not bram.contains("40%") and notebook_row(tab, 1).contains("40%")
+  tab.click("Ring the bell")
+  expect notebook_row(tab, 0) == bram
+
+  // It's Isolde's turn next, and only her row changes when it comes.
+  tab.click("Skip to the end")
+  before = List.filled_by(5, at => notebook_row(tab, at))
+  tab.click("Next round")
+  expect List.filled_by(5, at => notebook_row(tab, at) != before[at])
+    == [false, true, false, false, false]
 }
