@@ -3,10 +3,11 @@ import json
 import random
 import test_tabs { BrowserTab, css, wait }
 import ./cast { name_of }
-import ./helpers { arrows, is_holding, labels, open_muted }
+import ./helpers { arrows, is_holding, labels, marked_wary, open_muted }
 import ./rules/animals { Animal, Talent }
 import ./rules/deal { Deal, DealNumber }
 import ./rules/forecast { Outlook, odds }
+import ./rules/level { Level }
 import ./rules/model { Finger, Model, Outcome, random_plan }
 import ./rules/ranking { Ranking }
 import ./rules/seats { all_seats, per_seat }
@@ -17,19 +18,30 @@ with test_tabs
 
 test "a whole game shows what the model does, at every pointing" {
   set_time_limit(5m)
-  number: DealNumber = each(1, 58, 4096, 999_999)
-  var now = Session { number }, plain = Model(Deal(number), :novice), rng = random.new(-number)
+  (number, level) = each(
+    (1, Level.novice),
+    (58, Level.novice),
+    (4096, Level.novice),
+    (999_999, Level.novice),
+    (2, Level.master),
+    (999_999, Level.master),
+  )
+  var now = Session { number, level }, plain = Model(Deal(number), level), rng = random.new(-number)
   tab = open_muted(now)
   for _ in 0..5 {
     // Moving a card needs Chromium, so the ranking arrives as if from another tab.
-    plan = random_plan(edit rng)
+    var plan = random_plan(edit rng)
     tab.store(:local, "session", json.encode(Session {
       ..now,
       plan: Plan { ranking: plan.ranking },
     }))
 
     tab.click(css(".held[aria-label^={name_of(plan.brushed)}]"))
-    if plan.glamour is some(talent) { tab.click(talent.label) }
+    if plain.groomed(Plan {})[plan.brushed].glamour is not none { plan.brushed = 0 }
+    if plan.glamour is some(talent) and not tab.is_disabled(talent.label) {
+      tab.click(talent.label)
+    }
+
     expect_planning(tab, Session { ..now, plan }, plain)
 
     before = copy plain
@@ -37,8 +49,9 @@ test "a whole game shows what the model does, at every pointing" {
     tab.click("Ring the bell")
     expect_playback(tab, before, outcome)
     expect_prize(tab, before, outcome)
+    expect_wariness_and_glamours(tab, plain)
     tab.click(css(".outcome .gilded"))
-    now = Session { number, played: now.played + [plan] }
+    now = Session { number, level, played: now.played + [plan] }
   }
 
   expect_register(tab, plain)
@@ -46,12 +59,13 @@ test "a whole game shows what the model does, at every pointing" {
 
 test "a saved game opens where it was left" {
   set_time_limit(5m)
-  seed = each(0..24)
+  seed = each(0..36)
+  level = if seed < 24 { Level.novice } else { :master }
   var rng = random.new(seed)
   number: DealNumber = rng.between(1, 999_999)
   played = List.filled_by(seed % 6, _ => random_plan(edit rng))
-  now = Session { number, played, plan: random_plan(edit rng) }
-  var plain = Model(Deal(number), :novice)
+  now = Session { number, level, played, plan: random_plan(edit rng) }
+  var plain = Model(Deal(number), level)
   for plan in played { _ = plain.play(plan) }
 
   tab = open_muted(now)
@@ -66,7 +80,26 @@ fn expect_planning(tab: BrowserTab, now: Session, plain: Model) {
   expect tab.texts(css(".worth")) == order.map(seat => "+{plain.worth(0, cards[seat])}")
   expect arrows(tab, "wish") == ["You → {name_of(order[0])}"]
   expect tab.texts(css(".total strong")) == ["{plain.score(0)}"]
+  for seat, card in plain.groomed(now.plan) {
+    lent = card.glamour.map(glamour => if glamour.maker == 0 {
+      ".glamour.talent-{glamour.talent.name}"
+    } else {
+      ".bait.talent-{glamour.talent.name}"
+    })
+
+    stars = ".held[aria-label^={name_of(seat)}] .star{lent else ":not(.solid)"}"
+    expect tab.count(css(stars)) == (if lent is none { 0 } else { 2 })
+  }
+
+  expect_wariness_and_glamours(tab, plain)
   expect_deductions(tab, now, plain.groomed(now.plan), Ranking { order })
+}
+
+fn expect_wariness_and_glamours(tab: BrowserTab, plain: Model) {
+  expect marked_wary(tab) == plain.wary.map(seat => name_of(seat))
+  left = ["3 glamours left.", "2 glamours left.", "1 glamour left.", "No glamours left."]
+  expect tab.texts(css(".allowance")).join("")
+    == (if plain.level == :master { left[plain.spent] } else { "" })
 }
 
 // The model has no notebook, so this only checks that the page asks the rules the right questions.

@@ -1,6 +1,6 @@
 import json
 import test_tabs { css, open_tab, wait }
-import ./helpers { is_holding, open_deal, open_muted, play_round }
+import ./helpers { is_holding, open_deal, open_muted, play_round, saved_in }
 import ./rules/seats { all_seats }
 import ./rules/session { Plan }
 
@@ -18,6 +18,17 @@ test "two tabs play one game" {
   wait(2s)
   for tab in [first, second] {
     expect is_holding(tab, "You", "Neap") and tab.texts(css(".total strong")) == ["7"]
+  }
+}
+
+test "two tabs share Master's three glamours" {
+  fire = Plan { glamour: :fire }
+  first = open_muted(Session { number: 7, level: :master, played: [fire, fire] })
+  second = open_tab("/")
+  first.click("Fire")
+  play_round(second)
+  for tab in [first, second] {
+    expect tab.is_disabled("Fire") and tab.texts(css(".allowance")) == ["No glamours left."]
   }
 }
 
@@ -82,4 +93,14 @@ test "the game goes on when it can't be saved" {
 test "no run of random presses breaks the page" {
   set_time_limit(5m)
   open_deal(each(3, 7)).run_random_steps(60)
+}
+
+test "no run of random presses plays a fourth glamour at Master" {
+  set_time_limit(5m)
+  fire = Plan { glamour: :fire }
+  tab = open_muted(Session { number: 7, level: :master, played: [fire, fire], plan: fire })
+  tab.run_random_steps(60)
+  kept = saved_in(tab)
+  expect kept.level == :novice
+    or (kept.played + [kept.plan]).count(plan => plan.glamour is not none) <= 3
 }
