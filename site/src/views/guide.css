@@ -4,6 +4,9 @@ h2[tabindex] { margin-bottom: 0.5rem; color: var(--gold); font-size: 2rem; outli
 .spread p { font-size: 0.95rem; }
 .step { gap: 0.25rem; }
 .step p { margin-bottom: 0.9rem; }
+.master { margin-top: 1.25rem; padding-top: 0.75rem; border-top: 1px solid var(--edge); }
+.points { display: grid; grid-template-columns: repeat(auto-fit, minmax(min(19rem, 100%), 1fr)); column-gap: 2.5rem; }
+.points b { color: var(--paper); }
 .demonstration { margin-top: 1rem; }
 
 /* The cards jump back, so that starting over doesn't look like a second trade. */

@@ -36,7 +36,33 @@ pub view Guide(on.close) {
         <button class="gilded" on.click={on.close()}>"To the circle"</button>
       </div>
     </div>
+    <MasterRules/>
   </dialog.Dialog>
+}
+
+view MasterRules() {
+  <section class="master step">
+    <h2>"Master level"</h2>
+    <p>"At Novice, only you groom. Choose Master under New game, and your rivals answer back."</p>
+    <div class="points">
+      <p>
+        <b>"Three glamours. "</b>
+        "They have to last the whole game. Trying one is free, and it's spent when the bell rings with it on."
+      </p>
+      <p>
+        <b>"Rivals groom in turn. "</b>
+        "Each round, one finds their favorite animal. Unless it's their own, they give theirs the talent that its owner let slip, which may be the rumor on your list."
+      </p>
+      <p>
+        <b>"Theirs has a dashed border. "</b>
+        "It fools the other rivals, but not you or its maker, and your notebook learns from it. You can't groom that animal."
+      </p>
+      <p>
+        <b>"Fooled once, wary for good. "</b>
+        "A rival who leaves with someone else's glamour, even on their own animal, ranks every animal as it was dealt from then on. They still groom."
+      </p>
+    </div>
+  </section>
 }
 
 view Demonstration() {

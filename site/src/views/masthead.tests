@@ -14,6 +14,17 @@ test "the guide opens by itself only on a first visit" {
   expect tab.is_visible("It's registration day!")
 }
 
+test "the guide explains Master" {
+  tab = open_muted(Session { number: 7 })
+  tab.click("How to play")
+  expect tab.texts(css("dialog .master b")) == [
+    "Three glamours.",
+    "Rivals groom in turn.",
+    "Theirs has a dashed border.",
+    "Fooled once, wary for good.",
+  ]
+}
+
 test "a wrong deal number is refused, and backing out keeps the game" {
   tab = open_deal(7)
   play_round(tab)
