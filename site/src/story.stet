@@ -16,7 +16,7 @@ pub const odds_tip = "A card's chance is your notebook's odds that you'll leave 
 
 pub table tell_level(level: Level) -> Str {
   :novice => "Only you groom, as often as you like, and it always fools your rivals."
-  :master => "You have three glamours, your rivals groom too, and nobody is fooled twice."
+  :master => "You have three glamours, and your rivals groom too, and grow wary once fooled."
 }
 
 // Gives "Bram", "Bram and Mei" or "Bram, Mei and Kofi".

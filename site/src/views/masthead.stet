@@ -57,6 +57,18 @@ view NewGame(on.close) {
       <p>
         "You'll leave this one, which is deal {state.now.number}. A friend who enters that number gets the same cards and lists."
       </p>
+      <label>
+        "Deal number"
+        <input
+          inputmode="numeric"
+          placeholder="Leave blank for a surprise"
+          aria-invalid={@is_wrong}
+          value={edit @typed}
+        />
+      </label>
+      if @is_wrong {
+        <p class="danger" role="alert">"Choose a number from 1 to {deal.deal_count}."</p>
+      }
       <fieldset>
         <legend>"Level"</legend>
         for choice in Level.all {
@@ -71,18 +83,6 @@ view NewGame(on.close) {
           </label>
         }
       </fieldset>
-      <label>
-        "Deal number"
-        <input
-          inputmode="numeric"
-          placeholder="Leave blank for a surprise"
-          aria-invalid={@is_wrong}
-          value={edit @typed}
-        />
-      </label>
-      if @is_wrong {
-        <p class="danger" role="alert">"Choose a number from 1 to {deal.deal_count}."</p>
-      }
       <footer>
         <button type="button" class="sober" on.click={on.close()}>"Keep playing"</button>
         <button class="gilded" disabled={@is_wrong}>"Deal"</button>

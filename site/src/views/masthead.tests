@@ -54,6 +54,7 @@ test "New game offers both levels, and starts on the current one" {
   (current, chosen) = (each(Level.novice, :master), each(Level.novice, :master))
   tab = open_muted(Session { number: 11, level: current })
   tab.click("New game")
+  expect tab.is_focused("Deal number")
   expect tab.texts(css(".level b")) == ["Novice", "Master"]
   expect tab.texts(css(".level small")) == Level.all.map(level => "{tell_level(level)}")
   expect tab.texts(css(".level:has(:checked) b")) == [current.label]
