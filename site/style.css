@@ -38,7 +38,7 @@ dialog { border: 1px solid var(--edge); border-radius: 1.25rem; background: var(
     "desk desk desk" auto
     / 16rem minmax(0, 1fr) 20.5rem;
   gap: 0.75rem;
-  height: min(100dvh - 4.25rem, 62rem);
+  min-height: min(100dvh - 4.25rem, 62rem);
   outline: none;
 }
 
@@ -94,9 +94,20 @@ dialog { border: 1px solid var(--edge); border-radius: 1.25rem; background: var(
 .ledger { --border: var(--edge); border: 0 solid var(--edge); background: none; box-shadow: none; }
 .ledger :is(table, thead, tbody, tr, th, td) { --row-background: transparent; border-color: var(--edge); background: none; }
 
+/* The circle takes what room is left, and doesn't ask for more. */
+@media (width > 70rem) {
+  .board > svg { contain: size; }
+}
+
 /* The board shrinks to fit a short laptop screen, and grows to fill a large one. */
 @media (width > 70rem) and (height < 47rem) {
   :root { font-size: 87.5%; }
+}
+
+@media (width > 70rem) and (height < 44rem) {
+  .page { padding-bottom: 0.5rem; }
+  .board { grid-template-rows: minmax(21rem, 1fr) auto; gap: 0.5rem; min-height: calc(100dvh - 4rem); }
+  .desk { padding-block: 0.5rem; }
 }
 
 @media (width >= 100rem) and (height >= 56rem) {
@@ -110,7 +121,7 @@ dialog { border: 1px solid var(--edge); border-radius: 1.25rem; background: var(
       "desk desk"
       "list notebook"
       / 16rem minmax(0, 1fr);
-    height: auto;
+    min-height: 0;
   }
 }
 

@@ -1,6 +1,7 @@
 import test_tabs { BrowserTab, css, open_tab, role, wait }
 import ./cast { Apprentice }
 import ./helpers { is_holding, open_deal, open_muted, play_round }
+import ./rules/level { Level }
 import ./rules/session { Plan, Session }
 
 with test_tabs
@@ -37,6 +38,27 @@ test "every screen fits a phone, and the bell brings the circle into view" {
   }
 
   expect not tab.overflows_horizontally(css("html"))
+}
+
+fn bottom_of(tab: BrowserTab, selector: Str) -> F64 {
+  box = tab.bounding_box(css(selector))
+  box.y + box.height
+}
+
+test "on a short screen, the page's background goes all round the board, which fits 1130 by 600" {
+  set_time_limit(2m)
+  now = Session { number: 7, level: each(Level.novice, :master), played: [Plan {}, Plan {}] }
+  tab = open_muted(Session { ..now, is_reviewing: each(false, true) })
+  for (width, height) in [(1130, 600), (1130, 450), (1280, 752), (1600, 896)] {
+    tab.resize(width, height)
+    expect bottom_of(tab, ".desk") < bottom_of(tab, "body")
+    for panel in [".parchment", ".notebook"] {
+      expect bottom_of(tab, panel) < tab.bounding_box(css(".desk")).y
+    }
+  }
+
+  tab.resize(1130, 600)
+  expect tab.bounding_box(css("body")).height == 600.0
 }
 
 // Presses Tab until the focus has been all round the page, and returns the tooltips that appeared.

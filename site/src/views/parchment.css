@@ -36,3 +36,7 @@ small { color: #62527a; }
 @keyframes stamp {
   from { scale: 2.2; opacity: 0; }
 }
+
+@media (width > 70rem) and (height < 44rem) {
+  .parchment { --star-size: 1.7rem; gap: 0.3rem; padding-block: 0.6rem; }
+}

@@ -8,6 +8,10 @@
   from { translate: 0 0; scale: 0.3; opacity: 0; }
 }
 
+@media (width > 70rem) and (height < 44rem) {
+  .planning { grid-template-columns: 20rem minmax(0, 1fr) 12.5rem; }
+}
+
 @media (width <= 70rem) {
   .planning { grid-template-columns: 15rem minmax(0, 1fr); gap: 1rem; }
   .planning > :last-child { grid-column: 1 / -1; }

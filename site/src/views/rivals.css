@@ -41,3 +41,8 @@ p { margin-bottom: 0.25rem; color: var(--mist); font-size: 0.8rem; line-height: 
 
 .certain { background: var(--talent); color: var(--ink); font-weight: 700; }
 .ruled-out { color: #8d84b5; }
+
+@media (width > 70rem) and (height < 44rem) {
+  .notebook { padding-block: 0.5rem; }
+  .notebook :global(:is(th, td)) { padding-block: 0.1rem; line-height: 1.2; }
+}
