@@ -123,6 +123,9 @@ dialog { border: 1px solid var(--edge); border-radius: 1.25rem; background: var(
       / 16rem minmax(0, 1fr);
     min-height: 0;
   }
+
+  /* While you plan, the desk has the list and the notebook in it. */
+  .board:has(> .planning) > section { display: none; }
 }
 
 @media (width <= 44rem) {

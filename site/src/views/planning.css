@@ -13,7 +13,7 @@
 }
 
 @media (width <= 70rem) {
-  .planning { grid-template-columns: 15rem minmax(0, 1fr); gap: 1rem; }
+  .planning { grid-template-columns: 15rem minmax(0, 1fr); grid-auto-flow: dense; gap: 1rem; }
   .planning > :last-child { grid-column: 1 / -1; }
 }
 

@@ -12,6 +12,7 @@ import ../story { tell_grooming }
 import ./arrow { Arrow }
 import ./brush { Brush, BrushMark }
 import ./circle { Circle, HeldCard, Sitter }
+import ./consult { Consult }
 import ./hand { Hand }
 import ./hunches { Hunches }
 
@@ -73,6 +74,7 @@ pub view Planning(show: Show, grooming: Grooming?, wishes: Ranking) {
       </p>
     }
     <Brush show={show} glamour={grooming?.glamour}/>
+    <Consult/>
     <Hand
       show={as_dealt(show)}
       wishes={wishes}
