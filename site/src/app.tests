@@ -25,7 +25,7 @@ test "reloading doesn't deal again" {
 
 test "every screen fits a phone, and the bell brings the circle into view" {
   set_time_limit(2m)
-  tab = open_deal(7)
+  tab = open_muted(Session { number: 7, level: each(Level.novice, :master) })
   tab.resize(360, 700)
   for _ in 0..5 {
     expect not tab.overflows_horizontally(css("html"))
@@ -86,6 +86,7 @@ test "whatever a tooltip says can be reached by Tab, or is on a card in the circ
       Session { number: 58, played: [Plan {}] },
       Session { number: 58, played: [Plan { glamour: :fire }], is_reviewing: true },
       Session { number: 58, played: List.filled(5, Plan {}) },
+      Session { number: 7, level: :master, played: [Plan { glamour: :fire }], is_reviewing: true },
     )
   )
   var told = tips_by_keyboard(tab)

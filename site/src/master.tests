@@ -71,7 +71,10 @@ test "the wary aren't fooled" {
   expect chance_of(tab, "Flint") == "54% chance"
   tab.click("Moon")
   expect chance_of(tab, "Flint") == "66% chance"
-  expect tab.has_text(css(".brush p"), "Rivals who aren't wary see 2 extra Moon stars on Neap")
+  expect tab.has_text(
+    css(".brush p"),
+    "Rivals see 2 extra Moon stars on Neap, unless they're wary.",
+  )
 
   ring_and_skip(tab)
   expect_animals(tab, ["Neap", "Pepper", "Rumble", "Flint", "Sorrel", "Pearl"])

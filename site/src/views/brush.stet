@@ -51,8 +51,13 @@ pub view Brush(show: Show, glamour: Talent?) {
       } else if show[@brushed].glamour is not none {
         "Choose another animal to groom."
       } else if glamour is some(talent) {
-        if state.seen.wary().is_empty() { "Rivals " } else { "Rivals who aren't wary " }
-        "see {glamour_stars} extra {talent.label} stars on {show[@brushed].name} until the round ends. Press {talent.label} again to undo."
+        stars = "{glamour_stars} extra {talent.label} stars on {show[@brushed].name}"
+        if state.seen.wary().is_empty() {
+          "Rivals see {stars} until the round ends."
+        } else {
+          "Rivals see {stars}, unless they're wary."
+        }
+        " Press {talent.label} again to undo."
       } else {
         "Tempt your rivals! Pick a talent, and {show[@brushed].name} will seem to have {glamour_stars} more stars of it this round."
       }

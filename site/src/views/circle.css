@@ -13,5 +13,5 @@
 .held { transition: translate 0.9s ease-in-out, filter 0.4s; }
 
 @media (width <= 32rem) {
-  .wary { scale: 1.35; }
+  .wary { scale: 1.2; }
 }

@@ -15,7 +15,7 @@ pub view Parchment(list: Needs, rumor: Talent?, housed: List<Animal>) {
         <h3>{list.talent(line).label}</h3>
         <small>
           "{line.points_per_star.with_noun("point", "points")} a star"
-          if rumor == list.talent(line) { " " <mark class="rumor">"your rumor"</mark> }
+          if rumor == list.talent(line) { " " <mark class="rumor">"rumor"</mark> }
         </small>
         <strong>{line.points(stars)}</strong>
         <Progress list={list} line={line} housed={housed}/>
