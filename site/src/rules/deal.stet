@@ -15,7 +15,7 @@ pub data Deal {
   // Everyone lets slip one talent from their list, but not which line it's on.
   rumors: [Talent; seat_count],
   shows: List<Show>,
-} where shows.size == round_count
+} where shows.size == round_count and shows.all(show => show.all(card => card.glamour is none))
 
 pub fn Deal.new(number: DealNumber) -> Deal {
   // Every rumor is true.

@@ -58,6 +58,26 @@ pub fn groomer(level: Level, earlier: [Round]) -> Seat? {
 // Returns the next round's cards as the player finds them, which is after a rival's turn to groom.
 pub fn opening(dealt: Deal, level: Level, earlier: [Round]) -> Show {
   require earlier.size < round_count
+  claim as_dealt(result) == dealt.shows[earlier.size]
+
+  // Only at Master, only in their turn and only on their own animal does a rival groom.
+  claim every seat: Seat {
+    if level == :master and seat == earlier.size + 1 {
+      result[seat].glamour?.talent == bait(
+        seat,
+        dealt.lists[seat],
+        household(earlier, seat),
+        dealt.rumors,
+        dealt.shows[earlier.size],
+      )
+    } else {
+      result[seat].glamour is none
+    }
+  }
+
+  claim every seat: Seat {
+    result[seat].glamour is none or result[seat].glamour?.maker == seat
+  }
 
   var cards = dealt.shows[earlier.size]
   if groomer(level, earlier) is some(rival)
@@ -86,6 +106,12 @@ fn Round.fooled(self, seat: Seat) -> Bool {
 
 // Returns the cards as they seem to a rival. Nobody is fooled by their own glamour.
 pub fn seen_by(rival: Seat, is_rival_wary: Bool, show: Show) -> Show {
+  claim every seat: Seat {
+    is_fooled = not is_rival_wary and show[seat].glamour?.maker != rival
+    result[seat]
+      == Animal { ..show[seat], glamour: if is_fooled { show[seat].glamour } else { none } }
+  }
+
   if is_rival_wary { as_dealt(show) } else { without_glamour_of(rival, show) }
 }
 
@@ -101,13 +127,19 @@ pub fn rank_as_seen(
   rank_by_need(rival, list, household(earlier, rival), seeming)
 }
 
-pub fn Round.has_players_glamour(self) -> Bool { @show.any(animal => animal.is_groomed_by(player)) }
+pub fn Round.has_players_glamour(self) -> Bool {
+  claim result == any seat: Seat { @show[seat].glamour?.maker == player }
+
+  @show.any(animal => animal.is_groomed_by(player))
+}
+
+pub fn glamours_spent(rounds: [Round]) -> Int { rounds.count(round => round.has_players_glamour()) }
 
 // There's no limit at Novice.
 pub fn glamours_left(level: Level, rounds: [Round]) -> Int? {
   match level {
     :novice => none
-    :master => glamour_limit - rounds.count(round => round.has_players_glamour())
+    :master => glamour_limit - glamours_spent(rounds)
   }
 }
 
@@ -117,7 +149,10 @@ pub type Game {
   pub readonly rounds: List<Round>,
 }
   claim @rounds.size <= round_count
-  claim if @level == :master { @rounds.count(round => round.has_players_glamour()) <= 3 }
+  claim if @level == :master { glamours_spent(@rounds) <= 3 }
+  claim every at, round in @rounds {
+    is_fairly_groomed(opening(@deal, @level, @rounds[..at]), round.show)
+  }
   claim every at, round in @rounds { is_as_ranked(@deal, @level, @rounds[..at], round) }
 
 pub fn Game.new(take deal: Deal, level: Level) -> Game { Game { deal, level, rounds: [] } }
@@ -126,6 +161,13 @@ pub fn Game.is_over(self) -> Bool { @rounds.size == round_count }
 
 // A save can be edited to ask for any grooming, so the limits are kept here and not by the page.
 pub fn allowed(grooming: Grooming?, level: Level, earlier: [Round], show: Show) -> Grooming? {
+  claim result is none or result == grooming
+  claim if grooming is some(chosen) {
+    (result is none)
+      == (show[chosen.animal].glamour is not none
+        or (level == :master and glamours_spent(earlier) == 3))
+  }
+
   chosen = try grooming
   if can_groom(show[chosen.animal], level, earlier) { chosen } else { none }
 }
@@ -171,6 +213,24 @@ fn Game.next_round(self, show: Show, ranking: Ranking) -> Round {
 
   rankings: Rankings = per_seat(seat => if seat == player { ranking } else { @rank(seat, show) })
   Round { show, ranking, swap: resolve(rankings) }
+}
+
+// The player has groomed at most one animal, and not one that already had a glamour.
+pub spec fn is_fairly_groomed(found: Show, played: Show) -> Bool {
+  without_glamour_of(player, played) == found and every a: Seat {
+    every b: Seat {
+      a == b or not (played[a].is_groomed_by(player) and played[b].is_groomed_by(player))
+    }
+  }
+}
+
+// Whatever was groomed, and by whomever, a wary rival ranked the cards that were dealt.
+pub proof fn no_glamour_sways_the_wary(played: Game, at: Size, rival: Seat) {
+  require at < played.rounds.size and is_wary(rival, played.level, played.rounds[..at])
+
+  spec (list, earlier) = (played.deal.lists[rival], played.rounds[..at])
+  claim rank_as_seen(rival, list, played.level, earlier, played.rounds[at].show)
+    == rank_by_need(rival, list, household(earlier, rival), played.deal.shows[at])
 }
 
 // The swap is the one that these six rankings resolve to: the one that the player submitted, and

@@ -1,12 +1,12 @@
 // What a careful player could work out about a rival. Nothing here is given a secret list.
 import ./animals { Animal, Talent }
 import ./deal { Deal }
-import ./game { Game, Round, household, is_as_ranked, is_wary, rank_as_seen, seen_by }
+import ./game { Game, Round, household, is_as_ranked, is_wary, opening, rank_as_seen, seen_by }
 import ./level { Level }
 import ./needs { Line, Needs, every_list, no_list_is_missed }
 import ./pointing { Pointing }
 import ./ranking { Ranking }
-import ./rivals { Show, as_dealt, bait, rank_by_need }
+import ./rivals { Show, as_dealt, bait, rank_by_need, without_glamour_of }
 import ./seats { Seat, player, seat_count }
 
 // The suspects are the lists that would explain everything that this rival has done.
@@ -79,27 +79,29 @@ pub fn explains_grooming(
 }
 
 // So long as the rumor is true, the pointing never rules out a rival's real list.
-pub proof fn the_truth_stays_a_suspect(played: Game, rival: Seat, rumor: Talent) {
+pub proof fn the_truth_stays_a_suspect(played: Game, count: Size, rival: Seat, rumor: Talent) {
   require rival != player and played.deal.lists[rival].lacks([], rumor)
-  claim Notes(rival, rumor, played.level, played.rounds).suspects.has(played.deal.lists[rival])
+  require count <= played.rounds.size
+  claim Notes(rival, rumor, played.level, played.rounds[..count]).suspects
+    .has(played.deal.lists[rival])
 
-  list = played.deal.lists[rival]
+  (list, seen) = (played.deal.lists[rival], played.rounds[..count])
   no_list_is_missed(list)
-  prove every at in 0..played.rounds.size {
-    explains(
-      rank_as_seen(rival, list, played.level, played.rounds[..at], played.rounds[at].show),
-      rival,
-      played.rounds[at],
-    )
+  prove every at in 0..count {
+    explains(rank_as_seen(rival, list, played.level, seen[..at], seen[at].show), rival, seen[at])
   } by {
-    a_rival_points_by_their_list(
-      played.deal,
-      played.level,
-      played.rounds[..at],
-      played.rounds[at],
-      rival,
-    )
+    prove seen[..at] == played.rounds[..at]
+    a_rival_points_by_their_list(played.deal, played.level, seen[..at], seen[at], rival)
   }
+}
+
+// Nor does their grooming, whatever the player has added to the cards since.
+pub proof fn a_rival_grooms_by_their_list(dealt: Deal, earlier: [Round], show: Show, rival: Seat) {
+  require rival == earlier.size + 1
+  require without_glamour_of(player, show) == opening(dealt, :master, earlier)
+  claim explains_grooming(dealt.lists[rival], rival, dealt.rumors, earlier, show)
+
+  prove as_dealt(show) == dealt.shows[earlier.size]
 }
 
 proof fn a_rival_points_by_their_list(

@@ -7,7 +7,11 @@ import ./seats { Seat, all_seats, per_seat, seat_count }
 // The six animals of a round, by the seat that brought each.
 pub type Show = [Animal; seat_count]
 
-pub fn as_dealt(show: Show) -> Show { per_seat(seat => show[seat].without_glamour()) }
+pub fn as_dealt(show: Show) -> Show {
+  claim every seat: Seat { result[seat] == Animal { ..show[seat], glamour: none } }
+
+  per_seat(seat => show[seat].without_glamour())
+}
 
 pub fn without_glamour_of(maker: Seat, show: Show) -> Show {
   claim every seat: Seat {
@@ -58,6 +62,11 @@ pub fn bait(
   rumors: [Talent; seat_count],
   cards: Show,
 ) -> Talent? {
+  spec wishes = rank_by_need(seat, needs, household, cards)
+  claim any owner: Seat {
+    wishes.place(owner) == 0 and result == (if owner == seat { none } else { some(rumors[owner]) })
+  }
+
   favorite = rank_by_need(seat, needs, household, cards).order[0]
   if favorite == seat { none } else { rumors[favorite] }
 }

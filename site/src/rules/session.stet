@@ -47,6 +47,7 @@ pub fn Session.game(self) -> Game {
   claim result.deal == Deal(@number)
     and result.level == @level
     and result.rounds.size == @played.size
+  claim every seat: Seat { result.deal.lists[seat].lacks([], result.deal.rumors[seat]) }
   claim every at, plan in @played {
     plan.was_played(result.deal, @level, result.rounds[..at], result.rounds[at])
   }
@@ -60,7 +61,11 @@ pub fn Session.game(self) -> Game {
       @played[at].was_played(current.deal, @level, current.rounds[..at], current.rounds[at])
     }
 
+    spec before = current
     current.play(next.grooming(), next.ranking_in(current))
+    prove current.rounds[..count] == before.rounds
+    prove next.was_played(current.deal, @level, before.rounds, current.rounds[count])
+    prove every at in 0..count { current.rounds[..at] == before.rounds[..at] }
   }
 
   current
@@ -98,6 +103,12 @@ pub proof fn animals_go_home_as_dealt(now: Session, at: Size, seat: Seat) {
   spec owner = now.game().rounds[at].swap.taken[seat]
   claim household(now.game().rounds, seat)[at]
     == Animal { ..Deal(now.number).shows[at][owner], glamour: none }
+}
+
+// At Novice, every glamour that the player asks for is played, and there are no others.
+pub proof fn only_the_player_grooms_at_novice(now: Session, at: Size) {
+  require now.level == :novice and at < now.played.size
+  claim now.game().rounds[at].show == groom(Deal(now.number).shows[at], now.played[at].grooming())
 }
 
 pub fn Session.is_planning(self) -> Bool { not @is_reviewing and @played.size < round_count }

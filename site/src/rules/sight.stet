@@ -1,12 +1,16 @@
 // What the player may know of a game. The page is given this, and not the game itself.
 import ./animals { Animal, Talent }
+import ./deal { Deal }
 import ./forecast { hunches_from, odds, outlooks_from }
 import ./game {
   Game, Grooming, Round, allowed, can_groom, glamours_left, groom, groomer, household, is_wary,
+  opening,
 }
 import ./level { Level }
 import ./needs { Needs }
-import ./notebook { Notes }
+import ./notebook {
+  Notes, a_rival_grooms_by_their_list, explains_grooming, the_truth_stays_a_suspect,
+}
 import ./ranking { Ranking }
 import ./rivals { Show, without_glamour_of }
 import ./seats { Seat, player, rival_seats, seat_count }
@@ -78,6 +82,17 @@ pub fn Sight.notebook(self) -> List<Notes> {
 fn Sight.notes_on(self, rival: Seat) -> Notes {
   require rival != player
 
+  // A rival's turn to groom counts as soon as that round's cards have been shown.
+  spec pointed = Notes(rival, @rumors[rival], @level, @rounds)
+  claim result == Notes { ..pointed, suspects: result.suspects }
+  claim every list: Needs {
+    result.suspects.has(list)
+      == (pointed.suspects.has(list)
+        and if @level == :master and @show_in(rival - 1) is some(show) {
+          explains_grooming(list, rival, @rumors, @rounds[..rival - 1], show)
+        })
+  }
+
   var notes = Notes(rival, @rumors[rival], @level, @rounds)
   turn = rival - 1
   if @level == :master and @show_in(turn) is some(show) {
@@ -133,6 +148,36 @@ pub fn stage_of(now: Session) -> Stage { Stage(now, now.game()) }
 
 pub fn sight_of(now: Session, is_playing_back: Bool) -> Sight {
   Sight(now, now.game(), is_playing_back and now.is_reviewing)
+}
+
+// On every screen of every save, the notebook still suspects each rival's real list.
+pub proof fn the_notebook_keeps_the_truth(now: Session, is_playing_back: Bool) {
+  claim every notes in sight_of(now, is_playing_back).notebook() {
+    notes.suspects.has(Deal(now.number).lists[notes.seat])
+  }
+
+  seen = sight_of(now, is_playing_back)
+  prove every rival in rival_seats {
+    seen.notes_on(rival).suspects.has(now.game().deal.lists[rival])
+  } by {
+    a_rival_stays_a_suspect(now, now.game(), is_playing_back and now.is_reviewing, rival)
+  }
+}
+
+proof fn a_rival_stays_a_suspect(now: Session, played: Game, is_playing_back: Bool, rival: Seat) {
+  require played.rounds.size == now.played.size and (now.is_reviewing or not is_playing_back)
+  require rival != player and played.deal.lists[rival].lacks([], played.deal.rumors[rival])
+  claim Sight(now, played, is_playing_back).notes_on(rival).suspects.has(played.deal.lists[rival])
+
+  seen = Sight(now, played, is_playing_back)
+  the_truth_stays_a_suspect(played, seen.rounds.size, rival, played.deal.rumors[rival])
+  prove seen.rounds == played.rounds[..seen.rounds.size]
+  if seen.show_in(rival - 1) is some(show) and played.level == :master {
+    earlier = played.rounds[..rival - 1]
+    prove seen.rounds[..rival - 1] == earlier
+    prove without_glamour_of(player, show) == opening(played.deal, played.level, earlier)
+    a_rival_grooms_by_their_list(played.deal, earlier, show, rival)
+  }
 }
 
 // Every bell leads to a review of the cards, the glamour and the ranking that were on show.
