@@ -90,7 +90,6 @@ pub proof fn the_truth_stays_a_suspect(played: Game, count: Size, rival: Seat, r
   prove every at in 0..count {
     explains(rank_as_seen(rival, list, played.level, seen[..at], seen[at].show), rival, seen[at])
   } by {
-    prove seen[..at] == played.rounds[..at]
     a_rival_points_by_their_list(played.deal, played.level, seen[..at], seen[at], rival)
   }
 }
