@@ -62,6 +62,27 @@ test "while a round is played back, the player knows what they did before the be
   }
 }
 
+// With every list known, the notebook has no doubt left, so it has to foresee the round itself.
+test "hunches and odds allow for both glamours and for who is wary" (
+  number: DealNumber,
+  level: Level,
+) {
+  var now = Session { number, level }, plain = Model(Deal(number), level), rng = random.new(-number)
+  for _ in 0..5 {
+    now.plan = random_plan(edit rng)
+    outcome = plain.play(now.plan)
+    :planning(show, grooming, wishes) = stage_of(now) else panic("there's a round to plan")
+    known = sight_of(now, false)
+      .notebook()
+      .map(notes => Notes { ..notes, suspects: [plain.dealt.lists[notes.seat]] })
+    outlooks = outlooks_from(known, groom(show, grooming))
+    expect hunches_from(outlooks).map(hunch => hunch.target)
+      == outcome.turns[0][1..].map(finger => finger.to)
+    expect odds(outlooks, wishes)[outcome.taken[0]] == 100
+    now = Session { number, level, played: now.played + [now.plan] }
+  }
+}
+
 test "the odds without a glamour allow for what would really have happened" (
   number: DealNumber,
   level: Level,
