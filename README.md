@@ -6,7 +6,9 @@ A card game in the browser. You and five rival apprentices each have a secret li
 2. **Rank** the six animals. Drag them, or press Space on a card's number, then the arrow keys, then Space again. They start in order of points.
 3. **Ring the bell.** Everyone points at the owner of their favorite, closed rings trade and leave, and the rest point again.
 
-Your notebook works out what the rivals lack from where they've pointed, and shows how a glamour would change your odds. The game is saved in the browser, and a friend can play the same cards by choosing its deal number and level under New game. The last screen shows both.
+That's Novice. At Master you have only three glamours, the rivals groom too, and one who has been fooled grows wary.
+
+Your notebook works out what the rivals lack from what they've done, and shows how a glamour would change your odds. On a phone or a tablet, it and your list open from two buttons under Groom while you plan. The game is saved in the browser, and a friend can play the same cards by choosing its deal number and level under New game. The last screen shows both.
 
 It's written in Stet, whose pages are experimental. It has only been tried in Chromium, and needs Node 22.15 or later to run from source.
 
@@ -25,7 +27,7 @@ SPEC.md has the brief. These fill in what it leaves open.
 - A first visit is Novice, and so is a save from before there were levels. New game starts on the current level, and Deal again and Retry this deal keep it. A deal number gives the same cards, lists and rumors at both.
 - A rival ranks by the points that each animal seems to add to their own household. A tie goes to the nearest animal clockwise, with their own last.
 - Each rival lets slip one talent from their list. The rest of it, and their score, stay secret until the end, but for what their pointing gives away.
-- After a round with a glamour, the notebook says what you'd have won without it. If it can't be sure, it gives your chance of the same animal.
+- After a round in which you groomed, the notebook says what you'd have won without it. If it can't be sure, it gives your chance of the same animal.
 - The bell settles the round, so reloading doesn't take it back. If it's clicked while a card is lifted, the card counts where it shows.
 - All tabs share one game. A press in a tab that has fallen behind only brings it up to date, even one that would start a new game.
 - A save that can't be read quietly gives a new deal, at Novice.
@@ -42,7 +44,7 @@ If a save has been edited to hold a fourth glamour, or one on the animal that a 
 
 ## What's proved
 
-The claims are in site/src/rules, and hold for all rankings, deals and saves. Resolving a swap is also proved never to panic. The rest is about calls that return.
+The claims are in site/src/rules, and hold for all rankings, deals and saves, at both levels. Resolving a swap is also proved never to panic. The rest is about calls that return.
 
 **A swap** (pointing.stet, swap.stet)
 
@@ -55,10 +57,18 @@ The claims are in site/src/rules, and hold for all rankings, deals and saves. Re
 **A game** (game.stet, session.stet, sight.stet)
 
 - Each round's swap is the one that the player's submitted ranking and the five rivals' own rankings resolve to, so nothing else sways it.
-- Each saved plan is played in its own round, on that round's cards, with its glamour and its ranking. With no ranking, it goes by points and ignores the glamour.
+- Each saved plan is played in its own round, on that round's cards, with its ranking, and with its glamour unless Master forbids that. With no ranking, it goes by points and ignores every glamour.
+- At Novice, every glamour that you ask for is played, and there are no others.
 - Grooming changes only the chosen animal's glamour, and each household gets the card as it was dealt.
 - The bell plays the waiting plan once. That never changes an earlier round, and there are at most five.
-- Every bell leads to a review of the very cards and ranking that the planning screen was given. Drawing them is only tested.
+- Every bell leads to a review of the very cards, glamours and ranking that the planning screen was given. Drawing them is only tested.
+
+**Master** (game.stet, rivals.stet)
+
+- No game plays your glamour in more than three rounds, on more than one animal in a round, or on an animal that a rival has groomed. Nothing else makes it refuse one.
+- Only the rival whose turn it is grooms, and only their own animal. They give it the rumor of their favorite's owner, or nothing if that's themselves.
+- A rival is wary just when the game is at Master and they left an earlier round with an animal wearing someone else's glamour.
+- A wary rival ranks exactly as they would the cards that were dealt. Any other sees every glamour but their own.
 
 **Points** (needs.stet, rivals.stet)
 
@@ -68,24 +78,24 @@ The claims are in site/src/rules, and hold for all rankings, deals and saves. Re
 
 **Secrets** (sight.stet, notebook.stet, deal.stet)
 
-- Two games that have looked alike so far give the same cards, starting order, notebook, hunches and odds, with the glamour or without, whatever the rivals' lists and the cards to come.
+- Two games that have looked alike so far give the same cards, starting order, notebook, hunches and odds, with the glamour or without, whatever the rivals' lists and the cards and grooming to come. A rival's grooming counts as seen once its round is being planned.
 - A swap records no more wishes of someone who has left, and the stage that shows every list comes only after the last review.
-- The notebook suspects just the lists that fit the rumor and the pointing. Every rumor is true, so it never rules out the real one.
+- The notebook suspects just the lists that fit the rumor, the pointing and any grooming that has been shown. On no screen of any save does it rule out the real one.
 
 The compiler keeps the page to that much: package.stet lets only sight.stet turn a save into a game, and only state.stet ask it to. No proof covers state.stet, so it's only tested that it asks about the real save.
 
 ## What's checked as it runs
 
-A save is refused, and a new game dealt, unless its deal number and seats are in range, it has at most five rounds, and each ranking has all six animals.
+A save is refused, and a new game dealt, unless its deal number, level and seats are in range, it has at most five rounds, and each ranking has all six animals. Each deal is checked to have no glamours on its cards.
 
 ## What's only tested
 
 - The deal: that it uses every card once, and that a number keeps its cards.
-- That the odds without your glamour are right, and that a save reads back as the same game. Generated games are compared with a plain model of the rules, in model.tests.
+- That the odds without your glamour are right, and that a save reads back as the same game, even one from before there were levels. Generated games at both levels are compared with a plain model of the rules, in model.tests.
 - Grouping a pointing into the rings that the chronicle tells of, for all the ways that six can point.
 - That the notebook and the score leave out a round until it has been played back.
-- The notebook's percentages, the hunches and the odds. The odds count every combination of suspected lists, and are compared with resolving each one, for up to four rankings a rival. They're rounded, but 0% and 100% are kept for never and always.
-- All that the page draws and does. deals.tests reads its cards, arrows and scores back against the model, through four whole games and from 24 saves, each on a different deal. Its words, dragging, two tabs and fitting a phone are tested mostly on deal 7.
+- The notebook's percentages, the hunches and the odds, and that those allow for both glamours and for who is wary. The odds count every combination of suspected lists, and are compared with resolving each one, for up to four rankings a rival. They're rounded, but 0% and 100% are kept for never and always.
+- All that the page draws and does. deals.tests reads its cards, glamours, wary marks, arrows and scores back against the model, through six whole games and from 36 saves, a third of them at Master. master.tests plays games that the owner worked out. The page's words, dragging, two tabs and fitting a phone or a short screen are tested mostly on deal 7.
 - That whatever a tooltip says can be found out with the keyboard too.
 
 How the chimes sound isn't tested, and nor is whether all deals are equally likely.
@@ -94,4 +104,4 @@ How the chimes sound isn't tested, and nor is whether all deals are equally like
 
 site/src/rules has the game as plain functions, state.stet holds the save of the one that's being played, views draws what the player may see of it, and art has the pictures.
 
-The page uses Stet's look, sortable, data_table, dialog, tooltips and icons. The chronicle's pointings are toggle buttons and not widgets/tabs, since usually none of them is chosen.
+The page uses Stet's look, sortable, data_table, dialog, tooltips and icons. The chronicle's pointings are toggle buttons and not widgets/tabs, since usually none of them is chosen, and so are a phone's list and notebook. Those two aren't in a dialog's sheet, which would stop you grooming while you read them.
