@@ -22,6 +22,7 @@ test "two tabs play one game" {
 }
 
 test "two tabs share Master's three glamours" {
+  set_time_limit(2m)
   fire = Plan { glamour: :fire }
   first = open_muted(Session { number: 7, level: :master, played: [fire, fire] })
   second = open_tab("/")

@@ -133,7 +133,12 @@ pub fn Round.has_players_glamour(self) -> Bool {
   @show.any(animal => animal.is_groomed_by(player))
 }
 
-pub fn glamours_spent(rounds: [Round]) -> Int { rounds.count(round => round.has_players_glamour()) }
+pub fn glamours_spent(rounds: [Round]) -> Int {
+  claim result
+    == rounds.count(round => any seat: Seat { round.show[seat].glamour?.maker == player })
+
+  rounds.count(round => round.has_players_glamour())
+}
 
 // There's no limit at Novice.
 pub fn glamours_left(level: Level, rounds: [Round]) -> Int? {

@@ -104,6 +104,10 @@ fn Sight.notes_on(self, rival: Seat) -> Notes {
 
 // Returns a round's cards, if the player has been shown them. The first round is 0.
 fn Sight.show_in(self, at: Size) -> Show? {
+  claim if at < @rounds.size { result == @rounds[at].show }
+  claim if at == @rounds.size { result == @opening }
+  claim if at > @rounds.size { result is none }
+
   if at == @rounds.size { @opening } else { @rounds.get(at)?.show }
 }
 

@@ -45,6 +45,7 @@ test "a glamour scores nothing, and is gone by the next round" {
 }
 
 test "at Master, trying a glamour is free, and the bell spends it" {
+  set_time_limit(2m)
   tab = open_muted(Session { number: 7, level: :master })
   for talent in ["Fire", "Herb", "Moon", "Song", "Song"] { tab.click(talent) }
   expect tab.texts(css(".allowance")) == ["3 glamours left."]

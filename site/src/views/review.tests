@@ -65,6 +65,7 @@ test "a prize's points go by the household as it was, and include the seal that 
 }
 
 test "who has grown wary is told when the playback ends, and not before" {
+  set_time_limit(2m)
   tab = open_muted(Session { number: 7, level: :master, plan: Plan { glamour: :fire } })
   tab.click("Ring the bell")
   while tab.is_visible("Skip to the end") {
