@@ -26,7 +26,10 @@ SPEC.md has the brief. These fill in what it leaves open.
 - There are two levels. At Novice only you groom, as often as you like, and it always fools the rivals. Master's rules are below.
 - A first visit is Novice, and so is a save from before there were levels. New game starts on the current level, and Deal again and Retry this deal keep it. A deal number gives the same cards, lists and rumors at both.
 - A rival ranks by the points that each animal seems to add to their own household. A tie goes to the nearest animal clockwise, with their own last.
-- Each rival lets slip one talent from their list. The rest of it, and their score, stay secret until the end, but for what their pointing gives away.
+- Each rival lets slip one talent from their list, which is marked in their notebook row all game. The rest of it, and their score, stay secret until the end, but for what their pointing and your place give away.
+- Once the first swap has been played back, your list says what place you're in, by the households as they stand. A shared place has the same words. It changes with your score, when a playback ends or is skipped.
+- The notebook, the hunches and the odds don't learn from your place, though a careful player sometimes could.
+- A hunch's percentage is joined to its rival's name in the circle, where no arrow goes.
 - After a round in which you groomed, the notebook says what you'd have won without it. If it can't be sure, it gives your chance of the same animal.
 - The bell settles the round, so reloading doesn't take it back. If it's clicked while a card is lifted, the card counts where it shows.
 - All tabs share one game. A press in a tab that has fallen behind only brings it up to date, even one that would start a new game.
