@@ -277,14 +277,23 @@ spec fn Game.seeming_gain(self, seat: Seat, show: Show, animal: Seat) -> Int {
   @deal.lists[seat].gain(household(@rounds, seat), seeming[animal])
 }
 
-pub fn Game.score(self, seat: Seat) -> Int { @deal.lists[seat].score(household(@rounds, seat)) }
+pub fn Game.score(self, seat: Seat) -> Int { score_after(@deal, @rounds, seat) }
 
-// First place is 1, and equal scores share a place.
+fn score_after(dealt: Deal, rounds: [Round], seat: Seat) -> Int {
+  dealt.lists[seat].score(household(rounds, seat))
+}
+
 pub fn Game.place(self, seat: Seat) -> Int {
   claim (result == 1) == every other: Seat { @score(other) <= @score(seat) }
   claim 1 <= result <= seat_count
 
-  1 + all_seats.count(other => @score(other) > @score(seat))
+  place_after(@deal, @rounds, seat)
+}
+
+// First place is 1, and equal scores share a place.
+pub fn place_after(dealt: Deal, rounds: [Round], seat: Seat) -> Int {
+  own = score_after(dealt, rounds, seat)
+  1 + all_seats.count(other => score_after(dealt, rounds, other) > own)
 }
 
 // One household is placed ahead of another just when it scores more on its own list.

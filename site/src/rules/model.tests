@@ -33,6 +33,12 @@ pub fn Model.cards(self) -> List<Animal> { @dealt.shows[@homes[0].size][..] }
 
 pub fn Model.score(self, seat: Seat) -> Int { @score_with(seat, []) }
 
+// Those who score the same all have the place of the first of them.
+pub fn Model.place(self, seat: Seat) -> Int {
+  best_first = all_seats.map(other => @score(other)).sorted().reversed()
+  1 + (best_first.find(@score(seat)) else panic("every seat has a score"))
+}
+
 pub fn Model.worth(self, seat: Seat, card: Animal) -> Int {
   @score_with(seat, stars_on(card)) - @score(seat)
 }

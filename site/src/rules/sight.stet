@@ -4,7 +4,7 @@ import ./deal { Deal }
 import ./forecast { hunches_from, odds, outlooks_from }
 import ./game {
   Game, Grooming, Round, allowed, can_groom, glamours_left, groom, groomer, household, is_wary,
-  opening,
+  opening, place_after,
 }
 import ./level { Level }
 import ./needs { Needs }
@@ -23,6 +23,9 @@ pub data Sight {
   rounds: List<Round>,
   // The cards of the round that's being planned or played back, with any rival's glamour.
   opening: Show?,
+  // The player's place after those rounds, if there are any. Nothing else here tells of the rivals'
+  // scores, and the notebook doesn't learn from it.
+  place: Int?,
 }
 
 // A round is left out until its playback has ended.
@@ -46,6 +49,11 @@ pub fn Sight.new(now: Session, current: Game, is_playing_back: Bool) -> Sight {
       current.opening()
     } else {
       none
+    },
+    place: if seen_count == 0 {
+      none
+    } else {
+      place_after(current.deal, current.rounds[..seen_count], player)
     },
   }
 }
@@ -212,12 +220,14 @@ spec fn look_alike(now: Session, a: Game, b: Game) -> Bool {
     and if now.is_planning() { a.opening() == b.opening() }
 }
 
-// Two games that have looked alike so far give the same stage, notebook, hunches and odds.
+// Two games that have looked alike so far give the same stage, notebook, hunches and odds. Only the
+// player's place may tell them apart.
 pub proof fn secrets_are_kept(now: Session, a: Game, b: Game, is_playing_back: Bool) {
   require a.rounds.size == now.played.size and look_alike(now, a, b)
   require now.is_reviewing or not is_playing_back
   claim Stage(now, a) is :finished(_) or Stage(now, a) == Stage(now, b)
-  claim Sight(now, a, is_playing_back) == Sight(now, b, is_playing_back)
+  claim Sight { ..Sight(now, a, is_playing_back), place: none }
+    == Sight { ..Sight(now, b, is_playing_back), place: none }
   claim Sight(now, a, is_playing_back).notebook() == Sight(now, b, is_playing_back).notebook()
   claim Sight(now, a, false).odds_without_glamour() == Sight(now, b, false).odds_without_glamour()
   claim if Stage(now, a) is :planning(show_a, grooming_a, wishes_a)

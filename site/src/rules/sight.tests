@@ -21,7 +21,14 @@ fn watched(dealt: Deal, now: Session) -> (List<Outcome>, List<Animal>) {
   (outcomes, if now.is_reviewing { [] } else { plain.groomed(Plan {}) })
 }
 
-test "another list and other cards to come change nothing, unless what was seen differed" (
+fn place_with(dealt: Deal, now: Session) -> Int? {
+  if now.played.is_empty() { return none }
+  var plain = Model(dealt, now.level)
+  for plan in now.played { _ = plain.play(plan) }
+  plain.place(player)
+}
+
+test "another list and other cards to come change only the place, unless what was seen differed" (
   number: DealNumber,
   level: Level,
   count: RoundsPlayed,
@@ -43,7 +50,8 @@ test "another list and other cards to come change nothing, unless what was seen 
     expect notes.suspects.has(list) == is_alike
     if is_alike {
       twin = played_with(other, now)
-      expect Sight(now, twin, false) == seen and Stage(now, twin) == Stage(now, real)
+      expect Sight(now, twin, false) == Sight { ..seen, place: place_with(other, now) }
+      expect Stage(now, twin) == Stage(now, real)
     }
   }
 }
@@ -60,6 +68,22 @@ test "while a round is played back, the player knows what they did before the be
     expect sight_of(now, true) == before and sight_of(now, false) != before
     now.is_reviewing = false
   }
+}
+
+test "the place is the model's after every swap, whatever is then planned" (
+  number: DealNumber,
+  level: Level,
+) {
+  var now = Session { number, level }, rng = random.new(-number)
+  while now.is_planning() {
+    now.plan = random_plan(edit rng)
+    expect sight_of(now, false).place == place_with(Deal(number), now)
+    now.ring_bell()
+    expect sight_of(now, false).place == place_with(Deal(number), now)
+    now.is_reviewing = false
+  }
+
+  expect sight_of(now, false).place == now.game().place(player)
 }
 
 // With every list known, the notebook has no doubt left, so it has to foresee the round itself.
