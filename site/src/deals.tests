@@ -16,6 +16,8 @@ import ./rules/sight { sight_of }
 
 with test_tabs
 
+const words: List<Text> = ["first", "second", "third", "fourth", "fifth", "sixth"]
+
 test "a whole game shows what the model does, at every pointing" {
   set_time_limit(5m)
   (number, level) = each(
@@ -49,6 +51,7 @@ test "a whole game shows what the model does, at every pointing" {
     tab.click("Ring the bell")
     expect_playback(tab, before, outcome)
     expect_prize(tab, before, outcome)
+    expect_standing(tab, plain)
     expect_wariness_and_glamours(tab, plain)
     tab.click(css(".outcome .gilded"))
     now = Session { number, level, played: now.played + [plan] }
@@ -79,7 +82,7 @@ fn expect_planning(tab: BrowserTab, now: Session, plain: Model) {
   expect tab.texts(css(".hand .card-name")) == order.map(seat => cards[seat].name)
   expect tab.texts(css(".worth")) == order.map(seat => "+{plain.worth(0, cards[seat])}")
   expect arrows(tab, "wish") == ["You → {name_of(order[0])}"]
-  expect tab.texts(css(".total strong")) == ["{plain.score(0)}"]
+  expect_standing(tab, plain)
   for seat, card in plain.groomed(now.plan) {
     lent = card.glamour.map(glamour => if glamour.maker == 0 {
       ".glamour.talent-{glamour.talent.name}"
@@ -93,6 +96,12 @@ fn expect_planning(tab: BrowserTab, now: Session, plain: Model) {
 
   expect_wariness_and_glamours(tab, plain)
   expect_deductions(tab, now, plain.groomed(now.plan), Ranking { order })
+}
+
+fn expect_standing(tab: BrowserTab, plain: Model) {
+  expect tab.texts(css(".total strong")) == ["{plain.score(0)}"]
+  expect tab.texts(css(".standing")).join("")
+    == (if plain.homes[0].is_empty() { "" } else { "You're {words[plain.place(0) - 1]} so far." })
 }
 
 fn expect_wariness_and_glamours(tab: BrowserTab, plain: Model) {
@@ -136,7 +145,7 @@ fn expect_playback(tab: BrowserTab, before: Model, outcome: Outcome) {
       expect is_holding(tab, name_of(seat), cards[holding[seat]].name)
     }
 
-    expect tab.texts(css(".total strong")) == ["{before.score(0)}"]
+    expect_standing(tab, before)
     wait(0.5s)
   }
 
@@ -151,7 +160,7 @@ fn expect_prize(tab: BrowserTab, before: Model, outcome: Outcome) {
   prize = before.cards()[outcome.taken[0]]
   points = before.worth(0, prize)
   place = outcome.order.find(outcome.taken[0]) else panic("a ranking has every animal")
-  choice = ["first", "second", "third", "fourth", "fifth", "sixth"][place]
+  choice = words[place]
   expect tab.texts(css(".prize .card-name")) == [prize.name]
   expect tab.is_visible("Your {choice} choice, worth {points.with_noun("point", "points")}.")
   expect tab.texts(css(".total strong")) == ["{before.score(0) + points}"]

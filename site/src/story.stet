@@ -80,6 +80,8 @@ pub fn tell_glamour(prize: Seat, chances: [Int], show: Show) -> Text {
   }
 }
 
+pub fn tell_place(place: Int) -> Text { "You're {ordinals[place - 1]} so far." }
+
 pub fn tell_winners(winners: [Seat]) -> Text {
   match winners {
     [only] if only == player => "You win the day!"

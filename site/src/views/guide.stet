@@ -17,6 +17,9 @@ pub view Guide(on.close) {
         <p>
           "Six apprentices each have a secret list of talents. In each of five rounds, everyone is dealt a magical animal, and it's seldom the right one. Swap your way to the best household."
         </p>
+        <p>
+          "After each swap, your list says what place you're in so far. Equal scores share a place."
+        </p>
         <Demonstration/>
       </div>
       <div class="step">

@@ -25,6 +25,12 @@ test "the guide explains Master" {
   ]
 }
 
+test "the guide mentions the place so far" {
+  tab = open_muted(Session { number: 7 })
+  tab.click("How to play")
+  expect tab.has_text(css("dialog"), "your list says what place you're in so far")
+}
+
 test "a wrong deal number is refused, and backing out keeps the game" {
   tab = open_deal(7)
   play_round(tab)

@@ -15,8 +15,10 @@ small { color: #62527a; }
 .progress { grid-column: 1 / -1; display: flex; align-items: center; gap: 0.1rem; }
 .shelf { display: grid; grid-template-columns: repeat(5, minmax(0, 1fr)); gap: 0.15rem; }
 .vacancy { aspect-ratio: 1; border: 1.5px dashed; border-radius: 50%; opacity: 0.25; scale: 0.8; }
-.total { display: flex; align-items: baseline; justify-content: space-between; font: 700 1.2rem var(--font-heading); }
-.total strong { font-size: 2rem; }
+.total { display: grid; grid-template-columns: 1fr auto; align-items: center; font: 700 1.2rem / 1 var(--font-heading); }
+.total strong { grid-area: 1 / 2 / span 2; font-size: 2rem; line-height: 2.3rem; }
+.standing { font: 0.95rem / 1.1rem var(--font-sans); }
+.total:not(:has(.standing)) strong { grid-row: 1; }
 
 .seal {
   display: grid;

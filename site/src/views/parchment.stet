@@ -1,12 +1,12 @@
-// The player's secret list, with their household and score.
+// The player's secret list, with their household, score and place.
 import ../art/card { Figurine }
 import ../art/star { Star }
 import ../rules/animals { Animal, Talent }
 import ../rules/deal { round_count }
 import ../rules/needs { Line, Needs, seal_points, total_stars }
-import ../story { seal_tip }
+import ../story { seal_tip, tell_place }
 
-pub view Parchment(list: Needs, rumor: Talent?, housed: List<Animal>) {
+pub view Parchment(list: Needs, rumor: Talent?, housed: List<Animal>, place: Int?) {
   <section class="parchment paper">
     <h2>"Your secret list"</h2>
     for line in Line.all {
@@ -23,7 +23,11 @@ pub view Parchment(list: Needs, rumor: Talent?, housed: List<Animal>) {
     }
     <h2>"Your household"</h2>
     <Shelf housed={housed}/>
-    <p class="total">"Score " <strong>{list.score(housed)}</strong></p>
+    <p class="total">
+      "Score "
+      <strong>{list.score(housed)}</strong>
+      if place is some(number) { " " <span class="standing">{tell_place(number)}</span> }
+    </p>
   </section>
 }
 

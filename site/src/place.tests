@@ -1,0 +1,115 @@
+// The place so far, with answers that the owner worked out.
+import test_tabs { BrowserTab, css, open_tab, wait }
+import ./helpers { open_muted, play_round, ring_and_skip }
+import ./rules/animals { Talent }
+import ./rules/level { Level }
+import ./rules/ranking { Ranking }
+import ./rules/session { Plan, Session }
+
+with test_tabs
+
+// Returns the score, and then the line about the place if there is one.
+fn standing(tab: BrowserTab) -> Text {
+  (tab.texts(css(".total strong")) + tab.texts(css(".standing"))).join(", ")
+}
+
+test "the place is told round by round, and ends as the last screen has it" {
+  set_time_limit(2m)
+  (number, level, swaps) = each(
+    (
+      87,
+      Level.novice,
+      [(8, "first"), (13, "second"), (13, "fourth"), (21, "fourth"), (21, "sixth")],
+    ),
+    (57, Level.master, [(8, "first"), (14, "first"), (19, "second"), (24, "third"), (29, "first")]),
+  )
+  tab = open_muted(Session { number, level })
+  expect standing(tab) == "0"
+  for (score, place) in swaps {
+    ring_and_skip(tab)
+    expect standing(tab) == "{score}, You're {place} so far."
+    tab.click(css(".outcome .gilded"))
+  }
+
+  expect tab.is_visible("Your household comes {swaps[4].1}, with {swaps[4].0} points.")
+  expect standing(tab) == ""
+  tab.click("Retry this deal")
+  expect standing(tab) == "0"
+}
+
+test "a shared place has the same words" {
+  expect Session { number: 115, played: [Plan {}] }.game().score(1) == 8
+  tab = open_muted(Session { number: 115 })
+  ring_and_skip(tab)
+  expect standing(tab) == "8, You're first so far."
+}
+
+test "the place waits for the playback to end, and planning doesn't move it" {
+  set_time_limit(2m)
+  tab = open_muted(Session { number: 87 })
+  tab.click("Ring the bell")
+  while tab.is_visible("Skip to the end") {
+    expect standing(tab) == "0"
+    wait(0.5s)
+  }
+
+  expect standing(tab) == "8, You're first so far."
+  tab.click("Next round")
+  tab.click("Ring the bell")
+  wait(3s)
+  expect standing(tab) == "8, You're first so far."
+  tab.click("Skip to the end")
+  expect standing(tab) == "13, You're second so far."
+
+  tab.click("Next round")
+  for talent in Talent.all {
+    tab.click(talent.label)
+    expect standing(tab) == "13, You're second so far."
+  }
+
+  tab.reload()
+  expect standing(tab) == "13, You're second so far."
+}
+
+test "a ranking that hasn't been played doesn't move the place" {
+  plan = Plan { ranking: Ranking { order: each([0, 1, 2, 3, 4, 5], [5, 4, 3, 2, 1, 0]) } }
+  tab = open_muted(Session { number: 87, played: [Plan {}, Plan {}], plan })
+  expect standing(tab) == "13, You're second so far."
+}
+
+test "a glamour counts for nothing in the place" {
+  tab = open_muted(Session { number: 1 })
+  tab.click("Fire")
+  ring_and_skip(tab)
+  expect tab.is_visible("Drizzle stays with you") and standing(tab) == "2, You're fifth so far."
+}
+
+test "in each of two tabs, the place goes with that tab's score" {
+  first = open_muted(Session { number: 87, played: [Plan {}] })
+  second = open_tab("/")
+  first.click("Ring the bell")
+  expect standing(first) == "8, You're first so far."
+  expect standing(second) == "13, You're second so far."
+
+  // The first tab is still playing round 2 back when the second plays round 3.
+  second.click("Next round")
+  play_round(second)
+  for tab in [first, second] { expect standing(tab) == "13, You're fourth so far." }
+}
+
+test "the place is beside the score and takes no more room, even in a phone's Your list" {
+  set_time_limit(2m)
+  tab = open_muted(Session { number: 87, played: [Plan {}, Plan {}] })
+  (width, height, panel) =
+    each((1130, 600, ".board"), (1280, 752, ".board"), (320, 700, ".consult"))
+  tab.resize(width, height)
+  if panel == ".consult" { tab.click(css("button", text: "Your list")) }
+
+  list = "{panel} > .parchment"
+  expect tab.texts(css("{list} .standing")) == ["You're second so far."]
+  (line, score) =
+    (tab.bounding_box(css("{list} .standing")), tab.bounding_box(css("{list} .total strong")))
+  expect line.x + line.width <= score.x
+  expect tab.bounding_box(css("{list} .total")).height < score.height + 1.0
+  expect not tab.overflows_horizontally(css(list))
+}
