@@ -3,7 +3,7 @@ import json
 import random
 import test_tabs { BrowserTab, css, wait }
 import ./cast { name_of }
-import ./helpers { arrows, is_holding, labels, marked_wary, open_muted }
+import ./helpers { arrows, is_holding, labels, marked_rumors, marked_wary, open_muted }
 import ./rules/animals { Animal, Talent }
 import ./rules/deal { Deal, DealNumber }
 import ./rules/forecast { Outlook, odds }
@@ -94,6 +94,8 @@ fn expect_planning(tab: BrowserTab, now: Session, plain: Model) {
     expect tab.count(css(stars)) == (if lent is none { 0 } else { 2 })
   }
 
+  expect marked_rumors(tab)
+    == all_seats[1..].map(seat => "{name_of(seat)} {plain.dealt.rumors[seat].label}")
   expect_wariness_and_glamours(tab, plain)
   expect_deductions(tab, now, plain.groomed(now.plan), Ranking { order })
 }

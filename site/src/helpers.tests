@@ -50,6 +50,19 @@ pub fn notebook_row(tab: BrowserTab, number: Int) -> Text {
   tab.texts(css(".notebook .chance")).chunks(6).list()[number].join(" ")
 }
 
+// Returns each rumor that the notebook marks, as in "Bram Tide", by its row and its column.
+pub fn marked_rumors(tab: BrowserTab) -> List<Text> {
+  var marked = List<Text>()
+  for row, rival in tab.texts(css(".rival b")) {
+    for column, heading in tab.texts(css(".notebook thead th")) {
+      cell = ".notebook tbody tr:nth-of-type({row + 1}) > :nth-child({column + 1})"
+      if tab.texts(css("{cell} .rumor")) == ["rumor"] { marked.push("{rival} {heading}") }
+    }
+  }
+
+  marked
+}
+
 // Returns who is marked as wary, and expects the circle and the notebook to agree.
 pub fn marked_wary(tab: BrowserTab) -> List<Text> {
   marked = tab.texts(css(".rival:has(.wary) b"))

@@ -39,6 +39,25 @@ p { margin-bottom: 0.25rem; color: var(--mist); font-size: 0.8rem; line-height: 
   transition: background 0.6s;
 }
 
+.entry { position: relative; }
+
+/* The tag lies over the top of its cell, so that it makes no row or column any bigger. */
+.rumor {
+  position: absolute;
+  top: 0;
+  left: 50%;
+  translate: -50%;
+  min-width: 100%;
+  border-radius: 0.25rem;
+  padding: 0 1px;
+  background: var(--paper);
+  color: var(--ink);
+  font-size: 0.62rem;
+  line-height: 0.75rem;
+  text-align: center;
+  white-space: nowrap;
+}
+
 .certain { background: var(--talent); color: var(--ink); font-weight: 700; }
 .ruled-out { color: #8d84b5; }
 

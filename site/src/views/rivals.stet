@@ -41,7 +41,11 @@ pub view Notebook() {
       view cell(row, field) {
         notes = state.notes_on(row.seat)
         if Talent.from_name(field) is some(talent) {
-          <Chance notes={notes} talent={talent}/>
+          <div class="entry">
+            // The mark comes first, or the cell could read "no rumor".
+            if state.seen.rumors[row.seat] == talent { <mark class="rumor">"rumor"</mark> " " }
+            <Chance notes={notes} talent={talent}/>
+          </div>
         } else {
           <div class="rival">
             <b>{row.name}</b>

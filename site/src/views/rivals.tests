@@ -1,6 +1,7 @@
 import test_tabs { css }
-import ../helpers { notebook_row, open_deal, open_muted }
-import ../rules/session { Session }
+import ../helpers { marked_rumors, notebook_row, open_deal, open_muted, ring_and_skip }
+import ../rules/level { Level }
+import ../rules/session { Plan, Session }
 
 // The chances come from a separate program, which tried all 120 lists on deal 7.
 test "the notebook learns from a round once it has been shown" with test_tabs {
@@ -32,4 +33,26 @@ test "the notebook learns from a rival's grooming when planning begins, and no s
   tab.click("Next round")
   expect List.filled_by(5, at => notebook_row(tab, at) != before[at])
     == [false, true, false, false, false]
+}
+
+const rumors_of_deal_7: List<Text> = [
+  "Bram Tide", "Isolde Herb", "Kofi Herb", "Mei Moon", "Tamsin Herb",
+]
+
+test "the notebook marks each rival's rumor all game, and nothing else" with test_tabs {
+  set_time_limit(2m)
+  tab = open_muted(Session { number: 7, level: each(Level.novice, :master) })
+  for _ in 0..5 {
+    expect marked_rumors(tab) == rumors_of_deal_7
+    ring_and_skip(tab)
+    expect marked_rumors(tab) == rumors_of_deal_7
+    tab.click(css(".outcome .gilded"))
+  }
+}
+
+test "a rumor stays marked once its talent is no longer lacked" with test_tabs {
+  tab = open_muted(Session { number: 7, level: :master, played: List.filled(4, Plan {}) })
+  expect marked_rumors(tab) == rumors_of_deal_7
+  said = tab.texts(css(".entry:has(.rumor) .chance"))
+  expect said[0] == "no" and said[3] == "no"
 }
