@@ -5,7 +5,7 @@ import ../art/portrait { PortraitShape }
 import ../cast { name_of }
 import ../rules/animals { Animal }
 import ../rules/seats { Seat }
-import ./geometry { card_point, circle_radius, seat_point }
+import ./geometry { card_point, circle_radius, name_point, name_size, seat_point }
 
 pub view Circle(children: view()) {
   <svg class="circle" viewBox="-372 -264 744 528" role="group" aria-label="The circle">
@@ -28,9 +28,15 @@ pub view Sitter(seat: Seat, is_wary: Bool = false, ...g) {
 
   <g class="sitter" transform="translate({at.x} {at.y})" ...>
     <PortraitShape seat={seat}/>
-    // A name goes on the side that's away from the arrows.
-    <g transform="translate(0 {if at.y < 0.0 { -62 } else { 43 }})">
-      <rect class="name-tag" x="-34" y="-12" width="68" height="24" rx="12"/>
+    <g transform="translate(0 {name_point(seat).y - at.y})">
+      <rect
+        class="name-tag"
+        x={-name_size.x / 2.0}
+        y={-name_size.y / 2.0}
+        width={name_size.x}
+        height={name_size.y}
+        rx="12"
+      />
       <text y="6">{name_of(seat)}</text>
     </g>
     if is_wary {

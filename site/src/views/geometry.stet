@@ -19,6 +19,28 @@ pub fn card_point(holder: Seat) -> Point {
   Point { x: if at.x < 0.0 { at.x - card_distance } else { at.x + card_distance }, y: at.y }
 }
 
+pub const name_size = Point { x: 68.0, y: 24.0 }
+pub const likelihood_size = Point { x: 42.0, y: 22.0 }
+
+// Returns the middle of a name's tag, which goes on the side that's away from the arrows.
+pub fn name_point(seat: Seat) -> Point {
+  at = seat_point(seat)
+  Point { x: at.x, y: at.y + (if at.y < 0.0 { -62.0 } else { 43.0 }) }
+}
+
+// Returns the way from a name to its hunch's percentage, which is a side with no card or arrow.
+pub fn likelihood_side(seat: Seat) -> Point {
+  at = seat_point(seat)
+  if at.y == 0.0 { return Point { x: 0.0, y: 1.0 } }
+  Point { x: if at.x < 0.0 { 1.0 } else { -1.0 }, y: 0.0 }
+}
+
+// Returns where the name and the percentage meet.
+pub fn likelihood_joint(seat: Seat) -> Point {
+  (at, side) = (name_point(seat), likelihood_side(seat))
+  Point { x: at.x + side.x * name_size.x / 2.0, y: at.y + side.y * name_size.y / 2.0 }
+}
+
 // A cubic curve, with its two control points.
 pub data Curve { start: Point, leaving: Point, arriving: Point, end: Point }
 
@@ -44,18 +66,6 @@ pub fn arrow_curve(from: Seat, to: Seat) -> Curve {
     arriving: inward(to, -bearing, reach),
     end: inward(to, -bearing, 54.0),
   }
-}
-
-// The share runs from 0 at the start to 1 at the end.
-pub fn Curve.point_at(self, share: F64) -> Point {
-  middle = @leaving.toward(@arriving, share)
-  early = @start.toward(@leaving, share).toward(middle, share)
-  late = middle.toward(@arriving.toward(@end, share), share)
-  early.toward(late, share)
-}
-
-fn Point.toward(self, other: Point, share: F64) -> Point {
-  Point { x: @x + (other.x - @x) * share, y: @y + (other.y - @y) * share }
 }
 
 // Returns the direction in which the curve ends, in degrees.

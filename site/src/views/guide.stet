@@ -29,7 +29,7 @@ pub view Guide(on.close) {
         </p>
         <h2><b>"2"</b>"Rank"</h2>
         <p>
-          "Put the six animals in order. Your rivals rank by what their own households lack, and your notebook works out what that might be."
+          "Put the six animals in order. Your rivals rank by what their own households lack, and your notebook works out what that might be. A dashed arrow is a rival's likeliest first choice, and its chance is by their name."
         </p>
         <p>"{worth_tip}. {seal_tip}. {odds_tip}."</p>
         <h2><b>"3"</b>"Swap"</h2>

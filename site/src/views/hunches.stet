@@ -1,7 +1,8 @@
 // Arrows for where the notebook expects the rivals to point first.
-import ../rules/forecast { Outlook, hunches_from }
+import ../cast { Apprentice, name_of }
+import ../rules/forecast { Hunch, Outlook, hunches_from }
 import ./arrow { Arrow }
-import ./geometry { arrow_curve }
+import ./geometry { likelihood_joint, likelihood_side, likelihood_size }
 
 pub view Hunches(outlooks: List<Outlook>) {
   live hunches = hunches_from(outlooks)
@@ -11,14 +12,25 @@ pub view Hunches(outlooks: List<Outlook>) {
       <Arrow from={hunch.seat} to={hunch.target} kind={:hunch}/>
     </g>
   }
-  for hunch in @hunches {
-    // A label stays near its rival, and clear of the others. A loop has it at the far end.
-    at = arrow_curve(hunch.seat, hunch.target)
-      .point_at(if hunch.seat == hunch.target { 0.42 } else { 0.18 })
-    <g class="likelihood" transform="translate({at.x} {at.y})">
-      <rect x="-20" y="-10" width="40" height="20" rx="10"/>
-      <text y="4.5">"{hunch.chance}%"</text>
-    </g>
-  }
-  <text class="legend" y="256">"Dashes show each rival's likeliest first choice."</text>
+  for hunch in @hunches { <Likelihood hunch={hunch}/> }
+  <text class="legend" y="256">"Dashes: likeliest first choices, with chances."</text>
+}
+
+// Any spot on an arrow may be crossed by another, so the percentage is joined to the rival's name.
+// It's drawn from the joint, so that it grows away from the name on a phone.
+view Likelihood(hunch: Hunch) {
+  (joint, side) = (likelihood_joint(hunch.seat), likelihood_side(hunch.seat))
+  (width, height) = (likelihood_size.x, likelihood_size.y)
+  (x, y) = (side.x * width / 2.0, side.y * height / 2.0)
+
+  <g
+    class="likelihood"
+    transform="translate({joint.x} {joint.y})"
+    style.--hat={Apprentice.all[hunch.seat].hat}
+    role="img"
+    aria-label="{name_of(hunch.seat)} → {name_of(hunch.target)}, {hunch.chance}% chance"
+  >
+    <rect x={x - width / 2.0} y={y - height / 2.0} width={width} height={height} rx="8"/>
+    <text x={x} y={y + 4.5}>"{hunch.chance}%"</text>
+  </g>
 }
