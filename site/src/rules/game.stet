@@ -292,8 +292,18 @@ pub fn Game.place(self, seat: Seat) -> Int {
 
 // First place is 1, and equal scores share a place.
 pub fn place_after(dealt: Deal, rounds: [Round], seat: Seat) -> Int {
+  spec points = dealt.lists[seat].score(household(rounds, seat))
+  claim result == 1 + households_above(points, dealt, rounds)
+  claim (result == 1)
+    == every other: Seat { dealt.lists[other].score(household(rounds, other)) <= points }
+
   own = score_after(dealt, rounds, seat)
   1 + all_seats.count(other => score_after(dealt, rounds, other) > own)
+}
+
+// Counts the households that score more than this on their own lists.
+pub spec fn households_above(points: Int, dealt: Deal, rounds: [Round]) -> Int {
+  all_seats.count(seat => dealt.lists[seat].score(household(rounds, seat)) > points)
 }
 
 // One household is placed ahead of another just when it scores more on its own list.

@@ -3,8 +3,8 @@ import ./animals { Animal, Talent }
 import ./deal { Deal }
 import ./forecast { hunches_from, odds, outlooks_from }
 import ./game {
-  Game, Grooming, Round, allowed, can_groom, glamours_left, groom, groomer, household, is_wary,
-  opening, place_after,
+  Game, Grooming, Round, allowed, can_groom, glamours_left, groom, groomer, household,
+  households_above, is_wary, opening, place_after,
 }
 import ./level { Level }
 import ./needs { Needs }
@@ -14,7 +14,7 @@ import ./notebook {
 import ./ranking { Ranking }
 import ./rivals { Show, without_glamour_of }
 import ./seats { Seat, player, rival_seats, seat_count }
-import ./session { Session, history_stands }
+import ./session { Plan, Session, history_stands }
 
 pub data Sight {
   level: Level,
@@ -36,6 +36,7 @@ pub fn Sight.new(now: Session, current: Game, is_playing_back: Bool) -> Sight {
   claim result.rounds.is_prefix_of(current.rounds)
   claim current.rounds.size - result.rounds.size == (if is_playing_back { 1 } else { 0 })
   claim (result.opening is not none) == (now.is_planning() or is_playing_back)
+  claim if result.place is some(place) { place == place_after(current.deal, result.rounds, player) }
 
   seen_count = current.rounds.size - (if is_playing_back { 1 } else { 0 })
   Sight {
@@ -209,6 +210,44 @@ spec fn after_bell(now: Session) -> Session {
   var next = now
   next.ring_bell()
   next
+}
+
+// On every screen of every save, the place goes by the score that's shown beside it, and by what
+// the rivals' households score after the very same rounds.
+pub proof fn the_place_is_true(now: Session, is_playing_back: Bool) {
+  spec seen = sight_of(now, is_playing_back)
+  spec (lists, own) = (Deal(now.number).lists, seen.list.score(seen.housed()))
+  claim seen.rounds
+    == now.game().rounds[
+      ..now.played.size - (if is_playing_back and now.is_reviewing { 1 } else { 0 })
+    ]
+  claim (seen.place is none) == seen.rounds.is_empty()
+  claim if seen.place is some(place) {
+    place == 1 + households_above(own, Deal(now.number), seen.rounds)
+  }
+
+  // The player is never told that they lead when they don't, nor anything that the end takes back.
+  claim if seen.place == 1 {
+    every seat: Seat { lists[seat].score(household(seen.rounds, seat)) <= own }
+  }
+
+  claim if seen.rounds.size == 5 { seen.place == now.game().place(player) }
+
+  prove own == lists[player].score(household(seen.rounds, player))
+  prove if seen.place is some(place) { place == place_after(Deal(now.number), seen.rounds, player) }
+}
+
+// No glamour or ranking that's tried moves the place, and nor does the bell until the playback
+// ends.
+pub proof fn the_place_waits_for_the_playback(now: Session, tried: Plan) {
+  require now.is_planning()
+
+  spec trying = Session { ..now, plan: tried }
+  claim sight_of(trying, false).place == sight_of(now, false).place
+  claim sight_of(after_bell(trying), true).place == sight_of(now, false).place
+
+  history_stands(now, trying, now.played.size)
+  history_stands(now, after_bell(trying), now.played.size)
 }
 
 // The rivals' lists may differ, and so may any cards and grooming that haven't been shown.

@@ -3,7 +3,6 @@ import ./deal { Deal, DealNumber }
 import ./model { Model, Outcome, random_plan }
 import ./needs { every_list }
 import ./notebook { percent }
-import ./session { Plan }
 
 type RoundsPlayed = Int where 0 <= it <= 5
 
