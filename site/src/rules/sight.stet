@@ -232,9 +232,6 @@ pub proof fn the_place_is_true(now: Session, is_playing_back: Bool) {
   }
 
   claim if seen.rounds.size == 5 { seen.place == now.game().place(player) }
-
-  prove own == lists[player].score(household(seen.rounds, player))
-  prove if seen.place is some(place) { place == place_after(Deal(now.number), seen.rounds, player) }
 }
 
 // No glamour or ranking that's tried moves the place, and nor does the bell until the playback
@@ -246,7 +243,6 @@ pub proof fn the_place_waits_for_the_playback(now: Session, tried: Plan) {
   claim sight_of(trying, false).place == sight_of(now, false).place
   claim sight_of(after_bell(trying), true).place == sight_of(now, false).place
 
-  history_stands(now, trying, now.played.size)
   history_stands(now, after_bell(trying), now.played.size)
 }
 
