@@ -8,7 +8,7 @@ A card game in the browser. You and five rival apprentices each have a secret li
 
 That's Novice. At Master you have only three glamours, the rivals groom too, and one who has been fooled grows wary.
 
-Your notebook works out what the rivals lack from what they've done, and shows how a glamour would change your odds. On a phone or a tablet, it and your list open from two buttons under Groom while you plan. The game is saved in the browser, and a friend can play the same cards by choosing its deal number and level under New game. The last screen shows both.
+Your list has your score, and what place you're in so far. Your notebook works out what the rivals lack from what they've done, and shows how a glamour would change your odds. On a phone or a tablet, both open from two buttons under Groom while you plan. The game is saved in the browser, and a friend can play the same cards by choosing its deal number and level under New game. The last screen shows both.
 
 It's written in Stet, whose pages are experimental. It has only been tried in Chromium, and needs Node 22.15 or later to run from source.
 
@@ -79,9 +79,15 @@ The claims are in site/src/rules, and hold for all rankings, deals and saves, at
 - An animal adds points exactly when it has a talent whose line isn't full, and it adds as many as it promised, glamours apart.
 - A rival ranks by the points that each animal seems to add to their own household, and breaks ties clockwise.
 
+**Your place so far** (game.stet, sight.stet)
+
+- On every screen of every save, it's one more than the number of households that score more than yours, after just the rounds that have been played back. There's none until one has been.
+- You're first only when nobody scores more, and after the fifth swap it's your place on the last screen.
+- No glamour or ranking that you try moves it, and nor does the bell until the playback ends. Telling the rules when a playback is running, and putting the place into words, are only tested.
+
 **Secrets** (sight.stet, notebook.stet, deal.stet)
 
-- Two games that have looked alike so far give the same cards, starting order, notebook, hunches and odds, with the glamour or without, whatever the rivals' lists and the cards and grooming to come. A rival's grooming counts as seen once its round is being planned.
+- Two games that have looked alike so far give the same cards, starting order, notebook, hunches and odds, with the glamour or without, whatever the rivals' lists and the cards and grooming to come. Of all that the page is given before the end, only your place can tell them apart. A rival's grooming counts as seen once its round is being planned.
 - A swap records no more wishes of someone who has left, and the stage that shows every list comes only after the last review.
 - The notebook suspects just the lists that fit the rumor, the pointing and any grooming that has been shown. On no screen of any save does it rule out the real one.
 
@@ -96,9 +102,10 @@ A save is refused, and a new game dealt, unless its deal number, level and seats
 - The deal: that it uses every card once, and that a number keeps its cards.
 - That the odds without your glamour are right, and that a save reads back as the same game, even one from before there were levels. Generated games at both levels are compared with a plain model of the rules, in model.tests.
 - Grouping a pointing into the rings that the chronicle tells of, for all the ways that six can point.
-- That the notebook and the score leave out a round until it has been played back.
+- That the page's notebook, score and place leave out a round until it has been played back.
 - The notebook's percentages, the hunches and the odds, and that those allow for both glamours and for who is wary. The odds count every combination of suspected lists, and are compared with resolving each one, for up to four rankings a rival. They're rounded, but 0% and 100% are kept for never and always.
-- All that the page draws and does. deals.tests reads its cards, glamours, wary marks, arrows and scores back against the model, through six whole games and from 36 saves, a third of them at Master. master.tests plays games that the owner worked out. The page's words, dragging, two tabs and fitting a phone or a short screen are tested mostly on deal 7.
+- All that the page draws and does. deals.tests reads its cards, glamours, wary marks, rumors, arrows, scores and places back against the model, through six whole games and from 36 saves, a third of them at Master. master.tests and place.tests play games that the owner worked out. The page's words, dragging, two tabs and fitting a phone or a short screen are tested mostly on deal 7.
+- That none of the 36 arrows comes near a hunch's percentage.
 - That whatever a tooltip says can be found out with the keyboard too.
 
 How the chimes sound isn't tested, and nor is whether all deals are equally likely.
