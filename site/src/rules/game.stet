@@ -311,4 +311,20 @@ pub proof fn places_follow_scores(played: Game, a: Seat, b: Seat) {
   claim (played.place(a) < played.place(b))
     == (played.deal.lists[a].score(household(played.rounds, a))
       > played.deal.lists[b].score(household(played.rounds, b)))
+
+  // Without these steps, the proof needs the longer search.
+  fewer_are_above_more(played.score(a), played.score(b), played.deal, played.rounds)
+  fewer_are_above_more(played.score(b), played.score(a), played.deal, played.rounds)
+}
+
+proof fn fewer_are_above_more(more: Int, less: Int, dealt: Deal, rounds: [Round]) {
+  claim if more >= less {
+    households_above(more, dealt, rounds) <= households_above(less, dealt, rounds)
+  }
+
+  claim every seat: Seat {
+    if more > less and more == score_after(dealt, rounds, seat) {
+      households_above(more, dealt, rounds) < households_above(less, dealt, rounds)
+    }
+  }
 }
