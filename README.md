@@ -47,7 +47,7 @@ If a save has been edited to hold a fourth glamour, or one on the animal that a 
 
 ## What's proved
 
-The claims are in site/src/rules, and hold for all rankings, deals and saves, at both levels. Resolving a swap is also proved never to panic. The rest is about calls that return.
+The claims are in site/src/rules, and hold for all rankings, deals and saves, at both levels. They cover the rules, and not the page: turning your presses and drags into a plan, and drawing what the rules answer, are only tested. A swap is proved always to finish without crashing. For the rest, what's proved is that any answer is right, and not that one always comes.
 
 **A swap** (pointing.stet, swap.stet)
 
@@ -59,12 +59,12 @@ The claims are in site/src/rules, and hold for all rankings, deals and saves, at
 
 **A game** (game.stet, session.stet, sight.stet)
 
-- Each round's swap is the one that the player's submitted ranking and the five rivals' own rankings resolve to, so nothing else sways it.
-- Each saved plan is played in its own round, on that round's cards, with its ranking, and with its glamour unless Master forbids that. With no ranking, it goes by points and ignores every glamour.
+- Each round's swap follows from your ranking and the five rivals' own, and from nothing else.
+- Each round is played on its own cards, with the ranking and the glamour that you chose for it, unless Master forbids that glamour. If you chose no ranking, yours goes by points and ignores every glamour.
 - At Novice, every glamour that you ask for is played, and there are no others.
 - Grooming changes only the chosen animal's glamour, and each household gets the card as it was dealt.
-- The bell plays the waiting plan once. That never changes an earlier round, and there are at most five.
-- Every bell leads to a review of the very cards, glamours and ranking that the planning screen was given. Drawing them is only tested.
+- The bell plays one round, even if it's rung twice. That never changes an earlier round, and there are at most five.
+- Every bell leads to a review of the very cards, glamours and ranking that the planning screen was given.
 
 **Master** (game.stet, rivals.stet)
 
@@ -76,22 +76,23 @@ The claims are in site/src/rules, and hold for all rankings, deals and saves, at
 **Points** (needs.stet, rivals.stet)
 
 - Scores have the numbers given above, and one household is placed ahead of another just when it scores more.
-- An animal adds points exactly when it has a talent whose line isn't full, and it adds as many as it promised, glamours apart.
+- An animal adds points exactly when it has a talent whose line isn't full. Leaving any glamour aside, the points that it's said to be worth are what your score goes up by.
 - A rival ranks by the points that each animal seems to add to their own household, and breaks ties clockwise.
 
 **Your place so far** (game.stet, sight.stet)
 
 - On every screen of every save, it's one more than the number of households that score more than yours, after just the rounds that have been played back. There's none until one has been.
 - You're first only when nobody scores more, and after the fifth swap it's your place on the last screen.
-- No glamour or ranking that you try moves it, and nor does the bell until the playback ends. Telling the rules when a playback is running, and putting the place into words, are only tested.
+- No glamour or ranking that you try moves it, and nor does the bell until the playback ends. That the page knows when a playback has ended is only tested.
 
 **Secrets** (sight.stet, notebook.stet, deal.stet)
 
-- Two games that have looked alike so far give the same cards, starting order, notebook, hunches and odds, with the glamour or without, whatever the rivals' lists and the cards and grooming to come. Of all that the page is given before the end, only your place can tell them apart. A rival's grooming counts as seen once its round is being planned.
-- A swap records no more wishes of someone who has left, and the stage that shows every list comes only after the last review.
-- The notebook suspects just the lists that fit the rumor, the pointing and any grooming that has been shown. On no screen of any save does it rule out the real one.
+- The starting order, the notebook, the hunches and the odds, with your glamour or without, depend only on what you've been shown. They'd be the same with any other secret lists and cards to come that fit it. A rival's grooming counts as shown once you're planning that round.
+- Before the end, only your place and the deal number can tell you more. The number gives the whole deal away to anyone who plays it, and New game shows it at any time.
+- Someone who has left the circle shows no more of their ranking, and the screen with every list comes only after the last review.
+- The notebook never rules out a rival's real list. It rules out every list that doesn't fit their rumor or their pointing, and at Novice no others. That it rules out just the right ones from their grooming, or their not grooming, is only tested.
 
-The compiler keeps the page to that much: package.stet lets only sight.stet turn a save into a game, and only state.stet ask it to. No proof covers state.stet, so it's only tested that it asks about the real save.
+The compiler stops the page's views from looking at the secrets: package.stet lets only sight.stet turn a save into a game, and only state.stet ask it to. That state.stet asks about the real save is only tested.
 
 ## What's checked as it runs
 
