@@ -1,14 +1,26 @@
 // What the page shows and plays while a card is lifted.
+import json
+import random
 import test_tabs { BoundingBox, BrowserTab, css, open_blank_tab, wait }
+import ./rules/session { Session }
 
 with test_tabs
 
-fn open_deal_7(width: Int, height: Int, is_touched: Bool) -> BrowserTab {
+// The ways to lift a card. After the first three, the arrow keys move it.
+table Way | is_by_touch: Bool | is_drag: Bool {
+  space   | false             | false
+  click   | false             | false
+  tap     | true              | false
+  mouse   | false             | true
+  finger  | true              | true
+}
+
+fn open_on(saved: Session, width: Int, height: Int, is_touched: Bool) -> BrowserTab {
   tab = open_blank_tab()
   if is_touched { tab.add_touch_screen() }
   tab.resize(width, height)
   tab.store(:local, "muted", "true")
-  tab.store(:local, "session", `{"number":7}`)
+  tab.store(:local, "session", json.encode(saved))
   tab.visit("/")
   tab
 }
@@ -24,9 +36,80 @@ fn box_of(tab: BrowserTab, name: Str) -> BoundingBox {
 
 fn is_at(box: BoundingBox, x: F64, y: F64) -> Bool { (box.x - x).hypot(box.y - y) < 1.0 }
 
+// Returns the six places, from the hand's own corner. No card may be lifted yet.
+fn slots_in(tab: BrowserTab) -> List<BoundingBox> {
+  hand = tab.bounding_box(css(".hand"))
+  tab.bounding_boxes(css(".choice"))
+    .map(box => BoundingBox { ..box, x: box.x - hand.x, y: box.y - hand.y })
+}
+
+// Puts the mouse or the finger that's dragging this far right of a place's middle.
+fn drag_to(tab: BrowserTab, way: Way, slot: BoundingBox, aside: F64 = 0.0) {
+  (x, y) = (slot.x + slot.width / 2.0 + aside, slot.y + slot.height / 2.0)
+  if way == :finger {
+    tab.finger_move(css(".hand"), x, y)
+  } else {
+    tab.point_at(css(".hand"), x, y)
+  }
+}
+
+// Lifts the card at one place and takes it to another, without putting it down. The first is 0.
+fn carry(tab: BrowserTab, way: Way, from: Int, to: Int) {
+  (slots, handle) = (slots_in(tab), css(".hand li:nth-child({from + 1}) button"))
+  match way {
+    :space => tab.press_in(handle, "space")
+    :click => tab.click(handle)
+    :tap => tab.tap(handle)
+    :mouse => {
+      drag_to(tab, way, slots[from])
+      tab.pointer_down()
+      drag_to(tab, way, slots[from], aside: 10.0)
+    }
+    :finger => {
+      slot = slots[from]
+      tab.finger_down(css(".hand"), slot.x + slot.width / 2.0, slot.y + slot.height / 2.0)
+      wait(0.6s)
+    }
+  }
+
+  if way.is_drag {
+    drag_to(tab, way, slots[to])
+  } else {
+    for _ in 0..(to - from).abs() {
+      tab.press(if to < from { "left" } else { "right" })
+    }
+  }
+
+  wait(0.5s)
+}
+
+test "however far the page is scrolled, a lifted card is under the pointer, or else in its place" {
+  set_time_limit(5m)
+  way = each(Way.all)
+  (width, height) = each((360, 700), (844, 390), (1280, 450))
+  var rng = random.new(width + Int(way))
+  tab = open_on(Session { number: 7 }, width, height, way.is_by_touch)
+  (hand, slots) = (tab.bounding_box(css(".hand")), slots_in(tab))
+
+  // This leaves the hand anywhere that shows all of it.
+  scroll_down(tab, hand.y - rng.float() * (F64(height) - hand.height))
+  expect tab.bounding_box(css(".hand")).y < hand.y
+
+  (from, to) = (rng.below(6), rng.below(6))
+  name = tab.texts(css(".hand .card-name"))[from]
+  carry(tab, way, from, to)
+  aside = if way.is_drag { 20.0 * rng.float() } else { 0.0 }
+  for scrolled_since in [0.0, -30.0] {
+    if way != :finger { scroll_down(tab, scrolled_since) }
+    if way.is_drag { drag_to(tab, way, slots[to], aside: aside) }
+    corner = tab.bounding_box(css(".hand"))
+    expect is_at(box_of(tab, name), corner.x + slots[to].x + aside, corner.y + slots[to].y)
+  }
+}
+
 test "on a scrolled phone, a dragged card stays under the finger" {
   set_time_limit(2m)
-  tab = open_deal_7(360, 700, true)
+  tab = open_on(Session { number: 7 }, 360, 700, true)
   scroll_down(tab, 2000.0)
   (from, to) = (box_of(tab, "Cinder"), box_of(tab, "Drizzle"))
   left = from.x - tab.bounding_box(css(".hand")).x
@@ -46,7 +129,7 @@ test "on a scrolled phone, a dragged card stays under the finger" {
 
 test "on a scrolled phone, two taps move a card" {
   set_time_limit(2m)
-  tab = open_deal_7(390, 844, true)
+  tab = open_on(Session { number: 7 }, 390, 844, true)
   scroll_down(tab, 309.0)
   tab.tap("Move Shanty")
   wait(1s)
@@ -60,7 +143,7 @@ test "on a scrolled phone, two taps move a card" {
 
 test "on a scrolled page, a card that the keys lift stays in the row" {
   set_time_limit(2m)
-  tab = open_deal_7(1024, 700, false)
+  tab = open_on(Session { number: 7 }, 1024, 700, false)
   scroll_down(tab, 2000.0)
   before = box_of(tab, "Cinder")
   tab.press_in("Move Cinder", "space")
