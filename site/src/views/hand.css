@@ -6,7 +6,9 @@
   counter-reset: place;
 }
 
-.hand :global(li) { position: relative; display: block; padding: 0; border: 0; background: none; }
+/* A row's position is left to sortable, which fixes a lifted one to the window. */
+.hand :global(li) { display: grid; grid-template-columns: 100%; padding: 0; border: 0; background: none; }
+.hand :global(li > *) { grid-area: 1 / 1; }
 .choice { position: relative; width: 100%; font-size: 0.8rem; text-align: center; cursor: grab; }
 .unwanted :global(.animal-card) { opacity: 0.6; }
 .owner { color: var(--mist); }
@@ -14,15 +16,15 @@
 
 /* Each card's handle doubles as its number in the ranking. */
 .hand :global(li > button) {
-  position: absolute;
-  inset: -0.35rem auto auto -0.2rem;
   z-index: 1;
+  place-self: start;
   display: grid;
   place-items: center;
   width: 1.6rem;
   min-width: 0;
   height: 1.6rem;
   min-height: 0;
+  margin: -0.35rem 0 0 -0.2rem;
   padding: 0;
   border: 2px solid var(--paper);
   border-radius: 50%;
