@@ -2,6 +2,8 @@
 import json
 import random
 import test_tabs { BoundingBox, BrowserTab, css, open_blank_tab, wait }
+import ./helpers { arrows, open_muted, ring_and_skip }
+import ./rules/seats { all_seats }
 import ./rules/session { Session }
 
 with test_tabs
@@ -149,4 +151,52 @@ test "on a scrolled page, a card that the keys lift stays in the row" {
   tab.press_in("Move Cinder", "space")
   wait(1s)
   expect is_at(box_of(tab, "Cinder"), before.x, box_of(tab, "Tango").y)
+}
+
+// A lifted card keeps its place in the document, so this reads the hand in the order that it's
+// drawn. It gives each card's number, name and odds, and then the player's arrow.
+fn reading(tab: BrowserTab) -> List<Text> {
+  (names, boxes) = (tab.texts(css(".hand .card-name")), tab.bounding_boxes(css(".choice")))
+  (numbers, chances) = (tab.texts(css(".hand .place")), tab.texts(css(".odds")))
+  dimmed = tab.texts(css(".unwanted .card-name"))
+  top = tab.bounding_box(css(".hand")).y
+  drawn = all_seats.sorted_by(at => (boxes[at].y - top > boxes[at].height / 2.0, boxes[at].x))
+  cards = drawn.map(at => {
+    dimming = if dimmed.has(names[at]) { ", dimmed" } else { "" }
+    "{numbers.get(at) else "?"} {names[at]} {chances[at]}{dimming}"
+  })
+
+  cards + arrows(tab, "wish")
+}
+
+test "the odds follow a lifted card, until the bell plays it or Escape puts it back" {
+  set_time_limit(2m)
+  tab = open_muted(Session { number: 7 })
+  carry(tab, :space, 5, 0)
+  expect reading(tab) == [
+    "1 Bubble 68% chance",
+    "2 Cinder 10% chance",
+    "3 Tango 7% chance",
+    "4 Drizzle 15% chance",
+    "5 Echo 0% chance, dimmed",
+    "6 Shanty 0% chance, dimmed",
+    "You → Tamsin",
+  ]
+
+  if each(true, false) {
+    ring_and_skip(tab)
+    expect tab.is_visible("Bubble is yours!")
+  } else {
+    tab.press("escape")
+    wait(0.5s)
+    expect reading(tab) == [
+      "1 Cinder 54% chance",
+      "2 Tango 21% chance",
+      "3 Drizzle 25% chance",
+      "4 Echo 0% chance, dimmed",
+      "5 Shanty 0% chance, dimmed",
+      "6 Bubble 0% chance, dimmed",
+      "You → Mei",
+    ]
+  }
 }
