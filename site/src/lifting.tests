@@ -2,9 +2,13 @@
 import json
 import random
 import test_tabs { BoundingBox, BrowserTab, css, open_blank_tab, wait }
-import ./helpers { arrows, open_muted, ring_and_skip }
+import ./helpers { arrows, open_muted, ring_and_skip, saved_in }
+import ./rules/deal { Deal }
+import ./rules/level { Level }
+import ./rules/model { Model, random_plan }
+import ./rules/ranking { Ranking }
 import ./rules/seats { all_seats }
-import ./rules/session { Session }
+import ./rules/session { Plan, Session }
 
 with test_tabs
 
@@ -167,6 +171,44 @@ fn reading(tab: BrowserTab) -> List<Text> {
   })
 
   cards + arrows(tab, "wish")
+}
+
+// deals.tests checks what the page shows for a ranking that's saved.
+test "however a card is lifted, the page shows and plays what it would with that order saved" {
+  set_time_limit(5m)
+  (way, level) = (each(Way.all), each(Level.all))
+  var rng = random.new(10 * Int(way) + Int(level))
+  played = List.filled_by(rng.below(5), _ => random_plan(edit rng))
+  now = Session { number: rng.between(1, 999_999), level, played, plan: random_plan(edit rng) }
+  var plain = Model(Deal(now.number), level)
+  for plan in played { _ = plain.play(plan) }
+
+  from = rng.below(6)
+  to = (from + rng.between(1, 5)) % 6
+  var order = now.plan.ranking?.order else plain.order_by_points(0, plain.cards())
+  moved = order.remove(from)
+  order.insert(to, moved)
+  settled = Session { ..now, plan: Plan { ..now.plan, ranking: Ranking { order } } }
+  tab = open_on(settled, 1280, 800, way.is_by_touch)
+  expected = reading(tab)
+
+  tab.store(:local, "session", json.encode(now))
+  tab.reload()
+  carry(tab, way, from, to)
+  expect reading(tab) == expected
+  match way {
+    :mouse | :finger => tab.press_in("Ring the bell", "enter")
+    :tap => tab.tap("Ring the bell")
+    :space | :click => {
+      tab.hover("Ring the bell")
+      tab.pointer_down()
+      wait(0.5s)
+      expect reading(tab) == expected
+      tab.pointer_up()
+    }
+  }
+
+  expect saved_in(tab).played == played + [settled.plan]
 }
 
 test "the odds follow a lifted card, until the bell plays it or Escape puts it back" {
