@@ -32,7 +32,8 @@ SPEC.md has the brief. These fill in what it leaves open.
 - A hunch's percentage is joined to its rival's name in the circle, where no arrow goes.
 - After a round in which you groomed, the notebook says what you'd have won without it. If it can't be sure, it gives your chance of the same animal.
 - However far the page is scrolled, a lifted card is under your finger or pointer, or else in its place among the six.
-- The bell settles the round, so reloading doesn't take it back. If it's clicked while a card is lifted, the card counts where it shows.
+- A lifted card counts where it shows, for the numbers, the dimming, the odds, your arrow and the bell. Escape puts it all back.
+- The bell settles the round, so reloading doesn't take it back.
 - All tabs share one game. A press in a tab that has fallen behind only brings it up to date, even one that would start a new game.
 - A save that can't be read quietly gives a new deal, at Novice.
 

@@ -167,7 +167,7 @@ fn reading(tab: BrowserTab) -> List<Text> {
   drawn = all_seats.sorted_by(at => (boxes[at].y - top > boxes[at].height / 2.0, boxes[at].x))
   cards = drawn.map(at => {
     dimming = if dimmed.has(names[at]) { ", dimmed" } else { "" }
-    "{numbers.get(at) else "?"} {names[at]} {chances[at]}{dimming}"
+    "{numbers[at]} {names[at]} {chances[at]}{dimming}"
   })
 
   cards + arrows(tab, "wish")

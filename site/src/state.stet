@@ -55,8 +55,12 @@ pub fn toggle_glamour(talent: Talent) {
 pub fn rank(chosen: Ranking?) { update(it => it.plan.ranking = copy chosen) }
 
 // The round is settled and saved first, so the playback is only for show.
-pub fn ring_bell() {
-  update(it => it.ring_bell())
+pub fn ring_bell(unsaved: Ranking?) {
+  update(it => {
+    if unsaved is some(ranking) { it.plan.ranking = copy ranking }
+    it.ring_bell()
+  })
+
   if @stage is :reviewing(round) { play_back(frames(round.swap)) }
 }
 

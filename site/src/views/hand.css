@@ -3,7 +3,6 @@
   grid-template-columns: repeat(6, minmax(0, 6.25rem));
   justify-content: space-around;
   gap: 0.5rem;
-  counter-reset: place;
 }
 
 /* A row's position is left to sortable, which fixes a lifted one to the window. */
@@ -14,30 +13,31 @@
 .owner { color: var(--mist); }
 .own { color: var(--gold); font-weight: 700; }
 
-/* Each card's handle doubles as its number in the ranking. */
-.hand :global(li > button) {
-  z-index: 1;
+/* Each card's handle is a clear disk over its number in the ranking. */
+.place, .hand :global(li > button) {
   place-self: start;
-  display: grid;
-  place-items: center;
   width: 1.6rem;
   min-width: 0;
   height: 1.6rem;
   min-height: 0;
   margin: -0.35rem 0 0 -0.2rem;
-  padding: 0;
-  border: 2px solid var(--paper);
   border-radius: 50%;
-  background: var(--ink);
-  color: var(--paper);
-  counter-increment: place;
-  font-size: 0.8rem;
-  font-weight: 700;
-  opacity: 1;
 }
 
-.hand :global(li > button::before) { all: unset; content: counter(place); }
-.hand :global(li > button > *) { display: none; }
+.place {
+  z-index: 1;
+  display: grid;
+  place-items: center;
+  border: 2px solid var(--paper);
+  background: var(--ink);
+  color: var(--paper);
+  font-size: 0.8rem;
+  font-weight: 700;
+  line-height: 1;
+}
+
+.hand :global(li > button) { z-index: 2; padding: 0; border: 0; background: none; opacity: 1; }
+.hand :global(li > button::before), .hand :global(li > button > *) { display: none; }
 
 .worth {
   position: absolute;

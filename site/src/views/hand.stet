@@ -28,6 +28,7 @@ pub view Hand(
     </header>
     <sortable.Column class="hand" board={sorting} index={0} label="Your ranking">
       view row(seat) {
+        <span class="place" aria-hidden="true">{wishes.place(seat) + 1}</span>
         <div class="choice" class.unwanted={wishes.prefers(player, seat)}>
           <Card animal={show[seat]}/>
           <span class="worth" data-tip={worth_tip}>

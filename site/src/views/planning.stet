@@ -24,28 +24,26 @@ pub view Planning(show: Show, grooming: Grooming?, wishes: Ranking) {
     seat => seat,
     seat => show[seat].name,
     flow: :across,
-    on.move: reorder(value),
+    on.move: state.rank(after_move(wishes, value)),
   )
 
-  fn reorder(move: sortable.Move<Seat>) {
-    var order = copy wishes.order
-    move.apply(edit order, seat => seat)
-    state.rank(Ranking { order })
-  }
+  // A lifted card counts where it shows, though nothing is saved until it's put down.
+  live unsaved = @sorting.planned.map(move => after_move(wishes, move))
+  live shown = @unsaved else wishes
 
   // A lifted card goes back when it loses the focus, which is before the bell hears its click.
   fn put_card_down() {
-    if @sorting.planned is some(move) { reorder(move) }
+    if @unsaved is some(ranking) { state.rank(ranking) }
   }
 
   // On a phone, the bell is a long way below the circle.
   fn ring_bell() {
-    state.ring_bell()
+    state.ring_bell(@unsaved)
     Window.scroll_to("top")
   }
 
   <Circle>
-    <Arrow key={wishes.order[0]} from={player} to={wishes.order[0]} kind={:wish}/>
+    <Arrow key={@shown.order[0]} from={player} to={@shown.order[0]} kind={:wish}/>
     <Hunches outlooks={@outlooks}/>
     for seat in all_seats {
       <Sitter seat={seat} is_wary={state.seen.wary().has(seat)}/>
@@ -77,8 +75,8 @@ pub view Planning(show: Show, grooming: Grooming?, wishes: Ranking) {
     <Consult/>
     <Hand
       show={as_dealt(show)}
-      wishes={wishes}
-      chances={odds(@outlooks, wishes)}
+      wishes={@shown}
+      chances={odds(@outlooks, @shown)}
       sorting={@sorting}
     />
     <section class="step">
@@ -91,4 +89,10 @@ pub view Planning(show: Show, grooming: Grooming?, wishes: Ranking) {
       </button>
     </section>
   </div>
+}
+
+fn after_move(wishes: Ranking, move: sortable.Move<Seat>) -> Ranking {
+  var order = copy wishes.order
+  move.apply(edit order, seat => seat)
+  Ranking { order }
 }
