@@ -242,3 +242,19 @@ test "the odds follow a lifted card, until the bell plays it or Escape puts it b
     ]
   }
 }
+
+fn has_lifted_card(tab: BrowserTab) -> Bool { tab.count(css(".hand [aria-pressed=true]")) > 0 }
+
+test "with a card lifted, the bell only brings a tab that's behind up to date" {
+  set_time_limit(2m)
+  newer = `{"number":11,"level":"master","played":[{},{}],"plan":{"glamour":"fire"}}`
+  tab = open_muted(Session { number: 7 })
+  tab.click("Move Bubble")
+  expect has_lifted_card(tab)
+  tab.store(:local, "session", newer, is_heard: false)
+  tab.click("Ring the bell")
+  expect tab.stored(:local, "session") == newer
+  expect tab.is_visible("Round 3 of 5") and tab.is_visible("Ring the bell")
+  expect tab.texts(css(".pots [aria-pressed=true]")) == ["Fire"]
+  expect tab.is_visible("3 glamours left.") and not has_lifted_card(tab)
+}
