@@ -245,6 +245,46 @@ test "the odds follow a lifted card, until the bell plays it or Escape puts it b
 
 fn has_lifted_card(tab: BrowserTab) -> Bool { tab.count(css(".hand [aria-pressed=true]")) > 0 }
 
+test "however a card is lifted, no press changes a saved game that its tab hasn't shown" {
+  set_time_limit(5m)
+  way = each(Way.all)
+  var rng = random.new(Int(way))
+  shown = Session { number: 7, plan: Plan { ranking: Ranking { order: all_seats } } }
+  tab = open_on(shown, 1280, 800, way.is_by_touch)
+  targets: List<Text> = if way.is_drag {
+    ["Ring the bell", "Fire"]
+  } else {
+    ["Ring the bell", "Fire", "Sort by points", "Move Drizzle", css(".held[aria-label^=Mei]")]
+  }
+
+  for target in targets {
+    // The other tab has changed this round's plan, or played on, or begun another game.
+    newer = json.encode(Session {
+      number: if rng.below(2) == 0 { 7 } else { 11 },
+      played: List.filled(rng.below(3), Plan {}),
+      plan: Plan { ..random_plan(edit rng), glamour: :tide },
+    })
+
+    tab.store(:local, "session", json.encode(shown))
+    tab.reload()
+    carry(tab, way, 5, rng.between(1, 5))
+    tab.store(:local, "session", newer, is_heard: false)
+    match way {
+      :space | :click => tab.click(target)
+      :tap => tab.tap(target)
+      :mouse | :finger => tab.press_in(target, "enter")
+    }
+
+    expect (target, tab.stored(:local, "session")) == (target, some(newer))
+    expect tab.texts(css(".pots [aria-pressed=true]")) == ["Tide"]
+    match way {
+      :space | :click | :tap => expect not has_lifted_card(tab)
+      :mouse => tab.pointer_up()
+      :finger => tab.finger_up()
+    }
+  }
+}
+
 test "with a card lifted, the bell only brings a tab that's behind up to date" {
   set_time_limit(2m)
   newer = `{"number":11,"level":"master","played":[{},{}],"plan":{"glamour":"fire"}}`
