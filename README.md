@@ -34,7 +34,7 @@ SPEC.md has the brief. These fill in what it leaves open.
 - However far the page is scrolled, a lifted card is under your finger or pointer, or else in its place among the six.
 - A lifted card counts where it shows, for the numbers, the dimming, the odds, your arrow and the bell. Escape puts it all back.
 - The bell settles the round, so reloading doesn't take it back.
-- All tabs share one game. A press in a tab that has fallen behind only brings it up to date, even one that would start a new game.
+- All tabs share one game. A press in a tab that has fallen behind only brings it up to date, even with a card lifted, or if it would start a new game.
 - A save that can't be read quietly gives a new deal, at Novice.
 
 **At Master**

@@ -298,3 +298,39 @@ test "with a card lifted, the bell only brings a tab that's behind up to date" {
   expect tab.texts(css(".pots [aria-pressed=true]")) == ["Fire"]
   expect tab.is_visible("3 glamours left.") and not has_lifted_card(tab)
 }
+
+test "once a press of the bell has brought a tab up to date, the next one rings" {
+  set_time_limit(2m)
+  tab = open_muted(Session { number: 7 })
+  tab.click("Move Bubble")
+  tab.store(:local, "session", `{"number":11}`, is_heard: false)
+  tab.hover("Ring the bell")
+  tab.pointer_down()
+
+  // A press that's let go elsewhere has no click.
+  if each(false, true) { tab.hover(css("h1")) }
+  tab.pointer_up()
+  expect saved_in(tab) == Session { number: 11 }
+  if each(false, true) {
+    tab.click("Ring the bell")
+  } else {
+    tab.press_in("Ring the bell", "enter")
+  }
+
+  expect saved_in(tab) == Session { number: 11, played: [Plan {}], is_reviewing: true }
+}
+
+test "a finger on the bell doesn't press the button that catching up puts under it" {
+  set_time_limit(2m)
+  newer = `{"number":11,"played":[{}],"is_reviewing":true}`
+  tab = open_on(Session { number: 7 }, 1280, 800, true)
+  carry(tab, :tap, 5, 0)
+  tab.store(:local, "session", newer, is_heard: false)
+  bell = tab.bounding_box(css(".gilded"))
+  tab.finger_down("Ring the bell", bell.width / 2.0, bell.height / 2.0)
+  wait(each(0.1s, 0.7s))
+  tab.finger_up()
+  wait(1s)
+  expect tab.stored(:local, "session") == newer
+  expect tab.bounding_box(css(".gilded")).overlaps(bell)
+}

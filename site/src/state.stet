@@ -41,9 +41,14 @@ task keep_first_deal {
 }
 
 // A press is about the game on the screen, so it's dropped if another tab has changed that since.
-fn update(make_change: pure fn(edit Session)) {
+// This tab then catches up, and the result is false.
+fn update(make_change: pure fn(edit Session)) -> ignorable Bool {
   on_screen = copy @now
-  @saved.change(latest => if latest == on_screen { make_change(edit latest) })
+  @saved.change(latest => {
+    if latest != on_screen { return false }
+    make_change(edit latest)
+    true
+  })
 }
 
 pub fn move_brush(seat: Seat) { update(it => it.plan.brushed = seat) }
@@ -52,7 +57,7 @@ pub fn toggle_glamour(talent: Talent) {
   update(it => it.plan.glamour = if it.plan.glamour == talent { none } else { talent })
 }
 
-pub fn rank(chosen: Ranking?) { update(it => it.plan.ranking = copy chosen) }
+pub fn rank(chosen: Ranking?) -> ignorable Bool { update(it => it.plan.ranking = copy chosen) }
 
 // The round is settled and saved first, so the playback is only for show.
 pub fn ring_bell(unsaved: Ranking?) {

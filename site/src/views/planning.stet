@@ -31,14 +31,17 @@ pub view Planning(show: Show, grooming: Grooming?, wishes: Ranking) {
   live unsaved = @sorting.planned.map(move => after_move(wishes, move))
   live shown = @unsaved else wishes
 
-  // A lifted card goes back when it loses the focus, which is before the bell hears its click.
-  fn put_card_down() {
-    if @unsaved is some(ranking) { state.rank(ranking) }
-  }
+  // A press that has brought the tab up to date does no more, since it was about another game.
+  var is_press_spent = false
 
-  // On a phone, the bell is a long way below the circle.
+  // A lifted card goes back once the bell is pressed, which is before the bell hears its click.
+  fn put_card_down() { @is_press_spent = @unsaved is some(ranking) and not state.rank(ranking) }
+
   fn ring_bell() {
-    state.ring_bell(@unsaved)
+    if not @is_press_spent { state.ring_bell(@unsaved) }
+    @is_press_spent = false
+
+    // On a phone, the bell is a long way below the circle.
     Window.scroll_to("top")
   }
 
@@ -84,7 +87,7 @@ pub view Planning(show: Show, grooming: Grooming?, wishes: Ranking) {
       <p>
         "You get an animal when the pointing leads from its owner back to you. At worst, you keep {show[player].name}."
       </p>
-      <button class="gilded" on.pointerdown={put_card_down()} on.click={ring_bell()}>
+      <button class="gilded" on.pointerdown={put_card_down()} on.keydown={@is_press_spent = false} on.click={ring_bell()}>
         <Icon name={icons.bell_ring}/>"Ring the bell"
       </button>
     </section>
