@@ -110,3 +110,32 @@ test "arrows and cards are drawn where their labels say" {
     expect nearest_sitter(tab, ".held[aria-label*={animal}]") == taker
   }
 }
+
+// Returns within a fiftieth of a second of the playback's end.
+fn sit_through(tab: BrowserTab) {
+  while tab.count(css(".prize")) == 0 { wait(0.02s) }
+}
+
+test "a press on Skip to the end that's a little late doesn't lose the outcome" {
+  set_time_limit(2m)
+  tab = open_muted(Session { number: 7, level: :master })
+  tab.resize(1366, 768)
+  tab.click("Fire")
+  tab.click("Ring the bell")
+  wait(1s)
+  tab.hover("Skip to the end")
+  sit_through(tab)
+  wait(0.1s)
+  if each(true, false) {
+    tab.pointer_down()
+    tab.pointer_up()
+  } else {
+    tab.press("enter")
+  }
+
+  expect tab.is_visible("Round 1 of 5") and tab.is_visible("Cinder is yours!")
+  expect tab.is_visible("You'd have had the same without your glamour.")
+  wait(1s)
+  tab.click("Next round")
+  expect tab.is_visible("Round 2 of 5")
+}
