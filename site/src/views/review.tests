@@ -1,7 +1,9 @@
+import random
 import test_tabs { BrowserTab, css, wait }
 import ../helpers {
-  arrows, is_holding, marked_wary, open_deal, open_muted, play_round, ring_and_skip,
+  arrows, is_holding, marked_wary, open_deal, open_muted, play_round, ring_and_skip, saved_in,
 }
+import ../rules/level { Level }
 import ../rules/session { Plan, Session }
 
 with test_tabs
@@ -138,4 +140,34 @@ test "a press on Skip to the end that's a little late doesn't lose the outcome" 
   wait(1s)
   tab.click("Next round")
   expect tab.is_visible("Round 2 of 5")
+}
+
+type Press = click | tap | enter | space
+
+test "a review ignores every press for half a second after its playback ends by itself, and no other" {
+  set_time_limit(5m)
+  press = each(Press.all)
+  (is_skipped, delay, is_ignored) =
+    each((false, 0s, true), (false, 0.4s, true), (false, 0.5s, false), (true, 0s, false))
+  earlier = each(0, 4)
+  var rng = random.new(Int(press) + delay.ms() + earlier)
+  tab = open_muted(Session {
+    number: rng.between(1, 999_999),
+    level: Level.all[rng.below(2)],
+    played: List.filled(earlier, Plan {}),
+  })
+
+  tab.press_in("Ring the bell", "enter")
+  if is_skipped { tab.press("enter") } else { sit_through(tab) }
+  wait(delay)
+  onward = if earlier == 4 { "See the scores" } else { "Next round" }
+  match press {
+    :click => tab.click(onward)
+    :tap => tab.tap(onward)
+    :enter | :space => tab.press(press.name)
+  }
+
+  // An ignored press isn't kept for later.
+  wait(1s)
+  expect tab.is_visible(onward) == is_ignored and saved_in(tab).is_reviewing == is_ignored
 }
