@@ -34,6 +34,7 @@ SPEC.md has the brief. These fill in what it leaves open.
 - However far the page is scrolled, a lifted card is under your finger or pointer, or else in its place among the six.
 - A lifted card counts where it shows, for the numbers, the dimming, the odds, your arrow and the bell. Escape puts it all back.
 - The bell settles the round, so reloading doesn't take it back.
+- For half a second after a playback ends by itself, Next round and See the scores ignore any press, since it may have been meant for Skip to the end. After a skip, there's no such wait.
 - All tabs share one game. A press in a tab that has fallen behind only brings it up to date, even with a card lifted, or if it would start a new game.
 - A save that can't be read quietly gives a new deal, at Novice.
 
@@ -46,6 +47,13 @@ SPEC.md has the brief. These fill in what it leaves open.
 5. The notebook learns from a rival's grooming, or their not grooming, when you begin to plan that round. Hunches and odds allow for both glamours and for who is wary. "Without your glamour…" leaves the rival's glamour on, and goes by who was wary during that round.
 
 If a save has been edited to hold a fourth glamour, or one on the animal that a rival groomed, it opens, and that glamour is neither played nor spent.
+
+## Limits
+
+- A press on Skip to the end that's more than half a second late moves on, and that round's outcome can't be seen again.
+- A finger can't bring up a housed animal's stars.
+- A phone on its side doesn't show the whole circle.
+- A short screen may open a round scrolled down.
 
 ## What's proved
 

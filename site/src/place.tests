@@ -54,6 +54,7 @@ test "the place waits for the playback to end, and planning doesn't move it" {
   }
 
   expect standing(tab) == "8, You're first so far."
+  wait(0.5s)
   tab.click("Next round")
   tab.click("Ring the bell")
   wait(3s)

@@ -69,6 +69,9 @@ pub fn ring_bell(unsaved: Ranking?) {
   if @stage is :reviewing(round) { play_back(frames(round.swap)) }
 }
 
+// A playback that ends by itself runs on for this long, since a press may still be meant for Skip.
+const late_skip_time = 0.5s
+
 action play_back(reel: List<Frame>) {
   restart if running
 
@@ -79,6 +82,7 @@ action play_back(reel: List<Frame>) {
   }
 
   @frame = none
+  await sleep(late_skip_time)
 }
 
 table length(beat: Beat) -> Duration {
@@ -92,7 +96,9 @@ pub fn stop_playback() {
   @frame = none
 }
 
-pub fn move_on() { update(it => it.is_reviewing = false) }
+pub fn move_on() {
+  if not play_back.running { update(it => it.is_reviewing = false) }
+}
 
 pub fn start(number: DealNumber, level: Level) {
   stop_playback()

@@ -113,9 +113,9 @@ test "arrows and cards are drawn where their labels say" {
   }
 }
 
-// Returns within a fiftieth of a second of the playback's end.
+// Returns within a twentieth of a second of the playback's end.
 fn sit_through(tab: BrowserTab) {
-  while tab.count(css(".prize")) == 0 { wait(0.02s) }
+  while tab.count(css(".prize")) == 0 { wait(0.05s) }
 }
 
 test "a press on Skip to the end that's a little late doesn't lose the outcome" {
