@@ -114,3 +114,59 @@ test "the place is beside the score and takes no more room, even in a phone's Yo
   expect tab.bounding_box(css("{list} .total")).height < score.height + 1.0
   expect not tab.overflows_horizontally(css(list))
 }
+
+test "the place is a range while the notebook leaves it open" {
+  set_time_limit(2m)
+  tab = open_muted(Session { number: 7 })
+  for (score, place) in [
+    (7, "between first and fourth"),
+    (9, "between third and fifth"),
+    (16, "third or fourth"),
+    (19, "sixth"),
+    (30, "second"),
+  ] {
+    ring_and_skip(tab)
+    expect standing(tab) == "{score}, You're {place} so far."
+    tab.click(css(".outcome .gilded"))
+  }
+}
+
+test "the place doesn't say whether a rival wants a talent that the notebook is unsure of" {
+  tab = open_muted(Session { number: 18 })
+  ring_and_skip(tab)
+  expect standing(tab) == "7, You're between first and fifth so far."
+  expect tab.texts(css(".notebook tr:nth-of-type(2) .chance.talent-moon")) == ["25%"]
+}
+
+fn expect_even_after_reload(tab: BrowserTab, line: Str) {
+  expect standing(tab) == line
+  tab.reload()
+  expect standing(tab) == line
+}
+
+test "at Master, the range may narrow when planning begins" {
+  set_time_limit(2m)
+  tab = open_muted(Session { number: 4, level: :master, played: [Plan {}] })
+  ring_and_skip(tab)
+  expect_even_after_reload(tab, "12, You're between first and fourth so far.")
+  tab.click("Next round")
+  expect_even_after_reload(tab, "12, You're between second and fourth so far.")
+  tab.click("Ring the bell")
+  wait(3s)
+  expect standing(tab) == "12, You're between second and fourth so far."
+  tab.click("Skip to the end")
+  tab.click("Next round")
+
+  ring_and_skip(tab)
+  expect_even_after_reload(tab, "25, You're second or third so far.")
+  tab.click("Next round")
+  expect_even_after_reload(tab, "25, You're second so far.")
+}
+
+test "the true place waits for the last screen" {
+  tab = open_muted(Session { number: 10, level: :master, played: List.filled(4, Plan {}) })
+  ring_and_skip(tab)
+  expect standing(tab) == "30, You're first or second so far."
+  tab.click("See the scores")
+  expect tab.is_visible("Your household comes second, with 30 points.")
+}
