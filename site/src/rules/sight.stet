@@ -255,14 +255,12 @@ spec fn look_alike(now: Session, a: Game, b: Game) -> Bool {
     and if now.is_planning() { a.opening() == b.opening() }
 }
 
-// Two games that have looked alike so far give the same stage, notebook, hunches and odds. Only the
-// player's place may tell them apart.
+// Two games that have looked alike so far give the same stage, notebook, place, hunches and odds.
 pub proof fn secrets_are_kept(now: Session, a: Game, b: Game, is_playing_back: Bool) {
   require a.rounds.size == now.played.size and look_alike(now, a, b)
   require now.is_reviewing or not is_playing_back
   claim Stage(now, a) is :finished(_) or Stage(now, a) == Stage(now, b)
-  claim Sight { ..Sight(now, a, is_playing_back), place: none }
-    == Sight { ..Sight(now, b, is_playing_back), place: none }
+  claim Sight(now, a, is_playing_back) == Sight(now, b, is_playing_back)
   claim Sight(now, a, is_playing_back).notebook() == Sight(now, b, is_playing_back).notebook()
   claim Sight(now, a, false).odds_without_glamour() == Sight(now, b, false).odds_without_glamour()
   claim if Stage(now, a) is :planning(show_a, grooming_a, wishes_a)

@@ -27,7 +27,7 @@ fn place_with(dealt: Deal, now: Session) -> Int? {
   plain.place(player)
 }
 
-test "another list and other cards to come change only the place, unless what was seen differed" (
+test "another list and other cards to come change nothing, unless what was seen differed" (
   number: DealNumber,
   level: Level,
   count: RoundsPlayed,
@@ -49,8 +49,7 @@ test "another list and other cards to come change only the place, unless what wa
     expect notes.suspects.has(list) == is_alike
     if is_alike {
       twin = played_with(other, now)
-      expect Sight(now, twin, false) == Sight { ..seen, place: place_with(other, now) }
-      expect Stage(now, twin) == Stage(now, real)
+      expect Sight(now, twin, false) == seen and Stage(now, twin) == Stage(now, real)
     }
   }
 }
