@@ -8,7 +8,7 @@ A card game in the browser. You and five rival apprentices each have a secret li
 
 That's Novice. At Master you have only three glamours, the rivals groom too, and one who has been fooled grows wary.
 
-Your list has your score, and what place you're in so far. Your notebook works out what the rivals lack from what they've done, and shows how a glamour would change your odds. On a phone or a tablet, both open from two buttons under Groom while you plan. The game is saved in the browser, and a friend can play the same cards by choosing its deal number and level under New game. The last screen shows both.
+Your list has your score, and what place you're in so far, as nearly as the notebook can tell. Your notebook works out what the rivals lack from what they've done, and shows how a glamour would change your odds. On a phone or a tablet, both open from two buttons under Groom while you plan. The game is saved in the browser, and a friend can play the same cards by choosing its deal number and level under New game. The last screen shows both.
 
 It's written in Stet, whose pages are experimental. It has only been tried in Chromium, and needs Node 22.15 or later to run from source.
 
@@ -26,9 +26,9 @@ SPEC.md has the brief. These fill in what it leaves open.
 - There are two levels. At Novice only you groom, as often as you like, and it always fools the rivals. Master's rules are below.
 - A first visit is Novice, and so is a save from before there were levels. New game starts on the current level, and Deal again and Retry this deal keep it. A deal number gives the same cards, lists and rumors at both.
 - A rival ranks by the points that each animal seems to add to their own household. A tie goes to the nearest animal clockwise, with their own last.
-- Each rival lets slip one talent from their list, which is marked in their notebook row all game. The rest of it, and their score, stay secret until the end, but for what their pointing and your place give away.
-- Once the first swap has been played back, your list says what place you're in, by the households as they stand. A shared place has the same words. It changes with your score, when a playback ends or is skipped.
-- The notebook, the hunches and the odds don't learn from your place, though a careful player sometimes could.
+- Each rival lets slip one talent from their list, which is marked in their notebook row all game. The rest of it, and their score, stay secret until the end, but for what their pointing and grooming give away.
+- Once the first swap has been played back, your list gives your best and worst place over all the lists that the notebook still allows, by the households as they stand. That's "second" if they're the same, "second or third" if they're next to each other, and otherwise "between first and fourth". A shared place has the same words. The true place waits for the last screen.
+- That line changes with your score, when a playback ends or is skipped. At Master it may also narrow when you begin to plan, since the notebook learns then.
 - A hunch's percentage is joined to its rival's name in the circle, where no arrow goes.
 - After a round in which you groomed, the notebook says what you'd have won without it. If it can't be sure, it gives your chance of the same animal.
 - However far the page is scrolled, a lifted card is under your finger or pointer, or else in its place among the six.

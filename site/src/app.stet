@@ -28,7 +28,7 @@ view Page() {
           list={state.seen.list}
           rumor={state.seen.own_rumor()}
           housed={state.seen.housed()}
-          place={state.seen.place}
+          places={state.places}
         />
         <Notebook/>
       }

@@ -49,12 +49,12 @@ test "a whole game shows what the model does, at every pointing" {
     before = copy plain
     outcome = plain.play(plan)
     tab.click("Ring the bell")
-    expect_playback(tab, before, outcome)
+    expect_playback(tab, now, before, outcome)
+    now = Session { number, level, played: now.played + [plan] }
     expect_prize(tab, before, outcome)
-    expect_standing(tab, plain)
+    expect_standing(tab, Session { ..now, is_reviewing: true }, plain)
     expect_wariness_and_glamours(tab, plain)
     tab.click(css(".outcome .gilded"))
-    now = Session { number, level, played: now.played + [plan] }
   }
 
   expect_register(tab, plain)
@@ -82,7 +82,7 @@ fn expect_planning(tab: BrowserTab, now: Session, plain: Model) {
   expect tab.texts(css(".hand .card-name")) == order.map(seat => cards[seat].name)
   expect tab.texts(css(".worth")) == order.map(seat => "+{plain.worth(0, cards[seat])}")
   expect arrows(tab, "wish") == ["You → {name_of(order[0])}"]
-  expect_standing(tab, plain)
+  expect_standing(tab, now, plain)
   for seat, card in plain.groomed(now.plan) {
     lent = card.glamour.map(glamour => if glamour.maker == 0 {
       ".glamour.talent-{glamour.talent.name}"
@@ -100,10 +100,18 @@ fn expect_planning(tab: BrowserTab, now: Session, plain: Model) {
   expect_deductions(tab, now, plain.groomed(now.plan), Ranking { order })
 }
 
-fn expect_standing(tab: BrowserTab, plain: Model) {
+fn expect_standing(tab: BrowserTab, now: Session, plain: Model) {
+  (best, worst) = plain.places(sight_of(now, false).notebook())
+  expect best <= plain.place(0) <= worst
+  place = match words[best - 1..worst] {
+    [only] => "{only}"
+    [one, next] => "{one} or {next}"
+    else => "between {words[best - 1]} and {words[worst - 1]}"
+  }
+
   expect tab.texts(css(".total strong")) == ["{plain.score(0)}"]
   expect tab.texts(css(".standing")).join("")
-    == (if plain.homes[0].is_empty() { "" } else { "You're {words[plain.place(0) - 1]} so far." })
+    == (if plain.homes[0].is_empty() { "" } else { "You're {place} so far." })
 }
 
 fn expect_wariness_and_glamours(tab: BrowserTab, plain: Model) {
@@ -130,7 +138,7 @@ fn expect_deductions(tab: BrowserTab, now: Session, cards: [Animal], wishes: Ran
   expect tab.texts(css(".odds")) == wishes.order.map(seat => "{chances[seat]}% chance")
 }
 
-fn expect_playback(tab: BrowserTab, before: Model, outcome: Outcome) {
+fn expect_playback(tab: BrowserTab, now: Session, before: Model, outcome: Outcome) {
   cards = before.cards()
   var holding = copy all_seats
   for fingers in outcome.turns {
@@ -147,7 +155,7 @@ fn expect_playback(tab: BrowserTab, before: Model, outcome: Outcome) {
       expect is_holding(tab, name_of(seat), cards[holding[seat]].name)
     }
 
-    expect_standing(tab, before)
+    expect_standing(tab, now, before)
     wait(0.5s)
   }
 

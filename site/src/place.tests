@@ -115,6 +115,20 @@ test "the place is beside the score and takes no more room, even in a phone's Yo
   expect not tab.overflows_horizontally(css(list))
 }
 
+test "the longest range is beside the score too, and planning and review still fit 1130 by 600" {
+  set_time_limit(2m)
+  tab = open_muted(Session { number: 4, level: :master, played: [Plan {}, Plan {}] })
+  tab.resize(1130, 600)
+  expect standing(tab) == "12, You're between second and fourth so far."
+  (line, score) = (tab.bounding_box(css(".standing")), tab.bounding_box(css(".total strong")))
+  expect line.x + line.width <= score.x
+  for next in ["Ring the bell", "Skip to the end", "Next round"] {
+    expect tab.bounding_box(css("body")).height == 600.0
+    tab.press_in(next, "enter")
+    wait(1s)
+  }
+}
+
 test "the place is a range while the notebook leaves it open" {
   set_time_limit(2m)
   tab = open_muted(Session { number: 7 })

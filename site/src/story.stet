@@ -3,6 +3,7 @@ import ./cast { name_of }
 import ./rules/animals { Animal }
 import ./rules/level { Level }
 import ./rules/needs { seal_points }
+import ./rules/notebook { Places }
 import ./rules/pointing { Pointing }
 import ./rules/rivals { Show }
 import ./rules/seats { Seat, player }
@@ -80,7 +81,14 @@ pub fn tell_glamour(prize: Seat, chances: [Int], show: Show) -> Text {
   }
 }
 
-pub fn tell_place(place: Int) -> Text { "You're {ordinals[place - 1]} so far." }
+pub fn tell_place(places: Places) -> Text {
+  (best, worst) = (ordinals[places.best - 1], ordinals[places.worst - 1])
+  match places.worst - places.best {
+    0 => "You're {best} so far."
+    1 => "You're {best} or {worst} so far."
+    else => "You're between {best} and {worst} so far."
+  }
+}
 
 pub fn tell_winners(winners: [Seat]) -> Text {
   match winners {

@@ -3,6 +3,7 @@ import random
 import ./animals { Animal, Glamour, Talent }
 import ./deal { Deal }
 import ./level { Level }
+import ./notebook { Notes }
 import ./ranking { Ranking }
 import ./seats { Seat, all_seats }
 import ./session { Plan }
@@ -37,6 +38,24 @@ pub fn Model.score(self, seat: Seat) -> Int { @score_with(seat, []) }
 pub fn Model.place(self, seat: Seat) -> Int {
   best_first = all_seats.map(other => @score(other)).sorted().reversed()
   1 + (best_first.find(@score(seat)) else panic("every seat has a score"))
+}
+
+// Returns the player's best and worst place, when each rival may have any of their suspected lists.
+// That's with every rival on the list that scores them least, and then on the one that scores most.
+pub fn Model.places(self, all_notes: [Notes]) -> (Int, Int) {
+  var kindest = copy self, harshest = copy self
+  for notes in all_notes {
+    least_first = notes.suspects.sorted_by(list => {
+      var twin = copy self
+      twin.dealt.lists[notes.seat] = list
+      twin.score(notes.seat)
+    })
+
+    kindest.dealt.lists[notes.seat] = least_first[0]
+    harshest.dealt.lists[notes.seat] = least_first[least_first.size - 1]
+  }
+
+  (kindest.place(0), harshest.place(0))
 }
 
 pub fn Model.worth(self, seat: Seat, card: Animal) -> Int {

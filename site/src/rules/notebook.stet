@@ -135,6 +135,18 @@ pub fn Notes.chance_of_lacking(self, talent: Talent) -> Int {
   percent(@suspects.count(list => list.lacks(@animals, talent)), @suspects.size)
 }
 
+// The best and the worst place that the player could be in. First place is 1.
+pub data Places { best: Int, worst: Int }
+
+// What one rival is suspected of has no bearing on another, so each is counted alone.
+pub fn places_allowed(points: Int, all_notes: [Notes]) -> Places {
+  surely_ahead =
+    all_notes.count(notes => notes.suspects.all(list => list.score(notes.animals) > points))
+  maybe_ahead =
+    all_notes.count(notes => notes.suspects.any(list => list.score(notes.animals) > points))
+  Places { best: 1 + surely_ahead, worst: 1 + maybe_ahead }
+}
+
 // Rounds to the nearest, except that 0 and 100 are kept for "none" and "all".
 pub fn percent(part: Size, whole: Size) -> Int {
   require part <= whole and whole > 0

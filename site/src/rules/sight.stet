@@ -4,12 +4,13 @@ import ./deal { Deal }
 import ./forecast { hunches_from, odds, outlooks_from }
 import ./game {
   Game, Grooming, Round, allowed, can_groom, glamours_left, groom, groomer, household,
-  households_above, is_wary, opening, place_after,
+  households_above, is_wary, opening,
 }
 import ./level { Level }
 import ./needs { Needs }
 import ./notebook {
-  Notes, a_rival_grooms_by_their_list, explains_grooming, the_truth_stays_a_suspect,
+  Notes, Places, a_rival_grooms_by_their_list, explains_grooming, places_allowed,
+  the_truth_stays_a_suspect,
 }
 import ./ranking { Ranking }
 import ./rivals { Show, without_glamour_of }
@@ -23,9 +24,6 @@ pub data Sight {
   rounds: List<Round>,
   // The cards of the round that's being planned or played back, with any rival's glamour.
   opening: Show?,
-  // The player's place after those rounds, if there are any. Nothing else here tells of the rivals'
-  // scores, and the notebook doesn't learn from it.
-  place: Int?,
 }
 
 // A round is left out until its playback has ended.
@@ -36,7 +34,6 @@ pub fn Sight.new(now: Session, current: Game, is_playing_back: Bool) -> Sight {
   claim result.rounds.is_prefix_of(current.rounds)
   claim current.rounds.size - result.rounds.size == (if is_playing_back { 1 } else { 0 })
   claim (result.opening is not none) == (now.is_planning() or is_playing_back)
-  claim if result.place is some(place) { place == place_after(current.deal, result.rounds, player) }
 
   seen_count = current.rounds.size - (if is_playing_back { 1 } else { 0 })
   Sight {
@@ -50,11 +47,6 @@ pub fn Sight.new(now: Session, current: Game, is_playing_back: Bool) -> Sight {
       current.opening()
     } else {
       none
-    },
-    place: if seen_count == 0 {
-      none
-    } else {
-      place_after(current.deal, current.rounds[..seen_count], player)
     },
   }
 }
@@ -86,6 +78,12 @@ pub fn Sight.notebook(self) -> List<Notes> {
   claim every at, seat in rival_seats { result[at] == @notes_on(seat) }
 
   rival_seats.map(seat => @notes_on(seat))
+}
+
+// The player has no place until a swap has been played back.
+pub fn Sight.places(self) -> Places? {
+  if @rounds.is_empty() { return none }
+  places_allowed(@list.score(@housed()), @notebook())
 }
 
 fn Sight.notes_on(self, rival: Seat) -> Notes {
@@ -212,8 +210,8 @@ spec fn after_bell(now: Session) -> Session {
   next
 }
 
-// On every screen of every save, the place goes by the score that's shown beside it, and by what
-// the rivals' households score after the very same rounds.
+// On every screen of every save, the range holds the true place. That goes by the score that's
+// shown beside it, and by what the rivals' households score after the very same rounds.
 pub proof fn the_place_is_true(now: Session, is_playing_back: Bool) {
   spec seen = sight_of(now, is_playing_back)
   spec (lists, own) = (Deal(now.number).lists, seen.list.score(seen.housed()))
@@ -221,17 +219,25 @@ pub proof fn the_place_is_true(now: Session, is_playing_back: Bool) {
     == now.game().rounds[
       ..now.played.size - (if is_playing_back and now.is_reviewing { 1 } else { 0 })
     ]
-  claim (seen.place is none) == seen.rounds.is_empty()
-  claim if seen.place is some(place) {
-    place == 1 + households_above(own, Deal(now.number), seen.rounds)
+  claim (seen.places() is none) == seen.rounds.is_empty()
+  claim if seen.places() is some(places) {
+    1
+      <= places.best
+      <= 1 + households_above(own, Deal(now.number), seen.rounds)
+      <= places.worst
+      <= 6
   }
 
   // The player is never told that they lead when they don't, nor anything that the end takes back.
-  claim if seen.place == 1 {
+  claim if seen.places()?.worst == 1 {
     every seat: Seat { lists[seat].score(household(seen.rounds, seat)) <= own }
   }
 
-  claim if seen.rounds.size == 5 { seen.place == now.game().place(player) }
+  claim if seen.rounds.size == 5 and seen.places() is some(places) {
+    places.best <= now.game().place(player) <= places.worst
+  }
+
+  the_notebook_keeps_the_truth(now, is_playing_back)
 }
 
 // No glamour or ranking that's tried moves the place, and nor does the bell until the playback
@@ -240,8 +246,8 @@ pub proof fn the_place_waits_for_the_playback(now: Session, tried: Plan) {
   require now.is_planning()
 
   spec trying = Session { ..now, plan: tried }
-  claim sight_of(trying, false).place == sight_of(now, false).place
-  claim sight_of(after_bell(trying), true).place == sight_of(now, false).place
+  claim sight_of(trying, false).places() == sight_of(now, false).places()
+  claim sight_of(after_bell(trying), true).places() == sight_of(now, false).places()
 
   history_stands(now, after_bell(trying), now.played.size)
 }
@@ -262,6 +268,7 @@ pub proof fn secrets_are_kept(now: Session, a: Game, b: Game, is_playing_back: B
   claim Stage(now, a) is :finished(_) or Stage(now, a) == Stage(now, b)
   claim Sight(now, a, is_playing_back) == Sight(now, b, is_playing_back)
   claim Sight(now, a, is_playing_back).notebook() == Sight(now, b, is_playing_back).notebook()
+  claim Sight(now, a, is_playing_back).places() == Sight(now, b, is_playing_back).places()
   claim Sight(now, a, false).odds_without_glamour() == Sight(now, b, false).odds_without_glamour()
   claim if Stage(now, a) is :planning(show_a, grooming_a, wishes_a)
       and Stage(now, b) is :planning(show_b, grooming_b, wishes_b) {

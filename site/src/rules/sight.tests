@@ -20,13 +20,6 @@ fn watched(dealt: Deal, now: Session) -> (List<Outcome>, List<Animal>) {
   (outcomes, if now.is_reviewing { [] } else { plain.groomed(Plan {}) })
 }
 
-fn place_with(dealt: Deal, now: Session) -> Int? {
-  if now.played.is_empty() { return none }
-  var plain = Model(dealt, now.level)
-  for plan in now.played { _ = plain.play(plan) }
-  plain.place(player)
-}
-
 test "another list and other cards to come change nothing, unless what was seen differed" (
   number: DealNumber,
   level: Level,
@@ -50,6 +43,7 @@ test "another list and other cards to come change nothing, unless what was seen 
     if is_alike {
       twin = played_with(other, now)
       expect Sight(now, twin, false) == seen and Stage(now, twin) == Stage(now, real)
+      expect Sight(now, twin, false).places() == seen.places()
     }
   }
 }
@@ -68,20 +62,28 @@ test "while a round is played back, the player knows what they did before the be
   }
 }
 
-test "the place is the model's after every swap, whatever is then planned" (
+fn expect_places(now: Session, plain: Model) {
+  seen = sight_of(now, false)
+  (best, worst) = plain.places(seen.notebook())
+  expect seen.places() == if now.played.is_empty() { none } else { some(Places { best, worst }) }
+  expect best <= plain.place(player) <= worst
+}
+
+test "the range of places is the model's after every swap, whatever is then planned" (
   number: DealNumber,
   level: Level,
 ) {
-  var now = Session { number, level }, rng = random.new(-number)
+  var now = Session { number, level }, plain = Model(Deal(number), level), rng = random.new(-number)
   while now.is_planning() {
     now.plan = random_plan(edit rng)
-    expect sight_of(now, false).place == place_with(Deal(number), now)
+    expect_places(now, plain)
+    _ = plain.play(now.plan)
     now.ring_bell()
-    expect sight_of(now, false).place == place_with(Deal(number), now)
+    expect_places(now, plain)
     now.is_reviewing = false
   }
 
-  expect sight_of(now, false).place == now.game().place(player)
+  expect now.game().place(player) == plain.place(player)
 }
 
 // With every list known, the notebook has no doubt left, so it has to foresee the round itself.

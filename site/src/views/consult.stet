@@ -28,7 +28,7 @@ pub view Consult() {
         list={state.seen.list}
         rumor={state.seen.own_rumor()}
         housed={state.seen.housed()}
-        place={state.seen.place}
+        places={state.places}
       />
       some(:notebook) => <Notebook/>
       none => {}

@@ -18,7 +18,7 @@ pub view Guide(on.close) {
           "Six apprentices each have a secret list of talents. In each of five rounds, everyone is dealt a magical animal, and it's seldom the right one. Swap your way to the best household."
         </p>
         <p>
-          "After each swap, your list says what place you're in so far. Equal scores share a place."
+          "After each swap, your list says what place you're in so far, as nearly as your notebook can tell. A range, such as “second or third”, runs from your best place to your worst, over all the lists that your rivals might have. Equal scores share a place, and the last screen has the true one."
         </p>
         <Demonstration/>
       </div>

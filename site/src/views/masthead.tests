@@ -25,10 +25,11 @@ test "the guide explains Master" {
   ]
 }
 
-test "the guide mentions the place so far" {
+test "the guide explains the place so far, and its range" {
   tab = open_muted(Session { number: 7 })
   tab.click("How to play")
   expect tab.has_text(css("dialog"), "your list says what place you're in so far")
+  expect tab.has_text(css("dialog"), "runs from your best place to your worst")
 }
 
 test "a wrong deal number is refused, and backing out keeps the game" {

@@ -15,9 +15,9 @@ small { color: #62527a; }
 .progress { grid-column: 1 / -1; display: flex; align-items: center; gap: 0.1rem; }
 .shelf { display: grid; grid-template-columns: repeat(5, minmax(0, 1fr)); gap: 0.15rem; }
 .vacancy { aspect-ratio: 1; border: 1.5px dashed; border-radius: 50%; opacity: 0.25; scale: 0.8; }
-.total { display: grid; grid-template-columns: 1fr auto; align-items: center; font: 700 1.2rem / 1 var(--font-heading); }
+.total { display: grid; grid-template-columns: 1fr auto; align-items: center; column-gap: 0.5rem; font: 700 1.2rem / 1 var(--font-heading); }
 .total strong { grid-area: 1 / 2 / span 2; font-size: 2rem; line-height: 2.3rem; }
-.standing { font: 0.95rem / 1.1rem var(--font-sans); }
+.standing { font: 0.95rem / 1.1rem var(--font-sans); text-wrap: balance; }
 .total:not(:has(.standing)) strong { grid-row: 1; }
 
 .seal {
@@ -40,5 +40,5 @@ small { color: #62527a; }
 }
 
 @media (width > 70rem) and (height < 44rem) {
-  .parchment { --star-size: 1.7rem; gap: 0.3rem; padding-block: 0.6rem; }
+  .parchment { --star-size: 1.55rem; gap: 0.3rem; padding-block: 0.4rem; }
 }

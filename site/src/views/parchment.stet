@@ -4,9 +4,10 @@ import ../art/star { Star }
 import ../rules/animals { Animal, Talent }
 import ../rules/deal { round_count }
 import ../rules/needs { Line, Needs, seal_points, total_stars }
+import ../rules/notebook { Places }
 import ../story { seal_tip, tell_place }
 
-pub view Parchment(list: Needs, rumor: Talent?, housed: List<Animal>, place: Int?) {
+pub view Parchment(list: Needs, rumor: Talent?, housed: List<Animal>, places: Places?) {
   <section class="parchment paper">
     <h2>"Your secret list"</h2>
     for line in Line.all {
@@ -26,7 +27,7 @@ pub view Parchment(list: Needs, rumor: Talent?, housed: List<Animal>, place: Int
     <p class="total">
       "Score "
       <strong>{list.score(housed)}</strong>
-      if place is some(number) { " " <span class="standing">{tell_place(number)}</span> }
+      if places is some(range) { " " <span class="standing">{tell_place(range)}</span> }
     </p>
   </section>
 }
