@@ -35,7 +35,9 @@ pub view Planning(show: Show, grooming: Grooming?, wishes: Ranking) {
   var is_press_spent = false
 
   // A lifted card goes back once the bell is pressed, which is before the bell hears its click.
-  fn put_card_down() { @is_press_spent = @unsaved is some(ranking) and not state.rank(ranking) }
+  fn put_card_down() {
+    @is_press_spent = @unsaved is some(ranking) and not state.rank(ranking)
+  }
 
   fn ring_bell() {
     if not @is_press_spent { state.ring_bell(@unsaved) }
@@ -87,7 +89,12 @@ pub view Planning(show: Show, grooming: Grooming?, wishes: Ranking) {
       <p>
         "You get an animal when the pointing leads from its owner back to you. At worst, you keep {show[player].name}."
       </p>
-      <button class="gilded" on.pointerdown={put_card_down()} on.keydown={@is_press_spent = false} on.click={ring_bell()}>
+      <button
+        class="gilded"
+        on.pointerdown={put_card_down()}
+        on.keydown={@is_press_spent = false}
+        on.click={ring_bell()}
+      >
         <Icon name={icons.bell_ring}/>"Ring the bell"
       </button>
     </section>
