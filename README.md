@@ -89,16 +89,17 @@ The claims are in site/src/rules, and hold for all rankings, deals and saves, at
 - An animal adds points exactly when it has a talent whose line isn't full. Leaving any glamour aside, the points that it's said to be worth are what your score goes up by.
 - A rival ranks by the points that each animal seems to add to their own household, and breaks ties clockwise.
 
-**Your place so far** (game.stet, sight.stet)
+**Your place so far** (notebook.stet, sight.stet)
 
-- On every screen of every save, it's one more than the number of households that score more than yours, after just the rounds that have been played back. There's none until one has been.
-- You're first only when nobody scores more, and after the fifth swap it's your place on the last screen.
+- On every screen of every save, the range holds your true place. That's one more than the number of households that score more than yours, after just the rounds that have been played back. There's no range until one has been.
+- The range is no wider than the notebook leaves it: some lists that it allows give the best place, and some the worst. Putting it into words is only tested.
+- It's first alone only when nobody scores more, and after the fifth swap it holds your place on the last screen.
 - No glamour or ranking that you try moves it, and nor does the bell until the playback ends. That the page knows when a playback has ended is only tested.
 
 **Secrets** (sight.stet, notebook.stet, deal.stet)
 
-- The starting order, the notebook, the hunches and the odds, with your glamour or without, depend only on what you've been shown. They'd be the same with any other secret lists and cards to come that fit it. A rival's grooming counts as shown once you're planning that round.
-- Before the end, only your place and the deal number can tell you more. The number gives the whole deal away to anyone who plays it, and New game shows it at any time.
+- The starting order, the notebook, your range of places, the hunches and the odds, with your glamour or without, depend only on what you've been shown. They'd be the same with any other secret lists and cards to come that fit it. A rival's grooming counts as shown once you're planning that round.
+- Before the end, only the deal number can tell you more. It gives the whole deal away to anyone who plays it, and New game shows it at any time.
 - Someone who has left the circle shows no more of their ranking, and the screen with every list comes only after the last review.
 - The notebook never rules out a rival's real list. It rules out every list that doesn't fit their rumor or their pointing, and at Novice no others. That it rules out just the right ones from their grooming, or their not grooming, is only tested.
 
@@ -115,7 +116,9 @@ A save is refused, and a new game dealt, unless its deal number, level and seats
 - Grouping a pointing into the rings that the chronicle tells of, for all the ways that six can point.
 - That the page's notebook, score and place leave out a round until it has been played back.
 - The notebook's percentages, the hunches and the odds, and that those allow for both glamours and for who is wary. The odds count every combination of suspected lists, and are compared with resolving each one, for up to four rankings a rival. They're rounded, but 0% and 100% are kept for never and always.
-- All that the page draws and does. deals.tests reads its cards, glamours, wary marks, rumors, arrows, scores and places back against the model, through six whole games and from 36 saves, a third of them at Master. master.tests and place.tests play games that the owner worked out. The page's words, dragging, two tabs and fitting a phone or a short screen are tested mostly on deal 7.
+- All that the page draws and does. deals.tests reads its cards, glamours, wary marks, rumors, arrows, scores and places back against the model, through six whole games and from 36 saves, a third of them at Master. master.tests and place.tests play games that the owner worked out. The page's words, two tabs and fitting a phone or a short screen are tested mostly on deal 7.
+- Where a lifted card is drawn, that the odds and the bell go by the order on show, and that a tab that's behind plays nothing. lifting.tests tries each with the keys, a click, a tap, and a drag by mouse or finger.
+- The half second after a playback, for a click, a tap, Enter and Space.
 - That none of the 36 arrows comes near a hunch's percentage.
 - That whatever a tooltip says can be found out with the keyboard too.
 

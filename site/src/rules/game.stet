@@ -291,7 +291,7 @@ pub fn Game.place(self, seat: Seat) -> Int {
 }
 
 // First place is 1, and equal scores share a place.
-pub fn place_after(dealt: Deal, rounds: [Round], seat: Seat) -> Int {
+fn place_after(dealt: Deal, rounds: [Round], seat: Seat) -> Int {
   spec points = dealt.lists[seat].score(household(rounds, seat))
   claim result == 1 + households_above(points, dealt, rounds)
   claim (result == 1)

@@ -1,7 +1,9 @@
 // What a careful player could work out about a rival. Nothing here is given a secret list.
 import ./animals { Animal, Talent }
 import ./deal { Deal }
-import ./game { Game, Round, household, is_as_ranked, is_wary, opening, rank_as_seen, seen_by }
+import ./game {
+  Game, Round, household, households_above, is_as_ranked, is_wary, opening, rank_as_seen, seen_by,
+}
 import ./level { Level }
 import ./needs { Line, Needs, every_list, no_list_is_missed }
 import ./pointing { Pointing }
@@ -138,13 +140,79 @@ pub fn Notes.chance_of_lacking(self, talent: Talent) -> Int {
 // The best and the worst place that the player could be in. First place is 1.
 pub data Places { best: Int, worst: Int }
 
-// What one rival is suspected of has no bearing on another, so each is counted alone.
+// What one rival is suspected of has no bearing on another. So the best place is with every rival
+// on the list that scores them least, and the worst with every rival on the one that scores them
+// most.
 pub fn places_allowed(points: Int, all_notes: [Notes]) -> Places {
-  surely_ahead =
-    all_notes.count(notes => notes.suspects.all(list => list.score(notes.animals) > points))
-  maybe_ahead =
-    all_notes.count(notes => notes.suspects.any(list => list.score(notes.animals) > points))
-  Places { best: 1 + surely_ahead, worst: 1 + maybe_ahead }
+  Places {
+    best: 1 + all_notes.count(notes => notes.is_surely_above(points)),
+    worst: 1 + all_notes.count(notes => notes.may_be_above(points)),
+  }
+}
+
+fn Notes.is_surely_above(self, points: Int) -> Bool {
+  @suspects.all(list => list.score(@animals) > points)
+}
+
+fn Notes.may_be_above(self, points: Int) -> Bool {
+  @suspects.any(list => list.score(@animals) > points)
+}
+
+// The player's place if each rival had the list that's at the same position as their notes.
+spec fn place_with(lists: [Needs], points: Int, all_notes: [Notes]) -> Int {
+  1 + range_list(0, all_notes.size).count(at => lists[at].score(all_notes[at].animals) > points)
+}
+
+// Whichever of the suspected lists the rivals have, the player's place is in the range.
+proof fn no_place_is_left_out(lists: [Needs], points: Int, all_notes: [Notes]) {
+  require all_notes.size == 5 and lists.size == 5
+  require every at, notes in all_notes { notes.suspects.has(lists[at]) }
+
+  spec places = places_allowed(points, all_notes)
+  claim places.best <= place_with(lists, points, all_notes) <= places.worst
+}
+
+// The range is no wider than it has to be, since some suspected lists give each end of it.
+pub proof fn both_ends_are_possible(points: Int, all_notes: [Notes]) {
+  require all_notes.size == 5 and every notes in all_notes { not notes.suspects.is_empty() }
+
+  spec kindest = all_notes.map(
+    notes => notes.suspects.first_where(list => list.score(notes.animals) <= points)
+      else notes.suspects[0]
+  )
+  spec harshest = all_notes.map(
+    notes => notes.suspects.first_where(list => list.score(notes.animals) > points)
+      else notes.suspects[0]
+  )
+  claim every at, notes in all_notes {
+    notes.suspects.has(kindest[at]) and notes.suspects.has(harshest[at])
+  }
+
+  claim places_allowed(points, all_notes).best == place_with(kindest, points, all_notes)
+  claim places_allowed(points, all_notes).worst == place_with(harshest, points, all_notes)
+}
+
+// So long as the notebook suspects each rival's real list, the range holds the true place.
+pub proof fn the_true_place_is_allowed(
+  points: Int,
+  all_notes: [Notes],
+  dealt: Deal,
+  rounds: [Round],
+) {
+  require points == dealt.lists[player].score(household(rounds, player)) and all_notes.size == 5
+  require every at, notes in all_notes {
+    notes.animals == household(rounds, at + 1) and notes.suspects.has(dealt.lists[at + 1])
+  }
+
+  spec places = places_allowed(points, all_notes)
+  claim places.best <= 1 + households_above(points, dealt, rounds) <= places.worst
+
+  spec lists = dealt.lists[1..]
+  no_place_is_left_out(lists, points, all_notes)
+  prove range_list(0, all_notes.size) == [0, 1, 2, 3, 4]
+  spec above = [0, 1, 2, 3, 4].count(at => lists[at].score(all_notes[at].animals) > points)
+  prove place_with(lists, points, all_notes) == 1 + above
+  prove above == households_above(points, dealt, rounds)
 }
 
 // Rounds to the nearest, except that 0 and 100 are kept for "none" and "all".

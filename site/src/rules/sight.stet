@@ -10,7 +10,7 @@ import ./level { Level }
 import ./needs { Needs }
 import ./notebook {
   Notes, Places, a_rival_grooms_by_their_list, explains_grooming, places_allowed,
-  the_truth_stays_a_suspect,
+  the_true_place_is_allowed, the_truth_stays_a_suspect,
 }
 import ./ranking { Ranking }
 import ./rivals { Show, without_glamour_of }
@@ -82,6 +82,8 @@ pub fn Sight.notebook(self) -> List<Notes> {
 
 // The player has no place until a swap has been played back.
 pub fn Sight.places(self) -> Places? {
+  claim result is none or result == places_allowed(@list.score(@housed()), @notebook())
+
   if @rounds.is_empty() { return none }
   places_allowed(@list.score(@housed()), @notebook())
 }
@@ -215,29 +217,23 @@ spec fn after_bell(now: Session) -> Session {
 pub proof fn the_place_is_true(now: Session, is_playing_back: Bool) {
   spec seen = sight_of(now, is_playing_back)
   spec (lists, own) = (Deal(now.number).lists, seen.list.score(seen.housed()))
+  spec place = 1 + households_above(own, Deal(now.number), seen.rounds)
   claim seen.rounds
     == now.game().rounds[
       ..now.played.size - (if is_playing_back and now.is_reviewing { 1 } else { 0 })
     ]
   claim (seen.places() is none) == seen.rounds.is_empty()
-  claim if seen.places() is some(places) {
-    1
-      <= places.best
-      <= 1 + households_above(own, Deal(now.number), seen.rounds)
-      <= places.worst
-      <= 6
-  }
+  claim if seen.places() is some(places) { 1 <= places.best <= place <= places.worst <= 6 }
 
   // The player is never told that they lead when they don't, nor anything that the end takes back.
   claim if seen.places()?.worst == 1 {
     every seat: Seat { lists[seat].score(household(seen.rounds, seat)) <= own }
   }
 
-  claim if seen.rounds.size == 5 and seen.places() is some(places) {
-    places.best <= now.game().place(player) <= places.worst
-  }
+  claim if seen.rounds.size == 5 { place == now.game().place(player) }
 
   the_notebook_keeps_the_truth(now, is_playing_back)
+  the_true_place_is_allowed(own, seen.notebook(), Deal(now.number), seen.rounds)
 }
 
 // No glamour or ranking that's tried moves the place, and nor does the bell until the playback
