@@ -211,7 +211,6 @@ pub proof fn the_true_place_is_allowed(
   no_place_is_left_out(lists, points, all_notes)
   prove range_list(0, all_notes.size) == [0, 1, 2, 3, 4]
   spec above = [0, 1, 2, 3, 4].count(at => lists[at].score(all_notes[at].animals) > points)
-  prove place_with(lists, points, all_notes) == 1 + above
   prove above == households_above(points, dealt, rounds)
 }
 
