@@ -1,5 +1,7 @@
 # Reviews
 
+Nothing below is still open. The bugs have been mended, and README.md has the owner's decisions, under The rules and Limits.
+
 ## 2027-01-08, of f19ad05
 
 Two bugs, both in moving a card. None was found in the swaps, the scores, the place or the saves.
