@@ -245,6 +245,46 @@ test "the odds follow a lifted card, until the bell plays it or Escape puts it b
 
 fn has_lifted_card(tab: BrowserTab) -> Bool { tab.count(css(".hand [aria-pressed=true]")) > 0 }
 
+fn open_with_bubble_lifted() -> BrowserTab {
+  tab = open_on(Session { number: 7 }, 1280, 800, false)
+  carry(tab, :space, 5, 0)
+  expect has_lifted_card(tab)
+  tab
+}
+
+test "a reload forgets a lifted card" {
+  set_time_limit(2m)
+  tab = open_with_bubble_lifted()
+  tab.reload()
+  expect tab.texts(css(".hand .card-name"))
+    == ["Cinder", "Tango", "Drizzle", "Echo", "Shanty", "Bubble"]
+  expect tab.is_disabled("Sort by points")
+}
+
+test "a click on a talent puts a lifted card back" {
+  set_time_limit(2m)
+  tab = open_with_bubble_lifted()
+  tab.click("Fire")
+  wait(0.5s)
+  expect not has_lifted_card(tab) and reading(tab)[5].starts_with("6 Bubble")
+  expect tab.texts(css(".pots [aria-pressed=true]")) == ["Fire"]
+  expect saved_in(tab) == Session { number: 7, plan: Plan { glamour: :fire } }
+}
+
+test "a press of the bell that's let go elsewhere puts a lifted card down, and plays nothing" {
+  set_time_limit(2m)
+  tab = open_with_bubble_lifted()
+  tab.hover("Ring the bell")
+  tab.pointer_down()
+  tab.hover(css("h1"))
+  tab.pointer_up()
+  expect tab.is_visible("Round 1 of 5") and tab.is_visible("Ring the bell")
+  tab.reload()
+  expect tab.texts(css(".hand .card-name"))
+    == ["Bubble", "Cinder", "Tango", "Drizzle", "Echo", "Shanty"]
+  expect tab.texts(css(".odds")) == [68, 10, 7, 15, 0, 0].map(chance => "{chance}% chance")
+}
+
 test "however a card is lifted, no press changes a saved game that its tab hasn't shown" {
   set_time_limit(5m)
   way = each(Way.all)

@@ -134,3 +134,18 @@ test "a rival tempts you" {
   expect marked_wary(tab).is_empty()
     and text_of(tab, ".grown-wary") == "Nobody grew wary this round."
 }
+
+test "a rival grows wary after the last round" {
+  set_time_limit(2m)
+  tab = open_master(1)
+  for _ in 0..4 { play_round(tab) }
+  expect tab.is_visible("Round 5 of 5") and marked_wary(tab) == ["Bram", "Tamsin"]
+
+  ring_and_skip(tab)
+  expect text_of(tab, ".grown-wary") == "Kofi has grown wary."
+  expect text_of(tab, ".allowance") == "3 glamours left."
+  expect marked_wary(tab) == ["Bram", "Kofi", "Tamsin"]
+  tab.click("See the scores")
+  expect tab.is_visible("Bram wins the day")
+  expect tab.is_visible("Your household comes second, with 30 points.")
+}

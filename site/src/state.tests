@@ -42,6 +42,16 @@ test "a tab that has missed another's bell doesn't play a second round" {
   expect tab.count(css(".parchment .figurine")) == 1
 }
 
+test "a tab that rings a round which another has just rung plays it back" {
+  elsewhere = `{"number":7,"played":[{}],"is_reviewing":true}`
+  tab = open_muted(Session { number: 7 })
+  tab.store(:local, "session", elsewhere, is_heard: false)
+  tab.click("Ring the bell")
+  expect tab.is_visible("Skip to the end") and not tab.is_visible("Cinder is yours!")
+  wait(30s)
+  expect tab.is_visible("Cinder is yours!") and tab.stored(:local, "session") == elsewhere
+}
+
 test "a tab that's left on old scores doesn't erase the game that another has begun" {
   tab = open_muted(Session { number: 7, played: List.filled(5, Plan {}) })
   tab.store(:local, "session", `{"number":11,"played":[{},{},{}]}`, is_heard: false)

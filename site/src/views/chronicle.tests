@@ -1,5 +1,5 @@
 import test_tabs { css, wait }
-import ../helpers { arrows, is_holding, open_deal, open_muted, play_round }
+import ../helpers { arrows, is_holding, open_deal, open_muted, play_round, ring_and_skip }
 import ../rules/model { Model }
 import ../rules/session { Plan, Session }
 import ../rules/sight { Sight }
@@ -37,6 +37,36 @@ test "the story says what went wrong, and a pointing can be seen again" {
   expect is_holding(tab, "Mei", "Flint") and is_holding(tab, "Kofi", "Rumble")
   tab.click(second)
   expect is_holding(tab, "Isolde", "Flint")
+}
+
+test "all six can swap in one ring, which leaves the widest range of places" {
+  tab = open_muted(Session { number: 12 })
+  ring_and_skip(tab)
+  expect tab.texts(css(".chronicle strong")) == ["Pointing 1"]
+  expect tab.texts(css(".chronicle span"))
+    == ["You, Kofi, Bram, Isolde, Mei and Tamsin swap in a ring."]
+  expect tab.is_visible("Lullaby is yours!")
+    and tab.is_visible("Your first choice, worth 7 points.")
+  expect tab.is_visible("You're between first and sixth so far.")
+}
+
+test "a swap can take six pointings" {
+  tab = open_muted(Session { number: 49 })
+  ring_and_skip(tab)
+  told = List.filled_by(
+    tab.count(css(".chronicle li")),
+    at => tab.texts(css(".chronicle li:nth-child({at + 1}) span")),
+  )
+  expect told == [
+    ["Mei keeps Barley.", "You miss out on Barley."],
+    ["You keep Flint."],
+    ["Bram keeps Squall."],
+    ["Kofi keeps Adagio."],
+    ["Tamsin keeps Vesper."],
+    ["Isolde keeps Dusk."],
+  ]
+  expect tab.is_visible("Flint stays with you")
+    and tab.is_visible("Your second choice, worth 7 points.")
 }
 
 test "the outcome says whether the glamour mattered, as far as the notebook can tell" {

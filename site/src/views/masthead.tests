@@ -43,6 +43,22 @@ test "a wrong deal number is refused, and backing out keeps the game" {
   expect tab.is_visible("Round 2 of 5")
 }
 
+test "a deal number has to be whole, and may have spaces round it" {
+  tab = open_muted(Session { number: 7 })
+  tab.click("New game")
+  tab.type("Deal number", "7.5")
+  expect tab.is_disabled("Deal") and tab.is_visible("Choose a number from 1 to 999999.")
+  tab.type("Deal number", " 58 ")
+  tab.press("enter")
+  expect saved_in(tab) == Session { number: 58 }
+  for (holder, animal) in [
+    ("You", "Reed"), ("Bram", "Barley"), ("Isolde", "Shanty"), ("Kofi", "Vesper"),
+    ("Mei", "Rumble"), ("Tamsin", "Wick"),
+  ] {
+    expect is_holding(tab, holder, animal)
+  }
+}
+
 test "a friend's deal can be started in the middle of a swap" {
   tab = open_deal(11)
   tab.click("Ring the bell")

@@ -20,6 +20,17 @@ test "the register shows every list and score, and a tie shares a place" {
     == ["5 of 5 Herb", "4 of 4 Moon", "2 of 3 Storm"]
 }
 
+test "three can share the day" {
+  set_time_limit(2m)
+  tab = open_muted(Session { number: 25 })
+  for _ in 0..5 { play_round(tab) }
+  expect tab.is_visible("You, Isolde and Kofi share the day")
+  expect tab.is_visible("Your household comes first, with 30 points.")
+  expect tab.texts(css(".entrant"))
+    == ["1. You", "1. Isolde", "1. Kofi", "4. Bram", "4. Mei", "6. Tamsin"]
+  expect tab.texts(css(".score")) == ["30", "30", "30", "29", "29", "26"]
+}
+
 test "a retry has the same cards, and one glamour can win it" {
   set_time_limit(2m)
   tab = open_deal(7)

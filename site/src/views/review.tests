@@ -142,6 +142,17 @@ test "a press on Skip to the end that's a little late doesn't lose the outcome" 
   expect tab.is_visible("Round 2 of 5")
 }
 
+test "the half second after a playback holds up only the way on" {
+  set_time_limit(2m)
+  tab = open_muted(Session { number: 7 })
+  tab.click("Ring the bell")
+  sit_through(tab)
+  tab.click(css(".chronicle li:nth-child(2) button"))
+  expect arrows(tab, "ring") == ["Isolde → Isolde"] and arrows(tab, "wish") == ["Bram → Isolde"]
+  tab.click("Next round")
+  expect tab.is_visible("Round 1 of 5") and saved_in(tab).is_reviewing
+}
+
 type Press = click | tap | enter | space
 
 test "a review ignores every press for half a second after its playback ends by itself, and no other" {
