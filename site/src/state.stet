@@ -58,9 +58,11 @@ pub fn toggle_glamour(talent: Talent) {
   update(it => it.plan.glamour = if it.plan.glamour == talent { none } else { talent })
 }
 
+// Returns false if the tab was behind, and so has only caught up.
 pub fn rank(chosen: Ranking?) -> ignorable Bool { update(it => it.plan.ranking = copy chosen) }
 
-// The round is settled and saved first, so the playback is only for show.
+// `unsaved` is the order on show, if a card is still lifted. The round is settled and saved first,
+// so the playback is only for show. A tab that was behind plays back the swap that it finds.
 pub fn ring_bell(unsaved: Ranking?) {
   update(it => {
     if unsaved is some(ranking) { it.plan.ranking = copy ranking }

@@ -2,18 +2,13 @@
 import extra/sortable
 import ../art/card { Card }
 import ../cast { possessive }
-import ../rules/ranking { Ranking }
 import ../rules/rivals { Show }
-import ../rules/seats { Seat, player }
+import ../rules/seats { player }
 import ../state
 import ../story { odds_tip, worth_tip }
+import ./lifting { hand_order }
 
-pub view Hand(
-  show: Show,
-  wishes: Ranking,
-  chances: List<Int>,
-  sorting: sortable.board<Seat, Seat>,
-) {
+pub view Hand(show: Show, order: hand_order, chances: List<Int>) {
   <section class="step">
     <header>
       <h2><b>"2"</b>"Rank"</h2>
@@ -26,10 +21,10 @@ pub view Hand(
         "Sort by points"
       </button>
     </header>
-    <sortable.Column class="hand" board={sorting} index={0} label="Your ranking">
+    <sortable.Column class="hand" board={order.sorting} index={0} label="Your ranking">
       view row(seat) {
-        <span class="place" aria-hidden="true">{wishes.place(seat) + 1}</span>
-        <div class="choice" class.unwanted={wishes.prefers(player, seat)}>
+        <span class="place" aria-hidden="true">{order.shown.place(seat) + 1}</span>
+        <div class="choice" class.unwanted={order.shown.prefers(player, seat)}>
           <Card animal={show[seat]}/>
           <span class="worth" data-tip={worth_tip}>
             "+{state.seen.list.gain(state.seen.housed(), show[seat])}"

@@ -2,13 +2,13 @@
 import json
 import random
 import test_tabs { BoundingBox, BrowserTab, css, open_blank_tab, wait }
-import ./helpers { arrows, open_muted, ring_and_skip, saved_in }
-import ./rules/deal { Deal }
-import ./rules/level { Level }
-import ./rules/model { Model, random_plan }
-import ./rules/ranking { Ranking }
-import ./rules/seats { all_seats }
-import ./rules/session { Plan, Session }
+import ../helpers { arrows, open_muted, ring_and_skip, saved_in }
+import ../rules/deal { Deal }
+import ../rules/level { Level }
+import ../rules/model { Model, random_plan }
+import ../rules/ranking { Ranking }
+import ../rules/seats { all_seats }
+import ../rules/session { Plan, Session }
 
 with test_tabs
 
