@@ -22,8 +22,12 @@ pub live stage = stage_of(@now)
 
 pub live round_number = @now.played.size + (if @now.is_planning() { 1 } else { 0 })
 
-// This is none unless a swap is being played back.
-pub var frame: Frame? = none
+// A playback that ends by itself is `just_ended` for a moment. The outcome is on show by then, but
+// a press may still be meant for Skip to the end.
+type Playback = stopped | showing(Frame) | just_ended
+
+var playback = Playback.stopped
+pub live frame: Frame? = if @playback is :showing(current) { current } else { none }
 pub live is_playing_back = @frame is not none
 
 pub live seen = sight_of(@now, @is_playing_back)
@@ -72,20 +76,20 @@ pub fn ring_bell(unsaved: Ranking?) {
   if @stage is :reviewing(round) { play_back(frames(round.swap)) }
 }
 
-// A playback that ends by itself runs on for this long, since a press may still be meant for Skip.
-const late_skip_time = 0.5s
+const just_ended_time = 0.5s
 
 action play_back(reel: List<Frame>) {
   restart if running
 
   for next in reel {
-    @frame = next
+    @playback = :showing(next)
     chimes.accompany(next)
     await sleep(length(next.beat))
   }
 
-  @frame = none
-  await sleep(late_skip_time)
+  @playback = :just_ended
+  await sleep(just_ended_time)
+  @playback = :stopped
 }
 
 table length(beat: Beat) -> Duration {
@@ -96,11 +100,12 @@ table length(beat: Beat) -> Duration {
 
 pub fn stop_playback() {
   play_back.stop()
-  @frame = none
+  @playback = :stopped
 }
 
+// This waits out `just_ended` too, or a late press on Skip to the end would lose the outcome.
 pub fn move_on() {
-  if not play_back.running { update(it => it.is_reviewing = false) }
+  if @playback is :stopped { update(it => it.is_reviewing = false) }
 }
 
 pub fn start(number: DealNumber, level: Level) {
