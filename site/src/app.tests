@@ -1,13 +1,13 @@
 import test_tabs { BrowserTab, css, open_tab, role, wait }
 import ./cast { Apprentice }
-import ./helpers { is_holding, open_deal, open_muted, play_round }
+import ./helpers { is_holding, move_on, open_game }
 import ./rules/level { Level }
 import ./rules/session { Plan, Session }
 
 with test_tabs
 
 test "everyone is dealt a card, which shows its stars" {
-  tab = open_deal(7)
+  tab = open_game(Session { number: 7 })
   expect tab.count(css(".held")) == 6
   expect is_holding(tab, "You", "Drizzle") and is_holding(tab, "Tamsin", "Bubble")
   drizzle = "[aria-label='You, with Drizzle the toad: 2 Storm, 1 Tide']"
@@ -25,7 +25,7 @@ test "reloading doesn't deal again" {
 
 test "every screen fits a phone, and the bell brings the circle into view" {
   set_time_limit(2m)
-  tab = open_muted(Session { number: 7, level: each(Level.novice, :master) })
+  tab = open_game(Session { number: 7, level: each(Level.novice, :master) })
   tab.resize(360, 700)
   for _ in 0..5 {
     expect not tab.overflows_horizontally(css("html"))
@@ -34,7 +34,7 @@ test "every screen fits a phone, and the bell brings the circle into view" {
     expect tab.bounding_box(css(".circle")).y >= 0.0
     tab.click("Skip to the end")
     expect not tab.overflows_horizontally(css("html"))
-    tab.click(css(".outcome .gilded"))
+    move_on(tab)
   }
 
   expect not tab.overflows_horizontally(css("html"))
@@ -48,7 +48,7 @@ fn bottom_of(tab: BrowserTab, selector: Str) -> F64 {
 test "on a short screen, the page's background goes all round the board, which fits 1130 by 600" {
   set_time_limit(2m)
   now = Session { number: 7, level: each(Level.novice, :master), played: [Plan {}, Plan {}] }
-  tab = open_muted(Session { ..now, is_reviewing: each(false, true) })
+  tab = open_game(Session { ..now, is_reviewing: each(false, true) })
   for (width, height) in [(1130, 600), (1130, 450), (1280, 752), (1600, 896)] {
     tab.resize(width, height)
     expect bottom_of(tab, ".desk") < bottom_of(tab, "body")
@@ -75,13 +75,13 @@ fn tips_by_keyboard(tab: BrowserTab) -> List<Text> {
 }
 
 test "the keyboard can find out what stars a rival's animal has" {
-  tab = open_muted(Session { number: 7, played: [Plan {}] })
+  tab = open_game(Session { number: 7, played: [Plan {}] })
   expect tips_by_keyboard(tab).has("Drizzle the toad: 2 Storm, 1 Tide")
 }
 
 test "whatever a tooltip says can be reached by Tab, or is on a card in the circle or in the guide" {
   set_time_limit(2m)
-  tab = open_muted(
+  tab = open_game(
     each(
       Session { number: 58, played: [Plan {}] },
       Session { number: 58, played: [Plan { glamour: :fire }], is_reviewing: true },
@@ -108,7 +108,7 @@ test "whatever a tooltip says can be reached by Tab, or is on a card in the circ
 }
 
 test "Tab goes straight to a new round's controls" {
-  tab = open_muted(Session { number: 7, played: [Plan {}], is_reviewing: true })
+  tab = open_game(Session { number: 7, played: [Plan {}], is_reviewing: true })
   tab.press_in("Next round", "enter")
   tab.press("tab")
   expect tab.is_focused("Animal to groom")

@@ -3,7 +3,7 @@ import json
 import random
 import test_tabs { BrowserTab, css, wait }
 import ./cast { name_of }
-import ./helpers { arrows, is_holding, labels, marked_rumors, marked_wary, open_muted }
+import ./helpers { arrows, is_holding, labels, marked_rumors, marked_wary, move_on, open_game }
 import ./rules/animals { Animal, Talent }
 import ./rules/deal { Deal, DealNumber }
 import ./rules/forecast { Outlook, odds }
@@ -29,7 +29,7 @@ test "a whole game shows what the model does, at every pointing" {
     (999_999, Level.master),
   )
   var now = Session { number, level }, plain = Model(Deal(number), level), rng = random.new(-number)
-  tab = open_muted(now)
+  tab = open_game(now)
   for _ in 0..5 {
     // Moving a card needs Chromium, so the ranking arrives as if from another tab.
     var plan = random_plan(edit rng)
@@ -54,7 +54,7 @@ test "a whole game shows what the model does, at every pointing" {
     expect_prize(tab, before, outcome)
     expect_standing(tab, Session { ..now, is_reviewing: true }, plain)
     expect_wariness_and_glamours(tab, plain)
-    tab.click(css(".outcome .gilded"))
+    move_on(tab)
   }
 
   expect_register(tab, plain)
@@ -71,7 +71,7 @@ test "a saved game opens where it was left" {
   var plain = Model(Deal(number), level)
   for plan in played { _ = plain.play(plan) }
 
-  tab = open_muted(now)
+  tab = open_game(now)
   if played.size == 5 { expect_register(tab, plain) } else { expect_planning(tab, now, plain) }
 }
 

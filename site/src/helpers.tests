@@ -3,20 +3,25 @@ import test_tabs { BrowserTab, css, open_blank_tab }
 import ./cast { Apprentice }
 import ./rules/session { Session }
 
-pub fn open_deal(number: Int) -> BrowserTab {
+// With no sound, a test can ring the bell and stay in the simulated browser, which is quicker.
+pub fn open_game(
+  saved: Session,
+  has_sound: Bool = false,
+  size: (Int, Int)? = none,
+  has_touch: Bool = false,
+) -> BrowserTab {
   tab = open_blank_tab()
-  tab.store(:local, "session", "\{\"number\":{number}}")
-  tab.visit("/")
+  if has_touch { tab.add_touch_screen() }
+  if size is some((width, height)) { tab.resize(width, height) }
+  if not has_sound { tab.store(:local, "muted", "true") }
+  load(tab, json.encode(saved))
   tab
 }
 
-// With no sound, a test can ring the bell and stay in the simulated browser, which is quicker.
-pub fn open_muted(saved: Session) -> BrowserTab {
-  tab = open_blank_tab()
-  tab.store(:local, "muted", "true")
-  tab.store(:local, "session", json.encode(saved))
+// Loads the page afresh from a save's text, which may be old or damaged.
+pub fn load(tab: BrowserTab, save: Str) {
+  tab.store(:local, "session", save)
   tab.visit("/")
-  tab
 }
 
 pub fn saved_in(tab: BrowserTab) -> Session {
@@ -40,9 +45,12 @@ pub fn ring_and_skip(tab: BrowserTab) {
   tab.click("Skip to the end")
 }
 
+// Presses Next round or See the scores, whichever is there.
+pub fn move_on(tab: BrowserTab) { tab.click(css(".outcome .gilded")) }
+
 pub fn play_round(tab: BrowserTab) {
   ring_and_skip(tab)
-  tab.click(css(".outcome .gilded"))
+  move_on(tab)
 }
 
 // Bram's row is 0.

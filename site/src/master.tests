@@ -1,13 +1,11 @@
 // Whole games at Master, with answers that the owner worked out.
 import test_tabs { BrowserTab, css }
 import ./cast { name_of }
-import ./helpers { is_holding, marked_wary, notebook_row, open_muted, play_round, ring_and_skip }
+import ./helpers { is_holding, marked_wary, notebook_row, open_game, play_round, ring_and_skip }
 import ./rules/seats { all_seats }
 import ./rules/session { Plan, Session }
 
 with test_tabs
-
-fn open_master(number: Int) -> BrowserTab { open_muted(Session { number, level: :master }) }
 
 fn text_of(tab: BrowserTab, selector: Str) -> Text { tab.texts(css(selector)).join(" | ") }
 
@@ -31,7 +29,7 @@ fn scores(tab: BrowserTab) -> Text {
 
 test "at Novice, no rival grooms" {
   set_time_limit(2m)
-  tab = open_muted(Session { number: 7 })
+  tab = open_game(Session { number: 7 })
   for _ in 0..5 {
     expect tab.count(css(".news, .aura, .wary")) == 0
     play_round(tab)
@@ -42,7 +40,7 @@ test "at Novice, no rival grooms" {
 
 test "a rival grooms" {
   set_time_limit(2m)
-  tab = open_master(7)
+  tab = open_game(Session { number: 7, level: :master })
   expect tab.has_text(css(".news"), "Bram gave Shanty a Herb glamour. You can't groom Shanty")
   expect notebook_row(tab, 0) == "25% yes 25% 25% 25% yes"
 
@@ -63,7 +61,7 @@ test "a rival grooms" {
 
 test "the wary aren't fooled" {
   set_time_limit(2m)
-  tab = open_master(7)
+  tab = open_game(Session { number: 7, level: :master })
   tab.click("Fire")
   play_round(tab)
   expect marked_wary(tab) == ["Isolde", "Mei"]
@@ -86,7 +84,7 @@ test "the wary aren't fooled" {
 test "the last glamour" {
   set_time_limit(2m)
   played: List<Plan> = [Plan { glamour: :fire }, Plan { glamour: :moon }]
-  tab = open_muted(Session { number: 7, level: :master, played })
+  tab = open_game(Session { number: 7, level: :master, played })
   expect tab.has_text(css(".news"), "Kofi gave Flicker a Tide glamour.")
   expect chance_of(tab, "Flicker") == "0% chance"
   tab.click("Storm")
@@ -111,7 +109,7 @@ test "the last glamour" {
 }
 
 test "a rival doesn't groom" {
-  tab = open_master(3)
+  tab = open_game(Session { number: 3, level: :master })
   expect text_of(tab, ".news") == "Bram didn't groom this round." and tab.count(css(".aura")) == 0
   expect notebook_row(tab, 0) == "yes no no yes no yes"
   brought = tab.texts(css(".held .card-name"))
@@ -124,7 +122,7 @@ test "a rival doesn't groom" {
 }
 
 test "a rival tempts you" {
-  tab = open_master(10)
+  tab = open_game(Session { number: 10, level: :master })
   expect text_of(tab, ".line:has(.rumor) h3") == "Song"
   expect tab.has_text(css(".news"), "Bram gave Sorrel a Song glamour.")
   expect tab.texts(css(".hand .card-name"))[5] == "Sorrel" and tab.texts(css(".worth"))[5] == "+0"
@@ -137,7 +135,7 @@ test "a rival tempts you" {
 
 test "a rival grows wary after the last round" {
   set_time_limit(2m)
-  tab = open_master(1)
+  tab = open_game(Session { number: 1, level: :master })
   for _ in 0..4 { play_round(tab) }
   expect tab.is_visible("Round 5 of 5") and marked_wary(tab) == ["Bram", "Tamsin"]
 

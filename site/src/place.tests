@@ -1,6 +1,6 @@
 // The place so far, with answers that the owner worked out.
 import test_tabs { BrowserTab, css, open_tab, wait }
-import ./helpers { open_muted, play_round, ring_and_skip }
+import ./helpers { move_on, open_game, play_round, ring_and_skip }
 import ./rules/animals { Talent }
 import ./rules/level { Level }
 import ./rules/ranking { Ranking }
@@ -23,12 +23,12 @@ test "the place is told round by round, and ends as the last screen has it" {
     ),
     (57, Level.master, [(8, "first"), (14, "first"), (19, "second"), (24, "third"), (29, "first")]),
   )
-  tab = open_muted(Session { number, level })
+  tab = open_game(Session { number, level })
   expect standing(tab) == "0"
   for (score, place) in swaps {
     ring_and_skip(tab)
     expect standing(tab) == "{score}, You're {place} so far."
-    tab.click(css(".outcome .gilded"))
+    move_on(tab)
   }
 
   expect tab.is_visible("Your household comes {swaps[4].1}, with {swaps[4].0} points.")
@@ -39,14 +39,14 @@ test "the place is told round by round, and ends as the last screen has it" {
 
 test "a shared place has the same words" {
   expect Session { number: 115, played: [Plan {}] }.game().score(1) == 8
-  tab = open_muted(Session { number: 115 })
+  tab = open_game(Session { number: 115 })
   ring_and_skip(tab)
   expect standing(tab) == "8, You're first so far."
 }
 
 test "the place waits for the playback to end, and planning doesn't move it" {
   set_time_limit(2m)
-  tab = open_muted(Session { number: 87 })
+  tab = open_game(Session { number: 87 })
   tab.click("Ring the bell")
   while tab.is_visible("Skip to the end") {
     expect standing(tab) == "0"
@@ -74,19 +74,19 @@ test "the place waits for the playback to end, and planning doesn't move it" {
 
 test "a ranking that hasn't been played doesn't move the place" {
   plan = Plan { ranking: Ranking { order: each([0, 1, 2, 3, 4, 5], [5, 4, 3, 2, 1, 0]) } }
-  tab = open_muted(Session { number: 87, played: [Plan {}, Plan {}], plan })
+  tab = open_game(Session { number: 87, played: [Plan {}, Plan {}], plan })
   expect standing(tab) == "13, You're second so far."
 }
 
 test "a glamour counts for nothing in the place" {
-  tab = open_muted(Session { number: 1 })
+  tab = open_game(Session { number: 1 })
   tab.click("Fire")
   ring_and_skip(tab)
   expect tab.is_visible("Drizzle stays with you") and standing(tab) == "2, You're fifth so far."
 }
 
 test "in each of two tabs, the place goes with that tab's score" {
-  first = open_muted(Session { number: 87, played: [Plan {}] })
+  first = open_game(Session { number: 87, played: [Plan {}] })
   second = open_tab("/")
   first.click("Ring the bell")
   expect standing(first) == "8, You're first so far."
@@ -100,7 +100,7 @@ test "in each of two tabs, the place goes with that tab's score" {
 
 test "the place is beside the score and takes no more room, even in a phone's Your list" {
   set_time_limit(2m)
-  tab = open_muted(Session { number: 87, played: [Plan {}, Plan {}] })
+  tab = open_game(Session { number: 87, played: [Plan {}, Plan {}] })
   (width, height, panel) =
     each((1130, 600, ".board"), (1280, 752, ".board"), (320, 700, ".consult"))
   tab.resize(width, height)
@@ -117,7 +117,7 @@ test "the place is beside the score and takes no more room, even in a phone's Yo
 
 test "the longest range is beside the score too, and planning and review still fit 1130 by 600" {
   set_time_limit(2m)
-  tab = open_muted(Session { number: 4, level: :master, played: [Plan {}, Plan {}] })
+  tab = open_game(Session { number: 4, level: :master, played: [Plan {}, Plan {}] })
   tab.resize(1130, 600)
   expect standing(tab) == "12, You're between second and fourth so far."
   (line, score) = (tab.bounding_box(css(".standing")), tab.bounding_box(css(".total strong")))
@@ -131,7 +131,7 @@ test "the longest range is beside the score too, and planning and review still f
 
 test "the place is a range while the notebook leaves it open" {
   set_time_limit(2m)
-  tab = open_muted(Session { number: 7 })
+  tab = open_game(Session { number: 7 })
   for (score, place) in [
     (7, "between first and fourth"),
     (9, "between third and fifth"),
@@ -141,12 +141,12 @@ test "the place is a range while the notebook leaves it open" {
   ] {
     ring_and_skip(tab)
     expect standing(tab) == "{score}, You're {place} so far."
-    tab.click(css(".outcome .gilded"))
+    move_on(tab)
   }
 }
 
 test "the place doesn't say whether a rival wants a talent that the notebook is unsure of" {
-  tab = open_muted(Session { number: 18 })
+  tab = open_game(Session { number: 18 })
   ring_and_skip(tab)
   expect standing(tab) == "7, You're between first and fifth so far."
   expect tab.texts(css(".notebook tr:nth-of-type(2) .chance.talent-moon")) == ["25%"]
@@ -160,7 +160,7 @@ fn expect_even_after_reload(tab: BrowserTab, line: Str) {
 
 test "at Master, the range may narrow when planning begins" {
   set_time_limit(2m)
-  tab = open_muted(Session { number: 4, level: :master, played: [Plan {}] })
+  tab = open_game(Session { number: 4, level: :master, played: [Plan {}] })
   ring_and_skip(tab)
   expect_even_after_reload(tab, "12, You're between first and fourth so far.")
   tab.click("Next round")
@@ -178,7 +178,7 @@ test "at Master, the range may narrow when planning begins" {
 }
 
 test "the true place waits for the last screen" {
-  tab = open_muted(Session { number: 10, level: :master, played: List.filled(4, Plan {}) })
+  tab = open_game(Session { number: 10, level: :master, played: List.filled(4, Plan {}) })
   ring_and_skip(tab)
   expect standing(tab) == "30, You're first or second so far."
   tab.click("See the scores")

@@ -1,13 +1,13 @@
 import json
-import test_tabs { css, open_tab, wait }
-import ./helpers { is_holding, open_deal, open_muted, play_round, saved_in }
+import test_tabs { css, open_blank_tab, open_tab, wait }
+import ./helpers { is_holding, load, open_game, play_round, saved_in }
 import ./rules/seats { all_seats }
 import ./rules/session { Plan }
 
 with test_tabs
 
 test "two tabs play one game" {
-  first = open_deal(7)
+  first = open_game(Session { number: 7 }, has_sound: true)
   second = open_tab("/")
   first.click("Fire")
   second.click("Ring the bell")
@@ -24,7 +24,7 @@ test "two tabs play one game" {
 test "two tabs share Master's three glamours" {
   set_time_limit(2m)
   fire = Plan { glamour: :fire }
-  first = open_muted(Session { number: 7, level: :master, played: [fire, fire] })
+  first = open_game(Session { number: 7, level: :master, played: [fire, fire] })
   second = open_tab("/")
   first.click("Fire")
   play_round(second)
@@ -34,7 +34,7 @@ test "two tabs share Master's three glamours" {
 }
 
 test "a tab that has missed another's bell doesn't play a second round" {
-  tab = open_deal(7)
+  tab = open_game(Session { number: 7 }, has_sound: true)
   elsewhere = each(`{"number":7,"played":[{}],"is_reviewing":true}`, `{"number":7,"played":[{}]}`)
   tab.store(:local, "session", elsewhere, is_heard: false)
   tab.click("Ring the bell")
@@ -44,7 +44,7 @@ test "a tab that has missed another's bell doesn't play a second round" {
 
 test "a tab that rings a round which another has just rung plays it back" {
   elsewhere = `{"number":7,"played":[{}],"is_reviewing":true}`
-  tab = open_muted(Session { number: 7 })
+  tab = open_game(Session { number: 7 })
   tab.store(:local, "session", elsewhere, is_heard: false)
   tab.click("Ring the bell")
   expect tab.is_visible("Skip to the end") and not tab.is_visible("Cinder is yours!")
@@ -53,7 +53,7 @@ test "a tab that rings a round which another has just rung plays it back" {
 }
 
 test "a tab that's left on old scores doesn't erase the game that another has begun" {
-  tab = open_muted(Session { number: 7, played: List.filled(5, Plan {}) })
+  tab = open_game(Session { number: 7, played: List.filled(5, Plan {}) })
   tab.store(:local, "session", `{"number":11,"played":[{},{},{}]}`, is_heard: false)
   tab.click("Retry this deal")
   tab.reload()
@@ -74,7 +74,7 @@ test "no button on any screen changes a saved game that its tab hasn't shown" {
     is_reviewing: shown.is_reviewing,
   })
 
-  tab = open_muted(shown)
+  tab = open_game(shown)
   for label in tab.texts(css("button")).filter(text => not text.is_empty()) {
     tab.store(:local, "session", json.encode(shown))
     tab.store(:local, "session", newer, is_heard: false)
@@ -85,14 +85,15 @@ test "no button on any screen changes a saved game that its tab hasn't shown" {
 }
 
 test "a damaged save gives a fresh game" {
-  tab = open_deal(0)
+  tab = open_blank_tab()
+  load(tab, `{"number":0}`)
   tab.click("To the circle")
   play_round(tab)
   expect tab.is_visible("Round 2 of 5")
 }
 
 test "the game goes on when it can't be saved" {
-  tab = open_deal(7)
+  tab = open_game(Session { number: 7 }, has_sound: true)
   tab.set_storage_full(true)
   for _ in 0..2 { play_round(tab) }
   expect tab.is_visible("Round 3 of 5")
@@ -103,13 +104,13 @@ test "the game goes on when it can't be saved" {
 
 test "no run of random presses breaks the page" {
   set_time_limit(5m)
-  open_deal(each(3, 7)).run_random_steps(60)
+  open_game(Session { number: each(3, 7) }, has_sound: true).run_random_steps(60)
 }
 
 test "no run of random presses plays a fourth glamour at Master" {
   set_time_limit(5m)
   fire = Plan { glamour: :fire }
-  tab = open_muted(Session { number: 7, level: :master, played: [fire, fire], plan: fire })
+  tab = open_game(Session { number: 7, level: :master, played: [fire, fire], plan: fire })
   tab.run_random_steps(60)
   kept = saved_in(tab)
   expect kept.level == :novice

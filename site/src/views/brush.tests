@@ -1,12 +1,12 @@
 import test_tabs { css }
-import ../helpers { labels, open_deal, open_muted, play_round }
+import ../helpers { labels, open_game, play_round, ring_and_skip }
 import ../rules/session { Plan, Session }
 import ../rules/level { Level }
 
 with test_tabs
 
 test "only one animal has a glamour, in only one talent" {
-  tab = open_deal(7)
+  tab = open_game(Session { number: 7 })
   groomed = css(".held[aria-label*=glamour]")
   tab.click("Fire")
   tab.click("Herb")
@@ -27,7 +27,7 @@ test "only one animal has a glamour, in only one talent" {
 // Bram would keep Pepper, but Fire makes him point at the player, which closes a ring through Mei.
 test "a glamour wins an animal that was out of reach" {
   (is_groomed, won) = each((false, "Neap"), (true, "Flint"))
-  tab = open_deal(7)
+  tab = open_game(Session { number: 7 }, has_sound: true)
   play_round(tab)
   if is_groomed { tab.click("Fire") }
   play_round(tab)
@@ -35,7 +35,7 @@ test "a glamour wins an animal that was out of reach" {
 }
 
 test "a glamour scores nothing, and is gone by the next round" {
-  tab = open_deal(7)
+  tab = open_game(Session { number: 7 }, has_sound: true)
   tab.type("Animal to groom", "Cinder (Mei's)")
   tab.click("Fire")
   expect tab.texts(css(".worth"))[0] == "+7"
@@ -46,21 +46,20 @@ test "a glamour scores nothing, and is gone by the next round" {
 
 test "at Master, trying a glamour is free, and the bell spends it" {
   set_time_limit(2m)
-  tab = open_muted(Session { number: 7, level: :master })
+  tab = open_game(Session { number: 7, level: :master })
   for talent in ["Fire", "Herb", "Moon", "Song", "Song"] { tab.click(talent) }
   expect tab.texts(css(".allowance")) == ["3 glamours left."]
   play_round(tab)
   tab.click("Fire")
   expect tab.texts(css(".allowance")) == ["3 glamours left."]
-  tab.click("Ring the bell")
-  tab.click("Skip to the end")
+  ring_and_skip(tab)
   expect tab.texts(css(".allowance")) == ["2 glamours left."]
 }
 
 test "there's no fourth glamour at Master, even if the save asks for one" {
   (level, is_spent) = each((Level.novice, false), (Level.master, true))
   fire = Plan { glamour: :fire }
-  tab = open_muted(Session { number: 7, level, played: [fire, fire, fire], plan: fire })
+  tab = open_game(Session { number: 7, level, played: [fire, fire, fire], plan: fire })
   expect tab.is_disabled("Fire") == is_spent and tab.is_disabled("Animal to groom") == is_spent
   expect tab.has_text(css(".brush p"), "No glamours left. You can't groom again") == is_spent
   expect tab.count(css(".allowance")) == (if is_spent { 1 } else { 0 })
@@ -70,7 +69,7 @@ test "there's no fourth glamour at Master, even if the save asks for one" {
 }
 
 test "the brush can't be moved to the animal that a rival groomed, and the page says why" {
-  tab = open_muted(Session { number: 7, level: :master })
+  tab = open_game(Session { number: 7, level: :master })
   expect tab.texts(css(".news"))
     == ["Bram gave Shanty a Herb glamour. You can't groom Shanty, since an animal wears only one."]
   expect tab.texts(css("option:disabled")) == ["Shanty (Bram's)"]
@@ -84,7 +83,7 @@ test "the brush can't be moved to the animal that a rival groomed, and the page 
 }
 
 test "a save that has the brush on a rival's glamour shows just the rival's" {
-  tab = open_muted(Session { number: 7, level: :master, plan: Plan { brushed: 1, glamour: :fire } })
+  tab = open_game(Session { number: 7, level: :master, plan: Plan { brushed: 1, glamour: :fire } })
   expect tab.count(css(".aura")) == 1 and tab.count(css(".held .bait.talent-herb")) == 2
   expect tab.is_disabled("Fire") and tab.has_text(css(".brush p"), "Choose another animal")
   tab.type("Animal to groom", "Echo (Kofi's)")

@@ -1,5 +1,5 @@
 import test_tabs { css, wait }
-import ../helpers { arrows, is_holding, open_deal, open_muted, play_round, ring_and_skip }
+import ../helpers { arrows, is_holding, move_on, open_game, play_round, ring_and_skip }
 import ../rules/model { Model }
 import ../rules/session { Plan, Session }
 import ../rules/sight { Sight }
@@ -7,7 +7,7 @@ import ../rules/sight { Sight }
 with test_tabs
 
 test "the story keeps pace with the circle" {
-  tab = open_deal(7)
+  tab = open_game(Session { number: 7 }, has_sound: true)
   tab.click("Ring the bell")
   expect tab.texts(css(".chronicle span")) == ["Hands go up…"]
   wait(2s)
@@ -16,10 +16,9 @@ test "the story keeps pace with the circle" {
 }
 
 test "the story says what went wrong, and a pointing can be seen again" {
-  tab = open_deal(7)
+  tab = open_game(Session { number: 7 }, has_sound: true)
   play_round(tab)
-  tab.click("Ring the bell")
-  tab.click("Skip to the end")
+  ring_and_skip(tab)
   expect tab.texts(css(".chronicle span")) == [
     "Bram keeps Pepper.",
     "Kofi and Tamsin swap.",
@@ -40,7 +39,7 @@ test "the story says what went wrong, and a pointing can be seen again" {
 }
 
 test "all six can swap in one ring, which leaves the widest range of places" {
-  tab = open_muted(Session { number: 12 })
+  tab = open_game(Session { number: 12 })
   ring_and_skip(tab)
   expect tab.texts(css(".chronicle strong")) == ["Pointing 1"]
   expect tab.texts(css(".chronicle span"))
@@ -51,7 +50,7 @@ test "all six can swap in one ring, which leaves the widest range of places" {
 }
 
 test "a swap can take six pointings" {
-  tab = open_muted(Session { number: 49 })
+  tab = open_game(Session { number: 49 })
   ring_and_skip(tab)
   told = List.filled_by(
     tab.count(css(".chronicle li")),
@@ -71,7 +70,7 @@ test "a swap can take six pointings" {
 
 test "the outcome says whether the glamour mattered, as far as the notebook can tell" {
   set_time_limit(2m)
-  tab = open_deal(7)
+  tab = open_game(Session { number: 7 }, has_sound: true)
   for verdict in [
     "Without your glamour, your chance of Cinder would have been 55%.",
     "Without your glamour, you'd have had Neap.",
@@ -80,10 +79,9 @@ test "the outcome says whether the glamour mattered, as far as the notebook can 
     "You'd have had the same without your glamour.",
   ] {
     tab.click("Fire")
-    tab.click("Ring the bell")
-    tab.click("Skip to the end")
+    ring_and_skip(tab)
     expect tab.texts(css(".verdict")) == [verdict]
-    tab.click(css(".outcome .gilded"))
+    move_on(tab)
   }
 }
 
@@ -100,12 +98,12 @@ test "the outcome doesn't give away a list that the pointing has left in doubt" 
   })
 
   expect prizes == [("Rumble", false), ("Rumble", false), ("Rumble", false), ("Pepper", true)]
-  expect not open_muted(now).has_text(css(".verdict"), "Pepper")
+  expect not open_game(now).has_text(css(".verdict"), "Pepper")
 }
 
 // A tab that was asleep hears only the last of another's saves.
 test "a recalled pointing is dropped when another tab has retried the round" {
-  tab = open_deal(7)
+  tab = open_game(Session { number: 7 })
   tab.store(
     :local,
     "session",

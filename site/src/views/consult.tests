@@ -1,5 +1,5 @@
 import test_tabs { BrowserTab, css }
-import ../helpers { notebook_row, open_muted, ring_and_skip }
+import ../helpers { notebook_row, open_game, ring_and_skip }
 import ../rules/level { Level }
 import ../rules/session { Session }
 
@@ -12,7 +12,7 @@ test "on a phone, the list and the notebook open between the talents and the bel
   (level, bram) =
     each((Level.novice, "40% yes 40% 40% 40% 40%"), (Level.master, "25% yes 25% 25% 25% yes"))
   (width, height) = each((320, 700), (932, 430))
-  tab = open_muted(Session { number: 7, level })
+  tab = open_game(Session { number: 7, level })
   tab.resize(width, height)
   for (button, panel) in [
     ("Your list", ".consult .parchment"),
@@ -34,7 +34,7 @@ test "on a phone, the list and the notebook open between the talents and the bel
 }
 
 test "a wide screen has both beside the circle, and no buttons for them" {
-  tab = open_muted(Session { number: 7 })
+  tab = open_game(Session { number: 7 })
   tab.resize(1130, 600)
   expect tab.is_visible("Your secret list") and tab.is_visible(css(".notebook"))
   expect not tab.is_visible(css(".consult"))

@@ -1,6 +1,6 @@
 import test_tabs { BrowserTab, css, wait }
 import ../cast { name_of }
-import ../helpers { arrows, open_deal, open_muted, play_round }
+import ../helpers { arrows, open_game, play_round, ring_and_skip }
 import ../rules/seats { all_seats, rival_seats }
 import ../rules/session { Plan, Session }
 
@@ -8,7 +8,7 @@ with test_tabs
 
 // The chances come from a separate program, which tried every suspected list on deal 7.
 test "the hunches follow the glamour" {
-  tab = open_deal(7)
+  tab = open_game(Session { number: 7 })
   expect arrows(tab, "wish") == ["You → Mei"]
   expect arrows(tab, "hunch")
     == ["Bram → Bram", "Isolde → Mei", "Kofi → Mei", "Mei → You", "Tamsin → You"]
@@ -31,7 +31,7 @@ fn gap(tab: BrowserTab, one: Str, other: Str) -> F64 {
 test "a hunch's percentage touches its own rival's name, and no other's arrow, card or percentage" {
   set_time_limit(2m)
   (width, height) = each((1130, 600), (320, 700))
-  tab = open_muted(Session { number: 7, level: :master, played: [Plan { glamour: :fire }] })
+  tab = open_game(Session { number: 7, level: :master, played: [Plan { glamour: :fire }] })
   tab.resize(width, height)
   wait(1s)
   expect tab.texts(css("[aria-label='Mei → You, 43% chance']")) == ["43%"]
@@ -53,7 +53,7 @@ test "a hunch's percentage touches its own rival's name, and no other's arrow, c
 
 test "the odds under the cards are exact" {
   (is_groomed, exact) = each((false, [45, 16, 0, 7, 0, 32]), (true, [48, 52, 0, 0, 0, 0]))
-  tab = open_deal(7)
+  tab = open_game(Session { number: 7 }, has_sound: true)
   play_round(tab)
   if is_groomed { tab.click("Fire") }
   shown = tab.texts(css(".odds")).filter_map(text => text.cut('%').0.to_int())
@@ -61,13 +61,12 @@ test "the odds under the cards are exact" {
 }
 
 test "an animal that the player goes on to win wasn't given no chance" {
-  tab = open_deal(13596)
+  tab = open_game(Session { number: 13596 }, has_sound: true)
   play_round(tab)
   chances = Map.of(
     tab.texts(css(".hand .card-name")),
     name => (name, tab.texts(css(".choice:has([aria-label^={name}]) .odds"))),
   )
-  tab.click("Ring the bell")
-  tab.click("Skip to the end")
+  ring_and_skip(tab)
   expect chances.get(tab.texts(css(".prize .card-name"))[0]) == ["1% chance"]
 }

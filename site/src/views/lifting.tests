@@ -1,8 +1,8 @@
 // What the page shows and plays while a card is lifted.
 import json
 import random
-import test_tabs { BoundingBox, BrowserTab, css, open_blank_tab, wait }
-import ../helpers { arrows, open_muted, ring_and_skip, saved_in }
+import test_tabs { BoundingBox, BrowserTab, css, wait }
+import ../helpers { arrows, open_game, ring_and_skip, saved_in }
 import ../rules/deal { Deal }
 import ../rules/level { Level }
 import ../rules/model { Model, random_plan }
@@ -19,16 +19,6 @@ table Way | is_by_touch: Bool | is_drag: Bool {
   tap     | true              | false
   mouse   | false             | true
   finger  | true              | true
-}
-
-fn open_on(saved: Session, width: Int, height: Int, is_touched: Bool) -> BrowserTab {
-  tab = open_blank_tab()
-  if is_touched { tab.add_touch_screen() }
-  tab.resize(width, height)
-  tab.store(:local, "muted", "true")
-  tab.store(:local, "session", json.encode(saved))
-  tab.visit("/")
-  tab
 }
 
 fn scroll_down(tab: BrowserTab, pixels: F64) {
@@ -94,7 +84,7 @@ test "however far the page is scrolled, a lifted card is under the pointer, or e
   way = each(Way.all)
   (width, height) = each((360, 700), (844, 390), (1280, 450))
   var rng = random.new(width + Int(way))
-  tab = open_on(Session { number: 7 }, width, height, way.is_by_touch)
+  tab = open_game(Session { number: 7 }, size: (width, height), has_touch: way.is_by_touch)
   (hand, slots) = (tab.bounding_box(css(".hand")), slots_in(tab))
 
   // This leaves the hand anywhere that shows all of it.
@@ -115,7 +105,7 @@ test "however far the page is scrolled, a lifted card is under the pointer, or e
 
 test "on a scrolled phone, a dragged card stays under the finger" {
   set_time_limit(2m)
-  tab = open_on(Session { number: 7 }, 360, 700, true)
+  tab = open_game(Session { number: 7 }, size: (360, 700), has_touch: true)
   scroll_down(tab, 2000.0)
   (from, to) = (box_of(tab, "Cinder"), box_of(tab, "Drizzle"))
   left = from.x - tab.bounding_box(css(".hand")).x
@@ -135,7 +125,7 @@ test "on a scrolled phone, a dragged card stays under the finger" {
 
 test "on a scrolled phone, two taps move a card" {
   set_time_limit(2m)
-  tab = open_on(Session { number: 7 }, 390, 844, true)
+  tab = open_game(Session { number: 7 }, size: (390, 844), has_touch: true)
   scroll_down(tab, 309.0)
   tab.tap("Move Shanty")
   wait(1s)
@@ -149,7 +139,7 @@ test "on a scrolled phone, two taps move a card" {
 
 test "on a scrolled page, a card that the keys lift stays in the row" {
   set_time_limit(2m)
-  tab = open_on(Session { number: 7 }, 1024, 700, false)
+  tab = open_game(Session { number: 7 }, size: (1024, 700))
   scroll_down(tab, 2000.0)
   before = box_of(tab, "Cinder")
   tab.press_in("Move Cinder", "space")
@@ -189,7 +179,7 @@ test "however a card is lifted, the page shows and plays what it would with that
   moved = order.remove(from)
   order.insert(to, moved)
   settled = Session { ..now, plan: Plan { ..now.plan, ranking: Ranking { order } } }
-  tab = open_on(settled, 1280, 800, way.is_by_touch)
+  tab = open_game(settled, size: (1280, 800), has_touch: way.is_by_touch)
   expected = reading(tab)
 
   tab.store(:local, "session", json.encode(now))
@@ -213,7 +203,7 @@ test "however a card is lifted, the page shows and plays what it would with that
 
 test "the odds follow a lifted card, until the bell plays it or Escape puts it back" {
   set_time_limit(2m)
-  tab = open_muted(Session { number: 7 })
+  tab = open_game(Session { number: 7 })
   carry(tab, :space, 5, 0)
   expect reading(tab) == [
     "1 Bubble 68% chance",
@@ -246,7 +236,7 @@ test "the odds follow a lifted card, until the bell plays it or Escape puts it b
 fn has_lifted_card(tab: BrowserTab) -> Bool { tab.count(css(".hand [aria-pressed=true]")) > 0 }
 
 fn open_with_bubble_lifted() -> BrowserTab {
-  tab = open_on(Session { number: 7 }, 1280, 800, false)
+  tab = open_game(Session { number: 7 }, size: (1280, 800))
   carry(tab, :space, 5, 0)
   expect has_lifted_card(tab)
   tab
@@ -290,7 +280,7 @@ test "however a card is lifted, no press changes a saved game that its tab hasn'
   way = each(Way.all)
   var rng = random.new(Int(way))
   shown = Session { number: 7, plan: Plan { ranking: Ranking { order: all_seats } } }
-  tab = open_on(shown, 1280, 800, way.is_by_touch)
+  tab = open_game(shown, size: (1280, 800), has_touch: way.is_by_touch)
   targets: List<Text> = if way.is_drag {
     ["Ring the bell", "Fire"]
   } else {
@@ -328,7 +318,7 @@ test "however a card is lifted, no press changes a saved game that its tab hasn'
 test "with a card lifted, the bell only brings a tab that's behind up to date" {
   set_time_limit(2m)
   newer = `{"number":11,"level":"master","played":[{},{}],"plan":{"glamour":"fire"}}`
-  tab = open_muted(Session { number: 7 })
+  tab = open_game(Session { number: 7 })
   tab.click("Move Bubble")
   expect has_lifted_card(tab)
   tab.store(:local, "session", newer, is_heard: false)
@@ -341,7 +331,7 @@ test "with a card lifted, the bell only brings a tab that's behind up to date" {
 
 test "once a press of the bell has brought a tab up to date, the next one rings" {
   set_time_limit(2m)
-  tab = open_muted(Session { number: 7 })
+  tab = open_game(Session { number: 7 })
   tab.click("Move Bubble")
   tab.store(:local, "session", `{"number":11}`, is_heard: false)
   tab.hover("Ring the bell")
@@ -363,7 +353,7 @@ test "once a press of the bell has brought a tab up to date, the next one rings"
 test "a finger on the bell doesn't press the button that catching up puts under it" {
   set_time_limit(2m)
   newer = `{"number":11,"played":[{}],"is_reviewing":true}`
-  tab = open_on(Session { number: 7 }, 1280, 800, true)
+  tab = open_game(Session { number: 7 }, size: (1280, 800), has_touch: true)
   carry(tab, :tap, 5, 0)
   tab.store(:local, "session", newer, is_heard: false)
   bell = tab.bounding_box(css(".gilded"))

@@ -1,5 +1,5 @@
 import test_tabs { css, open_tab, wait }
-import ../helpers { is_holding, open_deal, open_muted, play_round, saved_in }
+import ../helpers { is_holding, open_game, play_round, saved_in }
 import ../rules/session { Session }
 
 with test_tabs
@@ -15,7 +15,7 @@ test "the guide opens by itself only on a first visit" {
 }
 
 test "the guide explains Master" {
-  tab = open_muted(Session { number: 7 })
+  tab = open_game(Session { number: 7 })
   tab.click("How to play")
   expect tab.texts(css("dialog .master b")) == [
     "Three glamours.",
@@ -26,14 +26,14 @@ test "the guide explains Master" {
 }
 
 test "the guide explains the place so far, and its range" {
-  tab = open_muted(Session { number: 7 })
+  tab = open_game(Session { number: 7 })
   tab.click("How to play")
   expect tab.has_text(css("dialog"), "your list says what place you're in so far")
   expect tab.has_text(css("dialog"), "runs from your best place to your worst")
 }
 
 test "a wrong deal number is refused, and backing out keeps the game" {
-  tab = open_deal(7)
+  tab = open_game(Session { number: 7 }, has_sound: true)
   play_round(tab)
   tab.click("New game")
   tab.type("Deal number", each("0", "owl", "1000000"))
@@ -44,7 +44,7 @@ test "a wrong deal number is refused, and backing out keeps the game" {
 }
 
 test "a deal number has to be whole, and may have spaces round it" {
-  tab = open_muted(Session { number: 7 })
+  tab = open_game(Session { number: 7 })
   tab.click("New game")
   tab.type("Deal number", "7.5")
   expect tab.is_disabled("Deal") and tab.is_visible("Choose a number from 1 to 999999.")
@@ -60,7 +60,7 @@ test "a deal number has to be whole, and may have spaces round it" {
 }
 
 test "a friend's deal can be started in the middle of a swap" {
-  tab = open_deal(11)
+  tab = open_game(Session { number: 11 }, has_sound: true)
   tab.click("Ring the bell")
   wait(2s)
   tab.click("New game")
@@ -75,7 +75,7 @@ test "a first visit is Novice" { expect saved_in(open_tab("/")).level == :novice
 
 test "New game offers both levels, and starts on the current one" {
   (current, chosen) = (each(Level.novice, :master), each(Level.novice, :master))
-  tab = open_muted(Session { number: 11, level: current })
+  tab = open_game(Session { number: 11, level: current })
   tab.click("New game")
   expect tab.is_focused("Deal number")
   expect tab.texts(css(".level b")) == ["Novice", "Master"]
@@ -91,7 +91,7 @@ test "New game offers both levels, and starts on the current one" {
 }
 
 test "the sound stays off after a reload" {
-  tab = open_deal(7)
+  tab = open_game(Session { number: 7 }, has_sound: true)
   tab.click("Turn sound off")
   tab.reload()
   expect tab.is_visible("Turn sound on")

@@ -1,9 +1,9 @@
 import test_tabs { css }
-import ../helpers { labels, open_deal, open_muted, play_round }
+import ../helpers { labels, open_game, play_round }
 import ../rules/session { Session }
 
 test "the list fills up as animals come home" with test_tabs {
-  tab = open_deal(7)
+  tab = open_game(Session { number: 7 }, has_sound: true)
   expect labels(tab, ".line", " .progress") == ["0 of 5 Fire", "0 of 4 Moon", "0 of 3 Storm"]
   expect tab.texts(css(".parchment strong")) == ["0", "0", "0", "0"]
 
@@ -21,6 +21,6 @@ test "the list fills up as animals come home" with test_tabs {
 
 test "the list marks the player's rumor, at Master alone" with test_tabs {
   marked = css(".line:has(.rumor) h3")
-  expect open_muted(Session { number: 10, level: :master }).texts(marked) == ["Song"]
-  expect open_muted(Session { number: 10 }).count(marked) == 0
+  expect open_game(Session { number: 10, level: :master }).texts(marked) == ["Song"]
+  expect open_game(Session { number: 10 }).count(marked) == 0
 }

@@ -1,5 +1,5 @@
 import test_tabs { css, open_blank_tab }
-import ../helpers { labels, open_deal, open_muted, play_round, saved_in }
+import ../helpers { labels, load, open_game, play_round, saved_in }
 import ../rules/level { Level }
 import ../rules/session { Plan, Session }
 
@@ -8,7 +8,7 @@ with test_tabs
 // These scores come from a separate program that played deal 7.
 test "the register shows every list and score, and a tie shares a place" {
   set_time_limit(2m)
-  tab = open_deal(7)
+  tab = open_game(Session { number: 7 }, has_sound: true)
   for _ in 0..5 { play_round(tab) }
   expect tab.is_visible("Tamsin wins the day")
     and tab.is_visible("Your household comes second, with 30 points.")
@@ -22,7 +22,7 @@ test "the register shows every list and score, and a tie shares a place" {
 
 test "three can share the day" {
   set_time_limit(2m)
-  tab = open_muted(Session { number: 25 })
+  tab = open_game(Session { number: 25 })
   for _ in 0..5 { play_round(tab) }
   expect tab.is_visible("You, Isolde and Kofi share the day")
   expect tab.is_visible("Your household comes first, with 30 points.")
@@ -33,7 +33,7 @@ test "three can share the day" {
 
 test "a retry has the same cards, and one glamour can win it" {
   set_time_limit(2m)
-  tab = open_deal(7)
+  tab = open_game(Session { number: 7 }, has_sound: true)
   first_cards = tab.texts(css(".held"))
   for _ in 0..5 { play_round(tab) }
   tab.click("Retry this deal")
@@ -51,7 +51,7 @@ test "a retry has the same cards, and one glamour can win it" {
 test "the last screen shows the deal and the level, and both of its buttons keep the level" {
   (level, told) = each((Level.novice, "deal 58 at Novice"), (Level.master, "deal 58 at Master"))
   (button, is_same_deal) = each(("Retry this deal", true), ("Deal again", false))
-  tab = open_muted(Session { number: 58, level, played: List.filled(5, Plan {}) })
+  tab = open_game(Session { number: 58, level, played: List.filled(5, Plan {}) })
   expect tab.texts(css(".deal strong")) == [told]
   tab.click(button)
   expect saved_in(tab).level == level and (saved_in(tab).number == 58) == is_same_deal
@@ -60,12 +60,10 @@ test "the last screen shows the deal and the level, and both of its buttons keep
 // The page wrote this save, and gave these scores, before it had levels.
 test "an old save with a glamour in all five rounds opens as the same game" {
   tab = open_blank_tab()
-  tab.store(
-    :local,
-    "session",
+  load(
+    tab,
     `{"number":7,"played":[{"brushed":0,"glamour":"fire"},{"brushed":2,"glamour":"herb"},{"brushed":3,"glamour":"tide","ranking":{"order":[5,4,3,2,1,0]}},{"brushed":0,"glamour":"moon"},{"brushed":5,"glamour":"song"}],"plan":{"brushed":0},"is_reviewing":false}`,
   )
-  tab.visit("/")
   expect tab.texts(css(".deal strong")) == ["deal 7 at Novice"]
   expect tab.texts(css(".fan .card-name")) == ["Cinder", "Neap", "Lullaby", "Squall", "Wick"]
   expect tab.texts(css(".entrant"))

@@ -1,7 +1,7 @@
 import random
 import test_tabs { BrowserTab, css, wait }
 import ../helpers {
-  arrows, is_holding, marked_wary, open_deal, open_muted, play_round, ring_and_skip, saved_in,
+  arrows, is_holding, marked_wary, open_game, play_round, ring_and_skip, saved_in,
 }
 import ../rules/level { Level }
 import ../rules/session { Plan, Session }
@@ -9,7 +9,7 @@ import ../rules/session { Plan, Session }
 with test_tabs
 
 test "everyone points, the rings glow and trade, and the rest point again" {
-  tab = open_deal(7)
+  tab = open_game(Session { number: 7 }, has_sound: true)
   tab.click("Ring the bell")
   expect arrows(tab, "wish") == [
     "You → Mei", "Bram → Isolde", "Isolde → Kofi", "Kofi → Kofi", "Mei → Tamsin", "Tamsin → You",
@@ -31,10 +31,9 @@ test "everyone points, the rings glow and trade, and the rest point again" {
 }
 
 test "a player whom nobody points at keeps their animal" {
-  tab = open_deal(7)
+  tab = open_game(Session { number: 7 }, has_sound: true)
   play_round(tab)
-  tab.click("Ring the bell")
-  tab.click("Skip to the end")
+  ring_and_skip(tab)
   expect tab.is_visible("Neap stays with you")
     and tab.is_visible("Your sixth choice, worth 2 points.")
   expect arrows(tab, "ring") == [
@@ -43,14 +42,14 @@ test "a player whom nobody points at keeps their animal" {
 }
 
 test "reloading during the swap doesn't take it back" {
-  tab = open_deal(7)
+  tab = open_game(Session { number: 7 }, has_sound: true)
   tab.click("Ring the bell")
   tab.reload()
   expect tab.is_visible("Cinder is yours!") and tab.is_visible("Round 1 of 5")
 }
 
 test "a double click on Next round doesn't ring the next bell" {
-  tab = open_deal(7)
+  tab = open_game(Session { number: 7 }, has_sound: true)
   tab.click("Ring the bell")
   wait(20s)
   tab.double_click("Next round")
@@ -58,17 +57,16 @@ test "a double click on Next round doesn't ring the next bell" {
 }
 
 test "a prize's points go by the household as it was, and include the seal that it earned" {
-  tab = open_deal(7)
+  tab = open_game(Session { number: 7 }, has_sound: true)
   for _ in 0..2 { play_round(tab) }
-  tab.click("Ring the bell")
-  tab.click("Skip to the end")
+  ring_and_skip(tab)
   expect tab.is_visible("Flicker is yours!")
     and tab.is_visible("Your first choice, worth 7 points.")
 }
 
 test "who has grown wary is told when the playback ends, and not before" {
   set_time_limit(2m)
-  tab = open_muted(Session { number: 7, level: :master, plan: Plan { glamour: :fire } })
+  tab = open_game(Session { number: 7, level: :master, plan: Plan { glamour: :fire } })
   tab.click("Ring the bell")
   while tab.is_visible("Skip to the end") {
     expect marked_wary(tab).is_empty() and tab.count(css(".grown-wary")) == 0
@@ -87,7 +85,7 @@ test "who has grown wary is told when the playback ends, and not before" {
 }
 
 test "nobody grows wary at Novice" {
-  tab = open_muted(Session { number: 7, plan: Plan { glamour: :fire } })
+  tab = open_game(Session { number: 7, plan: Plan { glamour: :fire } })
   ring_and_skip(tab)
   expect marked_wary(tab).is_empty() and tab.count(css(".grown-wary")) == 0
 }
@@ -103,10 +101,9 @@ fn nearest_sitter(tab: BrowserTab, selector: Str) -> Text? {
 }
 
 test "arrows and cards are drawn where their labels say" {
-  tab = open_deal(7)
+  tab = open_game(Session { number: 7 }, has_sound: true)
   tab.set_reduced_motion(true)
-  tab.click("Ring the bell")
-  tab.click("Skip to the end")
+  ring_and_skip(tab)
   for (taker, giver, animal) in [("You", "Mei", "Cinder"), ("Mei", "Tamsin", "Bubble")] {
     expect nearest_sitter(tab, ".arrow[aria-label^={taker}] .head") == giver
     expect nearest_sitter(tab, ".held[aria-label*={animal}]") == taker
@@ -120,7 +117,7 @@ fn sit_through(tab: BrowserTab) {
 
 test "a press on Skip to the end that's a little late doesn't lose the outcome" {
   set_time_limit(2m)
-  tab = open_muted(Session { number: 7, level: :master })
+  tab = open_game(Session { number: 7, level: :master })
   tab.resize(1366, 768)
   tab.click("Fire")
   tab.click("Ring the bell")
@@ -144,7 +141,7 @@ test "a press on Skip to the end that's a little late doesn't lose the outcome" 
 
 test "the half second after a playback holds up only the way on" {
   set_time_limit(2m)
-  tab = open_muted(Session { number: 7 })
+  tab = open_game(Session { number: 7 })
   tab.click("Ring the bell")
   sit_through(tab)
   tab.click(css(".chronicle li:nth-child(2) button"))
@@ -162,7 +159,7 @@ test "a review ignores every press for half a second after its playback ends by 
     each((false, 0s, true), (false, 0.4s, true), (false, 0.5s, false), (true, 0s, false))
   earlier = each(0, 4)
   var rng = random.new(Int(press) + delay.ms() + earlier)
-  tab = open_muted(Session {
+  tab = open_game(Session {
     number: rng.between(1, 999_999),
     level: Level.all[rng.below(2)],
     played: List.filled(earlier, Plan {}),
