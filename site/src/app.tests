@@ -1,4 +1,4 @@
-import test_tabs { BrowserTab, css, open_tab, role, wait }
+import test_tabs { BrowserTab, css, role, wait }
 import ./cast { Apprentice }
 import ./helpers { is_holding, move_on, open_game }
 import ./rules/level { Level }
@@ -13,14 +13,6 @@ test "everyone is dealt a card, which shows its stars" {
   drizzle = "[aria-label='You, with Drizzle the toad: 2 Storm, 1 Tide']"
   expect tab.count(css("{drizzle} .star.talent-storm")) == 2
   expect tab.count(css("{drizzle} .star.talent-tide")) == 1
-}
-
-test "reloading doesn't deal again" {
-  tab = open_tab("/")
-  tab.click("To the circle")
-  mine = tab.name_of(css(".held[aria-label^=You]"))
-  tab.reload()
-  expect tab.name_of(css(".held[aria-label^=You]")) == mine
 }
 
 test "every screen fits a phone, and the bell brings the circle into view" {

@@ -53,6 +53,11 @@ pub fn play_round(tab: BrowserTab) {
   move_on(tab)
 }
 
+// Returns the score, and then the line about the place if there is one.
+pub fn score_and_place(tab: BrowserTab) -> Text {
+  (tab.texts(css(".total strong")) + tab.texts(css(".standing"))).join(", ")
+}
+
 // Bram's row is 0.
 pub fn notebook_row(tab: BrowserTab, number: Int) -> Text {
   tab.texts(css(".notebook .chance")).chunks(6).list()[number].join(" ")

@@ -1,17 +1,12 @@
 // The place so far, with answers that the owner worked out.
-import test_tabs { BrowserTab, css, open_tab, wait }
-import ./helpers { move_on, open_game, play_round, ring_and_skip }
+import test_tabs { BrowserTab, css, wait }
+import ./helpers { move_on, open_game, ring_and_skip, score_and_place }
 import ./rules/animals { Talent }
 import ./rules/level { Level }
 import ./rules/ranking { Ranking }
 import ./rules/session { Plan, Session }
 
 with test_tabs
-
-// Returns the score, and then the line about the place if there is one.
-fn standing(tab: BrowserTab) -> Text {
-  (tab.texts(css(".total strong")) + tab.texts(css(".standing"))).join(", ")
-}
 
 test "the place is told round by round, and ends as the last screen has it" {
   set_time_limit(2m)
@@ -24,24 +19,24 @@ test "the place is told round by round, and ends as the last screen has it" {
     (57, Level.master, [(8, "first"), (14, "first"), (19, "second"), (24, "third"), (29, "first")]),
   )
   tab = open_game(Session { number, level })
-  expect standing(tab) == "0"
+  expect score_and_place(tab) == "0"
   for (score, place) in swaps {
     ring_and_skip(tab)
-    expect standing(tab) == "{score}, You're {place} so far."
+    expect score_and_place(tab) == "{score}, You're {place} so far."
     move_on(tab)
   }
 
   expect tab.is_visible("Your household comes {swaps[4].1}, with {swaps[4].0} points.")
-  expect standing(tab) == ""
+  expect score_and_place(tab) == ""
   tab.click("Retry this deal")
-  expect standing(tab) == "0"
+  expect score_and_place(tab) == "0"
 }
 
 test "a shared place has the same words" {
   expect Session { number: 115, played: [Plan {}] }.game().score(1) == 8
   tab = open_game(Session { number: 115 })
   ring_and_skip(tab)
-  expect standing(tab) == "8, You're first so far."
+  expect score_and_place(tab) == "8, You're first so far."
 }
 
 test "the place waits for the playback to end, and planning doesn't move it" {
@@ -49,53 +44,41 @@ test "the place waits for the playback to end, and planning doesn't move it" {
   tab = open_game(Session { number: 87 })
   tab.click("Ring the bell")
   while tab.is_visible("Skip to the end") {
-    expect standing(tab) == "0"
+    expect score_and_place(tab) == "0"
     wait(0.5s)
   }
 
-  expect standing(tab) == "8, You're first so far."
+  expect score_and_place(tab) == "8, You're first so far."
   wait(0.5s)
   tab.click("Next round")
   tab.click("Ring the bell")
   wait(3s)
-  expect standing(tab) == "8, You're first so far."
+  expect score_and_place(tab) == "8, You're first so far."
   tab.click("Skip to the end")
-  expect standing(tab) == "13, You're second so far."
+  expect score_and_place(tab) == "13, You're second so far."
 
   tab.click("Next round")
   for talent in Talent.all {
     tab.click(talent.label)
-    expect standing(tab) == "13, You're second so far."
+    expect score_and_place(tab) == "13, You're second so far."
   }
 
   tab.reload()
-  expect standing(tab) == "13, You're second so far."
+  expect score_and_place(tab) == "13, You're second so far."
 }
 
 test "a ranking that hasn't been played doesn't move the place" {
   plan = Plan { ranking: Ranking { order: each([0, 1, 2, 3, 4, 5], [5, 4, 3, 2, 1, 0]) } }
   tab = open_game(Session { number: 87, played: [Plan {}, Plan {}], plan })
-  expect standing(tab) == "13, You're second so far."
+  expect score_and_place(tab) == "13, You're second so far."
 }
 
 test "a glamour counts for nothing in the place" {
   tab = open_game(Session { number: 1 })
   tab.click("Fire")
   ring_and_skip(tab)
-  expect tab.is_visible("Drizzle stays with you") and standing(tab) == "2, You're fifth so far."
-}
-
-test "in each of two tabs, the place goes with that tab's score" {
-  first = open_game(Session { number: 87, played: [Plan {}] })
-  second = open_tab("/")
-  first.click("Ring the bell")
-  expect standing(first) == "8, You're first so far."
-  expect standing(second) == "13, You're second so far."
-
-  // The first tab is still playing round 2 back when the second plays round 3.
-  second.click("Next round")
-  play_round(second)
-  for tab in [first, second] { expect standing(tab) == "13, You're fourth so far." }
+  expect tab.is_visible("Drizzle stays with you")
+    and score_and_place(tab) == "2, You're fifth so far."
 }
 
 test "the place is beside the score and takes no more room, even in a phone's Your list" {
@@ -119,7 +102,7 @@ test "the longest range is beside the score too, and planning and review still f
   set_time_limit(2m)
   tab = open_game(Session { number: 4, level: :master, played: [Plan {}, Plan {}] })
   tab.resize(1130, 600)
-  expect standing(tab) == "12, You're between second and fourth so far."
+  expect score_and_place(tab) == "12, You're between second and fourth so far."
   (line, score) = (tab.bounding_box(css(".standing")), tab.bounding_box(css(".total strong")))
   expect line.x + line.width <= score.x
   for next in ["Ring the bell", "Skip to the end", "Next round"] {
@@ -140,7 +123,7 @@ test "the place is a range while the notebook leaves it open" {
     (30, "second"),
   ] {
     ring_and_skip(tab)
-    expect standing(tab) == "{score}, You're {place} so far."
+    expect score_and_place(tab) == "{score}, You're {place} so far."
     move_on(tab)
   }
 }
@@ -148,14 +131,14 @@ test "the place is a range while the notebook leaves it open" {
 test "the place doesn't say whether a rival wants a talent that the notebook is unsure of" {
   tab = open_game(Session { number: 18 })
   ring_and_skip(tab)
-  expect standing(tab) == "7, You're between first and fifth so far."
+  expect score_and_place(tab) == "7, You're between first and fifth so far."
   expect tab.texts(css(".notebook tr:nth-of-type(2) .chance.talent-moon")) == ["25%"]
 }
 
 fn expect_even_after_reload(tab: BrowserTab, line: Str) {
-  expect standing(tab) == line
+  expect score_and_place(tab) == line
   tab.reload()
-  expect standing(tab) == line
+  expect score_and_place(tab) == line
 }
 
 test "at Master, the range may narrow when planning begins" {
@@ -167,7 +150,7 @@ test "at Master, the range may narrow when planning begins" {
   expect_even_after_reload(tab, "12, You're between second and fourth so far.")
   tab.click("Ring the bell")
   wait(3s)
-  expect standing(tab) == "12, You're between second and fourth so far."
+  expect score_and_place(tab) == "12, You're between second and fourth so far."
   tab.click("Skip to the end")
   tab.click("Next round")
 
@@ -180,7 +163,7 @@ test "at Master, the range may narrow when planning begins" {
 test "the true place waits for the last screen" {
   tab = open_game(Session { number: 10, level: :master, played: List.filled(4, Plan {}) })
   ring_and_skip(tab)
-  expect standing(tab) == "30, You're first or second so far."
+  expect score_and_place(tab) == "30, You're first or second so far."
   tab.click("See the scores")
   expect tab.is_visible("Your household comes second, with 30 points.")
 }

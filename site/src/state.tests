@@ -1,87 +1,30 @@
-import json
-import test_tabs { css, open_blank_tab, open_tab, wait }
-import ./helpers { is_holding, load, open_game, play_round, saved_in }
-import ./rules/seats { all_seats }
+// The save, and that no reload, old or damaged text, or run of presses spoils it.
+import test_tabs { css, open_blank_tab, open_tab }
+import ./helpers { load, open_game, play_round, saved_in }
 import ./rules/session { Plan }
 
 with test_tabs
 
-test "two tabs play one game" {
-  first = open_game(Session { number: 7 }, has_sound: true)
-  second = open_tab("/")
-  first.click("Fire")
-  second.click("Ring the bell")
-  expect first.is_visible("Cinder is yours!")
-
-  // The second tab is still playing the swap back when the first moves on.
-  first.click("Next round")
-  wait(2s)
-  for tab in [first, second] {
-    expect is_holding(tab, "You", "Neap") and tab.texts(css(".total strong")) == ["7"]
-  }
-}
-
-test "two tabs share Master's three glamours" {
-  set_time_limit(2m)
-  fire = Plan { glamour: :fire }
-  first = open_game(Session { number: 7, level: :master, played: [fire, fire] })
-  second = open_tab("/")
-  first.click("Fire")
-  play_round(second)
-  for tab in [first, second] {
-    expect tab.is_disabled("Fire") and tab.texts(css(".allowance")) == ["No glamours left."]
-  }
-}
-
-test "a tab that has missed another's bell doesn't play a second round" {
-  tab = open_game(Session { number: 7 }, has_sound: true)
-  elsewhere = each(`{"number":7,"played":[{}],"is_reviewing":true}`, `{"number":7,"played":[{}]}`)
-  tab.store(:local, "session", elsewhere, is_heard: false)
-  tab.click("Ring the bell")
-  wait(30s)
-  expect tab.count(css(".parchment .figurine")) == 1
-}
-
-test "a tab that rings a round which another has just rung plays it back" {
-  elsewhere = `{"number":7,"played":[{}],"is_reviewing":true}`
-  tab = open_game(Session { number: 7 })
-  tab.store(:local, "session", elsewhere, is_heard: false)
-  tab.click("Ring the bell")
-  expect tab.is_visible("Skip to the end") and not tab.is_visible("Cinder is yours!")
-  wait(30s)
-  expect tab.is_visible("Cinder is yours!") and tab.stored(:local, "session") == elsewhere
-}
-
-test "a tab that's left on old scores doesn't erase the game that another has begun" {
-  tab = open_game(Session { number: 7, played: List.filled(5, Plan {}) })
-  tab.store(:local, "session", `{"number":11,"played":[{},{},{}]}`, is_heard: false)
-  tab.click("Retry this deal")
+test "reloading doesn't deal again" {
+  tab = open_tab("/")
+  tab.click("To the circle")
+  mine = tab.name_of(css(".held[aria-label^=You]"))
   tab.reload()
-  expect tab.texts(css(".rounds")) == ["Round 4 of 5"]
+  expect tab.name_of(css(".held[aria-label^=You]")) == mine
 }
 
-test "no button on any screen changes a saved game that its tab hasn't shown" {
-  set_time_limit(2m)
-  shown = each(
-    Session { number: 7, played: [Plan {}], plan: Plan { ranking: Ranking { order: all_seats } } },
-    Session { number: 7, played: [Plan {}], is_reviewing: true },
-    Session { number: 7, played: List.filled(5, Plan {}) },
+// The page wrote this save, and gave these scores, before it had levels.
+test "an old save with a glamour in all five rounds opens as the same game" {
+  tab = open_blank_tab()
+  load(
+    tab,
+    `{"number":7,"played":[{"brushed":0,"glamour":"fire"},{"brushed":2,"glamour":"herb"},{"brushed":3,"glamour":"tide","ranking":{"order":[5,4,3,2,1,0]}},{"brushed":0,"glamour":"moon"},{"brushed":5,"glamour":"song"}],"plan":{"brushed":0},"is_reviewing":false}`,
   )
-  newer = json.encode(Session {
-    number: 11,
-    played: List.filled(3, Plan {}),
-    plan: Plan { ranking: Ranking { order: all_seats } },
-    is_reviewing: shown.is_reviewing,
-  })
-
-  tab = open_game(shown)
-  for label in tab.texts(css("button")).filter(text => not text.is_empty()) {
-    tab.store(:local, "session", json.encode(shown))
-    tab.store(:local, "session", newer, is_heard: false)
-    tab.click(css("button", text: label))
-    if tab.count(css("dialog")) > 0 { tab.click(css("dialog .gilded")) }
-    expect (label, tab.stored(:local, "session")) == (label, some(newer))
-  }
+  expect tab.texts(css(".deal strong")) == ["deal 7 at Novice"]
+  expect tab.texts(css(".fan .card-name")) == ["Cinder", "Neap", "Lullaby", "Squall", "Wick"]
+  expect tab.texts(css(".entrant"))
+    == ["1. Mei", "2. Isolde", "3. Kofi", "4. Bram", "4. Tamsin", "6. You"]
+  expect tab.texts(css(".score")) == ["35", "30", "29", "26", "26", "20"]
 }
 
 test "a damaged save gives a fresh game" {

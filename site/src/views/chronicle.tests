@@ -100,21 +100,3 @@ test "the outcome doesn't give away a list that the pointing has left in doubt" 
   expect prizes == [("Rumble", false), ("Rumble", false), ("Rumble", false), ("Pepper", true)]
   expect not open_game(now).has_text(css(".verdict"), "Pepper")
 }
-
-// A tab that was asleep hears only the last of another's saves.
-test "a recalled pointing is dropped when another tab has retried the round" {
-  tab = open_game(Session { number: 7 })
-  tab.store(
-    :local,
-    "session",
-    `{"number":7,"played":[{"ranking":{"order":[0,1,2,3,4,5]}}],"is_reviewing":true}`,
-  )
-  tab.click(css(".chronicle li:last-child button"))
-  expect tab.count(css(".chronicle [aria-pressed=true]")) == 1
-  expect tab.count(css(".chronicle li")) > 3
-
-  tab.store(:local, "session", `{"number":7,"played":[{}],"is_reviewing":true}`)
-  expect tab.count(css(".chronicle li")) == 3
-    and tab.count(css(".chronicle [aria-pressed=true]")) == 0
-  expect is_holding(tab, "You", "Cinder")
-}

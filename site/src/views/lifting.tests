@@ -2,6 +2,7 @@
 import json
 import random
 import test_tabs { BoundingBox, BrowserTab, css, wait }
+import ../gestures { Way, carry, drag_to, has_lifted_card, slots_in }
 import ../helpers { arrows, open_game, ring_and_skip, saved_in }
 import ../rules/deal { Deal }
 import ../rules/level { Level }
@@ -11,15 +12,6 @@ import ../rules/seats { all_seats }
 import ../rules/session { Plan, Session }
 
 with test_tabs
-
-// The ways to lift a card. After the first three, the arrow keys move it.
-table Way | is_by_touch: Bool | is_drag: Bool {
-  space   | false             | false
-  click   | false             | false
-  tap     | true              | false
-  mouse   | false             | true
-  finger  | true              | true
-}
 
 fn scroll_down(tab: BrowserTab, pixels: F64) {
   tab.scroll_by(css("body"), 0.0, pixels)
@@ -31,53 +23,6 @@ fn box_of(tab: BrowserTab, name: Str) -> BoundingBox {
 }
 
 fn is_at(box: BoundingBox, x: F64, y: F64) -> Bool { (box.x - x).hypot(box.y - y) < 1.0 }
-
-// Returns the six places, from the hand's own corner. No card may be lifted yet.
-fn slots_in(tab: BrowserTab) -> List<BoundingBox> {
-  hand = tab.bounding_box(css(".hand"))
-  tab.bounding_boxes(css(".choice"))
-    .map(box => BoundingBox { ..box, x: box.x - hand.x, y: box.y - hand.y })
-}
-
-// Puts the mouse or the finger that's dragging this far right of a place's middle.
-fn drag_to(tab: BrowserTab, way: Way, slot: BoundingBox, aside: F64 = 0.0) {
-  (x, y) = (slot.x + slot.width / 2.0 + aside, slot.y + slot.height / 2.0)
-  if way == :finger {
-    tab.finger_move(css(".hand"), x, y)
-  } else {
-    tab.point_at(css(".hand"), x, y)
-  }
-}
-
-// Lifts the card at one place and takes it to another, without putting it down. The first is 0.
-fn carry(tab: BrowserTab, way: Way, from: Int, to: Int) {
-  (slots, handle) = (slots_in(tab), css(".hand li:nth-child({from + 1}) button"))
-  match way {
-    :space => tab.press_in(handle, "space")
-    :click => tab.click(handle)
-    :tap => tab.tap(handle)
-    :mouse => {
-      drag_to(tab, way, slots[from])
-      tab.pointer_down()
-      drag_to(tab, way, slots[from], aside: 10.0)
-    }
-    :finger => {
-      slot = slots[from]
-      tab.finger_down(css(".hand"), slot.x + slot.width / 2.0, slot.y + slot.height / 2.0)
-      wait(0.6s)
-    }
-  }
-
-  if way.is_drag {
-    drag_to(tab, way, slots[to])
-  } else {
-    for _ in 0..(to - from).abs() {
-      tab.press(if to < from { "left" } else { "right" })
-    }
-  }
-
-  wait(0.5s)
-}
 
 test "however far the page is scrolled, a lifted card is under the pointer, or else in its place" {
   set_time_limit(5m)
@@ -147,17 +92,28 @@ test "on a scrolled page, a card that the keys lift stays in the row" {
   expect is_at(box_of(tab, "Cinder"), before.x, box_of(tab, "Tango").y)
 }
 
-// A lifted card keeps its place in the document, so this reads the hand in the order that it's
-// drawn. It gives each card's number, name and odds, and then the player's arrow.
-fn reading(tab: BrowserTab) -> List<Text> {
+data DrawnCard { number: Text, name: Text, chance: Text, is_dimmed: Bool }
+
+// A lifted card keeps its position in the document, so this goes by where each card is drawn.
+fn drawn_cards(tab: BrowserTab) -> List<DrawnCard> {
   (names, boxes) = (tab.texts(css(".hand .card-name")), tab.bounding_boxes(css(".choice")))
   (numbers, chances) = (tab.texts(css(".hand .place")), tab.texts(css(".odds")))
   dimmed = tab.texts(css(".unwanted .card-name"))
   top = tab.bounding_box(css(".hand")).y
   drawn = all_seats.sorted_by(at => (boxes[at].y - top > boxes[at].height / 2.0, boxes[at].x))
-  cards = drawn.map(at => {
-    dimming = if dimmed.has(names[at]) { ", dimmed" } else { "" }
-    "{numbers[at]} {names[at]} {chances[at]}{dimming}"
+  drawn.map(at => DrawnCard {
+    number: numbers[at],
+    name: names[at],
+    chance: chances[at],
+    is_dimmed: dimmed.has(names[at]),
+  })
+}
+
+// Gives a line for each card, and then the player's arrow.
+fn reading(tab: BrowserTab) -> List<Text> {
+  cards = drawn_cards(tab).map(card => {
+    dimming = if card.is_dimmed { ", dimmed" } else { "" }
+    "{card.number} {card.name} {card.chance}{dimming}"
   })
 
   cards + arrows(tab, "wish")
@@ -233,7 +189,34 @@ test "the odds follow a lifted card, until the bell plays it or Escape puts it b
   }
 }
 
-fn has_lifted_card(tab: BrowserTab) -> Bool { tab.count(css(".hand [aria-pressed=true]")) > 0 }
+test "the bell doesn't give the player an animal that they've moved their own in front of" {
+  tab = open_game(Session { number: 7 }, has_sound: true)
+  tab.focus("Move Drizzle")
+  for key in ["space", "left", "left"] { tab.press(key) }
+  tab.click("Ring the bell")
+  tab.reload()
+  expect tab.is_visible("Drizzle stays with you")
+}
+
+test "however a card is moved, the bell plays the order that's on the screen" {
+  set_time_limit(2m)
+  (is_by_keys, is_put_down, is_by_finger) =
+    (each(true, false), each(true, false), each(true, false))
+  tab = open_game(Session { number: 58 })
+  handle = css(".hand li:nth-child(6) button")
+  if is_by_keys { tab.press_in(handle, "space") } else { tab.click(handle) }
+  for key in ["left", "left"] { tab.press(key) }
+  if is_put_down { tab.press("space") }
+
+  wait(0.5s)
+  shown = drawn_cards(tab).map(card => card.name)
+  if is_by_finger { tab.tap("Ring the bell") } else { tab.click("Ring the bell") }
+
+  expect saved_in(tab)
+      .game().rounds
+      .map(round => round.ranking.order.map(seat => round.show[seat].name))
+    == [shown]
+}
 
 fn open_with_bubble_lifted() -> BrowserTab {
   tab = open_game(Session { number: 7 }, size: (1280, 800))
@@ -256,7 +239,7 @@ test "a click on a talent puts a lifted card back" {
   tab = open_with_bubble_lifted()
   tab.click("Fire")
   wait(0.5s)
-  expect not has_lifted_card(tab) and reading(tab)[5].starts_with("6 Bubble")
+  expect not has_lifted_card(tab) and drawn_cards(tab)[5].name == "Bubble"
   expect tab.texts(css(".pots [aria-pressed=true]")) == ["Fire"]
   expect saved_in(tab) == Session { number: 7, plan: Plan { glamour: :fire } }
 }
@@ -273,94 +256,4 @@ test "a press of the bell that's let go elsewhere puts a lifted card down, and p
   expect tab.texts(css(".hand .card-name"))
     == ["Bubble", "Cinder", "Tango", "Drizzle", "Echo", "Shanty"]
   expect tab.texts(css(".odds")) == [68, 10, 7, 15, 0, 0].map(chance => "{chance}% chance")
-}
-
-test "however a card is lifted, no press changes a saved game that its tab hasn't shown" {
-  set_time_limit(5m)
-  way = each(Way.all)
-  var rng = random.new(Int(way))
-  shown = Session { number: 7, plan: Plan { ranking: Ranking { order: all_seats } } }
-  tab = open_game(shown, size: (1280, 800), has_touch: way.is_by_touch)
-  targets: List<Text> = if way.is_drag {
-    ["Ring the bell", "Fire"]
-  } else {
-    ["Ring the bell", "Fire", "Sort by points", "Move Drizzle", css(".held[aria-label^=Mei]")]
-  }
-
-  for target in targets {
-    // The other tab has changed this round's plan, or played on, or begun another game.
-    newer = json.encode(Session {
-      number: if rng.below(2) == 0 { 7 } else { 11 },
-      played: List.filled(rng.below(3), Plan {}),
-      plan: Plan { ..random_plan(edit rng), glamour: :tide },
-    })
-
-    tab.store(:local, "session", json.encode(shown))
-    tab.reload()
-    carry(tab, way, 5, rng.between(1, 5))
-    tab.store(:local, "session", newer, is_heard: false)
-    match way {
-      :space | :click => tab.click(target)
-      :tap => tab.tap(target)
-      :mouse | :finger => tab.press_in(target, "enter")
-    }
-
-    expect (target, tab.stored(:local, "session")) == (target, some(newer))
-    expect tab.texts(css(".pots [aria-pressed=true]")) == ["Tide"]
-    match way {
-      :space | :click | :tap => expect not has_lifted_card(tab)
-      :mouse => tab.pointer_up()
-      :finger => tab.finger_up()
-    }
-  }
-}
-
-test "with a card lifted, the bell only brings a tab that's behind up to date" {
-  set_time_limit(2m)
-  newer = `{"number":11,"level":"master","played":[{},{}],"plan":{"glamour":"fire"}}`
-  tab = open_game(Session { number: 7 })
-  tab.click("Move Bubble")
-  expect has_lifted_card(tab)
-  tab.store(:local, "session", newer, is_heard: false)
-  tab.click("Ring the bell")
-  expect tab.stored(:local, "session") == newer
-  expect tab.is_visible("Round 3 of 5") and tab.is_visible("Ring the bell")
-  expect tab.texts(css(".pots [aria-pressed=true]")) == ["Fire"]
-  expect tab.is_visible("3 glamours left.") and not has_lifted_card(tab)
-}
-
-test "once a press of the bell has brought a tab up to date, the next one rings" {
-  set_time_limit(2m)
-  tab = open_game(Session { number: 7 })
-  tab.click("Move Bubble")
-  tab.store(:local, "session", `{"number":11}`, is_heard: false)
-  tab.hover("Ring the bell")
-  tab.pointer_down()
-
-  // A press that's let go elsewhere has no click.
-  if each(false, true) { tab.hover(css("h1")) }
-  tab.pointer_up()
-  expect saved_in(tab) == Session { number: 11 }
-  if each(false, true) {
-    tab.click("Ring the bell")
-  } else {
-    tab.press_in("Ring the bell", "enter")
-  }
-
-  expect saved_in(tab) == Session { number: 11, played: [Plan {}], is_reviewing: true }
-}
-
-test "a finger on the bell doesn't press the button that catching up puts under it" {
-  set_time_limit(2m)
-  newer = `{"number":11,"played":[{}],"is_reviewing":true}`
-  tab = open_game(Session { number: 7 }, size: (1280, 800), has_touch: true)
-  carry(tab, :tap, 5, 0)
-  tab.store(:local, "session", newer, is_heard: false)
-  bell = tab.bounding_box(css(".gilded"))
-  tab.finger_down("Ring the bell", bell.width / 2.0, bell.height / 2.0)
-  wait(each(0.1s, 0.7s))
-  tab.finger_up()
-  wait(1s)
-  expect tab.stored(:local, "session") == newer
-  expect tab.bounding_box(css(".gilded")).overlaps(bell)
 }

@@ -1,5 +1,5 @@
-import test_tabs { css, open_blank_tab }
-import ../helpers { labels, load, open_game, play_round, saved_in }
+import test_tabs { css }
+import ../helpers { labels, open_game, play_round, saved_in }
 import ../rules/level { Level }
 import ../rules/session { Plan, Session }
 
@@ -55,18 +55,4 @@ test "the last screen shows the deal and the level, and both of its buttons keep
   expect tab.texts(css(".deal strong")) == [told]
   tab.click(button)
   expect saved_in(tab).level == level and (saved_in(tab).number == 58) == is_same_deal
-}
-
-// The page wrote this save, and gave these scores, before it had levels.
-test "an old save with a glamour in all five rounds opens as the same game" {
-  tab = open_blank_tab()
-  load(
-    tab,
-    `{"number":7,"played":[{"brushed":0,"glamour":"fire"},{"brushed":2,"glamour":"herb"},{"brushed":3,"glamour":"tide","ranking":{"order":[5,4,3,2,1,0]}},{"brushed":0,"glamour":"moon"},{"brushed":5,"glamour":"song"}],"plan":{"brushed":0},"is_reviewing":false}`,
-  )
-  expect tab.texts(css(".deal strong")) == ["deal 7 at Novice"]
-  expect tab.texts(css(".fan .card-name")) == ["Cinder", "Neap", "Lullaby", "Squall", "Wick"]
-  expect tab.texts(css(".entrant"))
-    == ["1. Mei", "2. Isolde", "3. Kofi", "4. Bram", "4. Tamsin", "6. You"]
-  expect tab.texts(css(".score")) == ["35", "30", "29", "26", "26", "20"]
 }
