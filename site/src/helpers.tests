@@ -1,6 +1,7 @@
 import json
 import test_tabs { BrowserTab, css, open_blank_tab }
-import ./cast { Apprentice }
+import ./cast { Apprentice, name_of }
+import ./rules/seats { all_seats }
 import ./rules/session { Session }
 
 // With no sound, a test can ring the bell and stay in the simulated browser, which is quicker.
@@ -56,6 +57,16 @@ pub fn play_round(tab: BrowserTab) {
 // Returns the score, and then the line about the place if there is one.
 pub fn score_and_place(tab: BrowserTab) -> Text {
   (tab.texts(css(".total strong")) + tab.texts(css(".standing"))).join(", ")
+}
+
+// Returns the scores on the last screen, in the order of the seats.
+pub fn final_scores(tab: BrowserTab) -> Text {
+  entrants = tab.texts(css(".entrant"))
+  points = tab.texts(css(".score"))
+  all_seats
+    .filter_map(seat => entrants.find_where(entrant => entrant.ends_with(name_of(seat))))
+    .map(row => points[row])
+    .join(" ")
 }
 
 // Bram's row is 0.

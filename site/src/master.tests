@@ -1,7 +1,9 @@
 // Whole games at Master, with answers that the owner worked out.
 import test_tabs { BrowserTab, css }
 import ./cast { name_of }
-import ./helpers { is_holding, marked_wary, notebook_row, open_game, play_round, ring_and_skip }
+import ./helpers {
+  final_scores, is_holding, marked_wary, notebook_row, open_game, play_round, ring_and_skip,
+}
 import ./rules/seats { all_seats }
 import ./rules/session { Plan, Session }
 
@@ -13,29 +15,9 @@ fn chance_of(tab: BrowserTab, animal: Str) -> Text {
   text_of(tab, ".choice:has([aria-label^={animal}]) .odds")
 }
 
-// Animals and scores are in the order of the seats.
+// The animals are in the order of the seats.
 fn expect_animals(tab: BrowserTab, animals: [Str]) {
   for seat in all_seats { expect is_holding(tab, name_of(seat), animals[seat]) }
-}
-
-fn scores(tab: BrowserTab) -> Text {
-  entrants = tab.texts(css(".entrant"))
-  points = tab.texts(css(".score"))
-  all_seats
-    .filter_map(seat => entrants.find_where(entrant => entrant.ends_with(name_of(seat))))
-    .map(row => points[row])
-    .join(" ")
-}
-
-test "at Novice, no rival grooms" {
-  set_time_limit(2m)
-  tab = open_game(Session { number: 7 })
-  for _ in 0..5 {
-    expect tab.count(css(".news, .aura, .wary")) == 0
-    play_round(tab)
-  }
-
-  expect scores(tab) == "30 26 29 30 28 31"
 }
 
 test "a rival grooms" {
@@ -56,7 +38,7 @@ test "a rival grooms" {
   }
 
   tab.click("See the scores")
-  expect scores(tab) == "25 28 28 25 26 26"
+  expect final_scores(tab) == "25 28 28 25 26 26"
 }
 
 test "the wary aren't fooled" {
@@ -102,7 +84,7 @@ test "the last glamour" {
     play_round(tab)
   }
 
-  expect scores(tab) == "30 28 30 24 29 22" and tab.is_visible("You and Isolde share the day")
+  expect final_scores(tab) == "30 28 30 24 29 22" and tab.is_visible("You and Isolde share the day")
   expect text_of(tab, ".deal strong") == "deal 7 at Master"
   tab.click("Retry this deal")
   expect text_of(tab, ".allowance") == "3 glamours left." and marked_wary(tab).is_empty()

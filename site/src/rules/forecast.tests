@@ -1,10 +1,7 @@
 import random
+import ./helpers { wishing }
 import ./seats { rival_seats }
 import ./swap { Rankings, resolve }
-
-fn wishing(first: [Seat]) -> Ranking {
-  Ranking { order: first + all_seats.filter(seat => not first.has(seat)) }
-}
 
 fn contented_rivals() -> List<Outlook> {
   rival_seats.map(seat => Outlook { seat, rankings: [wishing([seat])] })

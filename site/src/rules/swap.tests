@@ -1,11 +1,10 @@
 import random
+import ./helpers { wishing }
 import ./seats { all_seats }
 
-// Each list gives a seat's first choices, and the rest follow in the order of the seats.
-fn wishing(wishes: [List<Seat>; seat_count]) -> Rankings {
-  per_seat(seat => Ranking {
-    order: wishes[seat] + all_seats.filter(other => not wishes[seat].has(other)),
-  })
+// Each list gives a seat's first choices.
+fn swap_for(wishes: [List<Seat>; seat_count]) -> Swap {
+  resolve(per_seat(seat => wishing(wishes[seat])))
 }
 
 fn shuffled(edit rng: random.Rng) -> Ranking {
@@ -31,23 +30,23 @@ fn one_ring_at_a_time(rankings: Rankings) -> List<Seat> {
 }
 
 test "a ring trades and leaves, and those who pointed into it point again" {
-  swap = resolve(wishing([[1, 5], [2], [3], [1], [0, 4], [2, 0]]))
+  swap = swap_for([[1, 5], [2], [3], [1], [0, 4], [2, 0]])
   expect swap.pointings.map(hands => hands.rings()) == [[[1, 2, 3]], [[0, 5]], [[4]]]
   expect swap.taken == [5, 2, 3, 1, 4, 0]
 }
 
 test "several rings close at once" {
-  swap = resolve(wishing([[3], [5], [2], [0], [1], [4]]))
+  swap = swap_for([[3], [5], [2], [0], [1], [4]])
   expect swap.pointings.map(hands => hands.rings()) == [[[0, 3], [1, 5, 4], [2]]]
 }
 
 test "all six can make one ring" {
-  swap = resolve(wishing([[5], [0], [1], [2], [3], [4]]))
+  swap = swap_for([[5], [0], [1], [2], [3], [4]])
   expect swap.pointings.map(hands => hands.rings()) == [[[0, 5, 4, 3, 2, 1]]]
 }
 
 test "when everyone ranks alike, they leave one by one with their own animals" {
-  swap = resolve(wishing([[], [], [], [], [], []]))
+  swap = swap_for([[], [], [], [], [], []])
   expect swap.pointings.size == 6
   expect swap.taken == [0, 1, 2, 3, 4, 5]
 }
@@ -77,7 +76,7 @@ test "a false ranking never wins a better animal that round" (seed: u32, liar: S
 }
 
 test "a swap doesn't record the later wishes of someone who has left" {
-  one = resolve(wishing([[0], [1, 4], [2], [3], [0, 5], [0, 4]]))
-  other = resolve(wishing([[0], [1, 5], [2], [3], [0, 5], [0, 4]]))
+  one = swap_for([[0], [1, 4], [2], [3], [0, 5], [0, 4]])
+  other = swap_for([[0], [1, 5], [2], [3], [0, 5], [0, 4]])
   expect one.pointings.size == 2 and one == other
 }

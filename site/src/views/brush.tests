@@ -1,5 +1,5 @@
 import test_tabs { css }
-import ../helpers { labels, open_game, play_round, ring_and_skip }
+import ../helpers { final_scores, labels, open_game, play_round, ring_and_skip }
 import ../rules/session { Plan, Session }
 import ../rules/level { Level }
 
@@ -42,6 +42,17 @@ test "a glamour scores nothing, and is gone by the next round" {
   play_round(tab)
   expect tab.texts(css(".total strong")) == ["7"]
   expect tab.count(css(".glamour")) == 0 and tab.count(css(".pots [aria-pressed=true]")) == 0
+}
+
+test "at Novice, no rival grooms" {
+  set_time_limit(2m)
+  tab = open_game(Session { number: 7 })
+  for _ in 0..5 {
+    expect tab.count(css(".news, .aura, .wary")) == 0
+    play_round(tab)
+  }
+
+  expect final_scores(tab) == "30 26 29 30 28 31"
 }
 
 test "at Master, trying a glamour is free, and the bell spends it" {

@@ -27,7 +27,7 @@ fn gap(tab: BrowserTab, one: Str, other: Str) -> F64 {
   max(across, down)
 }
 
-// Mei's 43% used to lie on Kofi's arrow here.
+// In this round, Kofi's arrow crosses Mei's.
 test "a hunch's percentage touches its own rival's name, and no other's arrow, card or percentage" {
   set_time_limit(2m)
   (width, height) = each((1130, 600), (320, 700))

@@ -1,10 +1,12 @@
 import random
 import test_tabs { BrowserTab, css, wait }
 import ../helpers {
-  arrows, is_holding, marked_wary, open_game, play_round, ring_and_skip, saved_in,
+  arrows, is_holding, marked_wary, move_on, open_game, play_round, ring_and_skip, saved_in,
 }
 import ../rules/level { Level }
+import ../rules/model { Model }
 import ../rules/session { Plan, Session }
+import ../rules/sight { Sight }
 
 with test_tabs
 
@@ -62,6 +64,39 @@ test "a prize's points go by the household as it was, and include the seal that 
   ring_and_skip(tab)
   expect tab.is_visible("Flicker is yours!")
     and tab.is_visible("Your first choice, worth 7 points.")
+}
+
+test "the outcome says whether the glamour mattered, as far as the notebook can tell" {
+  set_time_limit(2m)
+  tab = open_game(Session { number: 7 }, has_sound: true)
+  for verdict in [
+    "Without your glamour, your chance of Cinder would have been 55%.",
+    "Without your glamour, you'd have had Neap.",
+    "Without your glamour, your chance of Kettle would have been 50%.",
+    "Without your glamour, your chance of Nettle would have been 25%.",
+    "You'd have had the same without your glamour.",
+  ] {
+    tab.click("Fire")
+    ring_and_skip(tab)
+    expect tab.texts(css(".verdict")) == [verdict]
+    move_on(tab)
+  }
+}
+
+test "the outcome doesn't give away a list that the pointing has left in doubt" {
+  now = Session { number: 64, played: [Plan { glamour: :storm }], is_reviewing: true }
+  real = now.game()
+
+  // Of Isolde's suspected lists, only her real one leads to this prize when nothing is groomed.
+  prizes = Sight(now, real, false).notebook()[1].suspects.map(list => {
+    var plain = Model(real.deal, :novice)
+    plain.dealt.lists[2] = list
+    _ = plain.play(Plan {})
+    (plain.homes[0][0].name, list == real.deal.lists[2])
+  })
+
+  expect prizes == [("Rumble", false), ("Rumble", false), ("Rumble", false), ("Pepper", true)]
+  expect not open_game(now).has_text(css(".verdict"), "Pepper")
 }
 
 test "who has grown wary is told when the playback ends, and not before" {
