@@ -1,9 +1,9 @@
 // Guesses how a round will go, from the notebook alone.
-import ./game { seen_by }
 import ./notebook { Notes, percent }
 import ./ranking { Ranking }
 import ./rivals { Show, rank_by_need }
 import ./seats { Seat, all_seats, per_seat, player, seat_count }
+import ./wariness { seen_by }
 
 // A rival's rankings of this round's animals, with one for each list that they're suspected of.
 pub data Outlook { key seat: Seat, rankings: List<Ranking> }

@@ -1,5 +1,5 @@
 import random
-import ./animals { deck }
+import ./animals { Glamour, deck }
 import ./deal { DealNumber }
 
 test "five rounds share out the whole deck, however they're played" (

@@ -1,15 +1,16 @@
 // What a careful player could work out about a rival. Nothing here is given a secret list.
 import ./animals { Animal, Talent }
 import ./deal { Deal }
-import ./game {
-  Game, Round, household, households_above, is_as_ranked, is_wary, opening, rank_as_seen, seen_by,
-}
+import ./game { Game, households_above, is_as_ranked }
+import ./grooming { opening }
 import ./level { Level }
 import ./needs { Line, Needs, every_list, no_list_is_missed }
 import ./pointing { Pointing }
 import ./ranking { Ranking }
 import ./rivals { Show, as_dealt, bait, rank_by_need, without_glamour_of }
+import ./round { Round, household }
 import ./seats { Seat, player, seat_count }
+import ./wariness { is_wary, rank_as_seen, seen_by }
 
 // The suspects are the lists that would explain everything that this rival has done.
 pub data Notes { seat: Seat, animals: List<Animal>, is_wary: Bool, suspects: List<Needs> }

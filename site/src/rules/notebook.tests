@@ -1,6 +1,7 @@
 import random
 import ./deal { Deal, DealNumber }
-import ./game { Game, Grooming }
+import ./game { Game }
+import ./grooming { Grooming }
 import ./helpers { named }
 import ./model { Model }
 import ./seats { all_seats, rival_seats }

@@ -3,10 +3,12 @@
 import json { Json }
 import ./animals { Animal, Talent }
 import ./deal { Deal, DealNumber, round_count }
-import ./game { Game, Grooming, Round, allowed, groom, household, opening }
+import ./game { Game }
+import ./grooming { Grooming, allowed, groom, opening }
 import ./level { Level }
 import ./ranking { Ranking }
 import ./rivals { rank_by_need }
+import ./round { Round, household }
 import ./seats { Seat, player }
 
 // The player's choices for one round.

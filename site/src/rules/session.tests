@@ -1,8 +1,9 @@
 import random
 import ./animals { Glamour }
-import ./game { glamours_left, is_wary }
+import ./grooming { glamours_left }
 import ./model { Model, random_plan }
 import ./seats { all_seats }
+import ./wariness { is_wary }
 
 test "any game agrees with the plain model, and is the same after it's saved" (
   number: DealNumber,

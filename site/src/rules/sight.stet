@@ -2,10 +2,8 @@
 import ./animals { Animal, Talent }
 import ./deal { Deal }
 import ./forecast { hunches_from, odds, outlooks_from }
-import ./game {
-  Game, Grooming, Round, allowed, can_groom, glamours_left, groom, groomer, household,
-  households_above, is_wary, opening,
-}
+import ./game { Game, households_above }
+import ./grooming { Grooming, allowed, can_groom, glamours_left, groom, groomer, opening }
 import ./level { Level }
 import ./needs { Needs }
 import ./notebook {
@@ -14,8 +12,10 @@ import ./notebook {
 }
 import ./ranking { Ranking }
 import ./rivals { Show, without_glamour_of }
+import ./round { Round, household }
 import ./seats { Seat, player, rival_seats, seat_count }
 import ./session { Plan, Session, history_stands }
+import ./wariness { is_wary }
 
 pub data Sight {
   level: Level,

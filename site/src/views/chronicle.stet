@@ -1,6 +1,6 @@
 // Tells a swap as it happens. Afterward, each pointing can be put back in the circle.
 import ../art/card { Figurine }
-import ../rules/game { Round }
+import ../rules/round { Round }
 import ../state
 import ../story { tell_ring, tell_wait }
 

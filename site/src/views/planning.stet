@@ -1,7 +1,7 @@
 // The part of a round before the bell.
 import ../art/star { Star }
 import ../rules/forecast { odds, outlooks_from }
-import ../rules/game { Grooming, groom }
+import ../rules/grooming { Grooming, groom }
 import ../rules/ranking { Ranking }
 import ../rules/rivals { Show, as_dealt }
 import ../rules/seats { all_seats, player }

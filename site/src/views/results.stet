@@ -2,8 +2,9 @@
 import extra/data_table
 import ../art/card { Card }
 import ../art/portrait { PortraitShape }
-import ../rules/game { Game, household }
+import ../rules/game { Game }
 import ../rules/needs { Line }
+import ../rules/round { household }
 import ../rules/seats { all_seats, player }
 import ../state
 import ../story { ordinals, tell_winners }

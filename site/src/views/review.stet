@@ -1,8 +1,8 @@
 // The part of a round after the bell: the swap as it's played back, and then its outcome.
 import ../art/card { Card }
 import ../rules/deal { round_count }
-import ../rules/game { Round, household }
 import ../rules/playback { Frame, holder }
+import ../rules/round { Round, household }
 import ../rules/seats { Seat, all_seats, player }
 import ../state
 import ../story { ordinals, tell_glamour, tell_glamours_left, tell_wary }
