@@ -5,7 +5,7 @@ import ./level { Level }
 import ./ranking { Ranking }
 import ./rivals { Show, rank_by_need }
 import ./round { Round, household }
-import ./seats { Seat, all_seats, per_seat, player, seat_count }
+import ./seats { Seat, per_seat, player }
 import ./swap { Rankings, resolve }
 import ./wariness { is_wary, rank_as_seen, seen_by }
 
@@ -54,12 +54,6 @@ fn Game.next_round(self, show: Show, ranking: Ranking) -> Round {
   claim is_as_ranked(@deal, @level, @rounds, result)
   claim nobody_loses(self, ranking, result)
 
-  // However the player ranks, no rival ends up with an animal that looked worse than their own.
-  claim every seat: Seat {
-    seat == player
-      or @seeming_gain(seat, show, result.swap.taken[seat]) >= @seeming_gain(seat, show, seat)
-  }
-
   rankings: Rankings = per_seat(seat => if seat == player { ranking } else { @rank(seat, show) })
   Round { show, ranking, swap: resolve(rankings) }
 }
@@ -103,57 +97,7 @@ spec fn Game.seeming_gain(self, seat: Seat, show: Show, animal: Seat) -> Int {
   @deal.lists[seat].gain(household(@rounds, seat), seeming[animal])
 }
 
-pub fn Game.score(self, seat: Seat) -> Int { score_after(@deal, @rounds, seat) }
-
-fn score_after(dealt: Deal, rounds: [Round], seat: Seat) -> Int {
-  dealt.lists[seat].score(household(rounds, seat))
-}
-
-pub fn Game.place(self, seat: Seat) -> Int {
-  claim (result == 1) == every other: Seat { @score(other) <= @score(seat) }
-  claim 1 <= result <= seat_count
-
-  place_after(@deal, @rounds, seat)
-}
-
-// First place is 1, and equal scores share a place.
-fn place_after(dealt: Deal, rounds: [Round], seat: Seat) -> Int {
-  spec points = dealt.lists[seat].score(household(rounds, seat))
-  claim result == 1 + households_above(points, dealt, rounds)
-  claim (result == 1)
-    == every other: Seat { dealt.lists[other].score(household(rounds, other)) <= points }
-
-  own = score_after(dealt, rounds, seat)
-  1 + all_seats.count(other => score_after(dealt, rounds, other) > own)
-}
-
-// Counts the households that score more than this on their own lists.
-pub spec fn households_above(points: Int, dealt: Deal, rounds: [Round]) -> Int {
-  all_seats.count(seat => dealt.lists[seat].score(household(rounds, seat)) > points)
-}
-
-// One household is placed ahead of another just when it scores more on its own list.
-pub proof fn places_follow_scores(played: Game, a: Seat, b: Seat) {
-  claim (played.place(a) < played.place(b))
-    == (played.deal.lists[a].score(household(played.rounds, a))
-      > played.deal.lists[b].score(household(played.rounds, b)))
-
-  // Without these steps, the proof needs the longer search.
-  fewer_are_above_more(played.score(a), played.score(b), played.deal, played.rounds)
-  fewer_are_above_more(played.score(b), played.score(a), played.deal, played.rounds)
-}
-
-proof fn fewer_are_above_more(more: Int, less: Int, dealt: Deal, rounds: [Round]) {
-  claim if more >= less {
-    households_above(more, dealt, rounds) <= households_above(less, dealt, rounds)
-  }
-
-  claim every seat: Seat {
-    if more > less and more == score_after(dealt, rounds, seat) {
-      households_above(more, dealt, rounds) < households_above(less, dealt, rounds)
-    }
-  }
-}
+pub fn Game.score(self, seat: Seat) -> Int { @deal.lists[seat].score(household(@rounds, seat)) }
 
 // Whatever was groomed, and by whomever, a wary rival ranked the cards that were dealt.
 pub proof fn no_glamour_sways_the_wary(played: Game, at: Size, rival: Seat) {

@@ -1,6 +1,7 @@
 import random
 import ./animals { Glamour, deck }
 import ./deal { DealNumber }
+import ./seats { all_seats, seat_count }
 
 test "five rounds share out the whole deck, however they're played" (
   number: DealNumber,
@@ -25,8 +26,4 @@ test "a player who ranks their own animal first keeps it, but not its glamour" (
   game.play(Grooming { animal: player, glamour: :song }, Ranking { order: all_seats })
   expect household(game.rounds, player) == [game.deal.shows[0][player]]
   expect game.rounds[0].show[player].glamour == Glamour { talent: :song, maker: player }
-}
-
-test "everyone shares first place before the first round" {
-  expect all_seats.map(seat => Game(Deal(1), :novice).place(seat)) == [1, 1, 1, 1, 1, 1]
 }

@@ -1,10 +1,11 @@
 // What a careful player could work out about a rival. Nothing here is given a secret list.
 import ./animals { Animal, Talent }
 import ./deal { Deal }
-import ./game { Game, households_above, is_as_ranked }
+import ./game { Game, is_as_ranked }
 import ./grooming { opening }
 import ./level { Level }
 import ./needs { Line, Needs, every_list, no_list_is_missed }
+import ./places { households_above }
 import ./pointing { Pointing }
 import ./ranking { Ranking }
 import ./rivals { Show, as_dealt, bait, rank_by_need, without_glamour_of }

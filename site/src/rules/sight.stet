@@ -2,7 +2,7 @@
 import ./animals { Animal, Talent }
 import ./deal { Deal }
 import ./forecast { hunches_from, odds, outlooks_from }
-import ./game { Game, households_above }
+import ./game { Game }
 import ./grooming { Grooming, allowed, can_groom, glamours_left, groom, groomer, opening }
 import ./level { Level }
 import ./needs { Needs }
@@ -10,6 +10,7 @@ import ./notebook {
   Notes, Places, a_rival_grooms_by_their_list, explains_grooming, places_allowed,
   the_true_place_is_allowed, the_truth_stays_a_suspect,
 }
+import ./places { households_above, place_of }
 import ./ranking { Ranking }
 import ./rivals { Show, without_glamour_of }
 import ./round { Round, household }
@@ -230,7 +231,7 @@ pub proof fn the_place_is_true(now: Session, is_playing_back: Bool) {
     every seat: Seat { lists[seat].score(household(seen.rounds, seat)) <= own }
   }
 
-  claim if seen.rounds.size == 5 { place == now.game().place(player) }
+  claim if seen.rounds.size == 5 { place == place_of(player, now.game()) }
 
   the_notebook_keeps_the_truth(now, is_playing_back)
   the_true_place_is_allowed(own, seen.notebook(), Deal(now.number), seen.rounds)

@@ -83,7 +83,7 @@ test "the range of places is the model's after every swap, whatever is then plan
     now.is_reviewing = false
   }
 
-  expect now.game().place(player) == plain.place(player)
+  expect place_of(player, now.game()) == plain.place(player)
 }
 
 // With every list known, the notebook has no doubt left, so it has to foresee the round itself.

@@ -4,6 +4,7 @@ import ../art/card { Card }
 import ../art/portrait { PortraitShape }
 import ../rules/game { Game }
 import ../rules/needs { Line }
+import ../rules/places { place_of }
 import ../rules/round { household }
 import ../rules/seats { all_seats, player }
 import ../state
@@ -12,13 +13,13 @@ import ./parchment { Progress, Shelf }
 import ./rivals { SeatRow }
 
 pub view Results(ended: Game) {
-  live winners = all_seats.filter(seat => ended.place(seat) == 1)
+  live winners = all_seats.filter(seat => place_of(seat, ended) == 1)
 
   <div class="results">
     <section class="curtain-call" class.triumph={@winners.has(player)}>
       <h2 tabindex="-1" autofocus>{tell_winners(@winners)}</h2>
       <p>
-        "Your household comes {ordinals[ended.place(player) - 1]}, with {ended.score(player).with_noun("point", "points")}."
+        "Your household comes {ordinals[place_of(player, ended) - 1]}, with {ended.score(player).with_noun("point", "points")}."
       </p>
       <div class="fan">
         for at, animal in household(ended.rounds, player) {
@@ -50,7 +51,7 @@ view Register(ended: Game) {
     data_table.column("list", "Secret list", sortable: false, has_data: false),
     data_table.column("score", "Score", sortable: false, numeric: true, has_data: false),
   ]
-  live rows = all_seats.sorted_by(seat => ended.place(seat)).map(seat => SeatRow(seat))
+  live rows = all_seats.sorted_by(seat => place_of(seat, ended)).map(seat => SeatRow(seat))
   live table = data_table.table(@rows, row => row.name, @columns)
 
   <section class="register paper">
@@ -68,7 +69,7 @@ view Entry(ended: Game, row: SeatRow, field: Str) {
     "name" => {
       <div class="entrant" class.you={row.seat == player}>
         <svg viewBox="-38 -50 76 88" aria-hidden="true"><PortraitShape seat={row.seat}/></svg>
-        "{ended.place(row.seat)}. {row.name}"
+        "{place_of(row.seat, ended)}. {row.name}"
       </div>
     }
     "household" => <Shelf housed={housed}/>
