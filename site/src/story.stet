@@ -3,7 +3,7 @@ import ./cast { name_of }
 import ./rules/animals { Animal }
 import ./rules/level { Level }
 import ./rules/needs { seal_points }
-import ./rules/notebook { Places }
+import ./rules/place_range { Places }
 import ./rules/pointing { Pointing }
 import ./rules/rivals { Show }
 import ./rules/seats { Seat, player }

@@ -1,5 +1,6 @@
 // Guesses how a round will go, from the notebook alone.
-import ./notebook { Notes, percent }
+import ./notebook { Notes }
+import ./percent { percent }
 import ./ranking { Ranking }
 import ./rivals { Show, rank_by_need }
 import ./seats { Seat, all_seats, per_seat, player, seat_count }

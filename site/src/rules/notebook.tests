@@ -4,11 +4,8 @@ import ./game { Game }
 import ./grooming { Grooming }
 import ./helpers { named }
 import ./model { Model }
-import ./seats { all_seats, rival_seats }
+import ./seats { all_seats, player, rival_seats }
 import ./session { Plan, Session }
-
-expect [percent(0, 7), percent(1, 400), percent(2, 3), percent(399, 400), percent(7, 7)]
-  == [0, 1, 67, 99, 100]
 
 test "at first, only the rumor is certain" {
   notes = Notes(2, :herb, :novice, [])

@@ -1,21 +1,17 @@
 // What the player may know of a game. The page is given this, and not the game itself.
 import ./animals { Animal, Talent }
-import ./deal { Deal }
 import ./forecast { hunches_from, odds, outlooks_from }
 import ./game { Game }
-import ./grooming { Grooming, allowed, can_groom, glamours_left, groom, groomer, opening }
+import ./grooming { Grooming, allowed, can_groom, glamours_left, groom, groomer }
 import ./level { Level }
 import ./needs { Needs }
-import ./notebook {
-  Notes, Places, a_rival_grooms_by_their_list, explains_grooming, places_allowed,
-  the_true_place_is_allowed, the_truth_stays_a_suspect,
-}
-import ./places { households_above, place_of }
+import ./notebook { Notes, explains_grooming }
+import ./place_range { Places, places_allowed }
 import ./ranking { Ranking }
 import ./rivals { Show, without_glamour_of }
 import ./round { Round, household }
 import ./seats { Seat, player, rival_seats, seat_count }
-import ./session { Plan, Session, history_stands }
+import ./session { Session, history_stands }
 import ./wariness { is_wary }
 
 pub data Sight {
@@ -89,7 +85,7 @@ pub fn Sight.places(self) -> Places? {
   places_allowed(@list.score(@housed()), @notebook())
 }
 
-fn Sight.notes_on(self, rival: Seat) -> Notes {
+internal fn Sight.notes_on(self, rival: Seat) -> Notes {
   require rival != player
 
   // A rival's turn to groom counts as soon as that round's cards have been shown.
@@ -113,7 +109,7 @@ fn Sight.notes_on(self, rival: Seat) -> Notes {
 }
 
 // Returns a round's cards, if the player has been shown them. The first round is 0.
-fn Sight.show_in(self, at: Size) -> Show? {
+internal fn Sight.show_in(self, at: Size) -> Show? {
   claim if at < @rounds.size { result == @rounds[at].show }
   claim if at == @rounds.size { result == @opening }
   claim if at > @rounds.size { result is none }
@@ -164,36 +160,6 @@ pub fn sight_of(now: Session, is_playing_back: Bool) -> Sight {
   Sight(now, now.game(), is_playing_back and now.is_reviewing)
 }
 
-// On every screen of every save, the notebook still suspects each rival's real list.
-pub proof fn the_notebook_keeps_the_truth(now: Session, is_playing_back: Bool) {
-  claim every notes in sight_of(now, is_playing_back).notebook() {
-    notes.suspects.has(Deal(now.number).lists[notes.seat])
-  }
-
-  seen = sight_of(now, is_playing_back)
-  prove every rival in rival_seats {
-    seen.notes_on(rival).suspects.has(now.game().deal.lists[rival])
-  } by {
-    a_rival_stays_a_suspect(now, now.game(), is_playing_back and now.is_reviewing, rival)
-  }
-}
-
-proof fn a_rival_stays_a_suspect(now: Session, played: Game, is_playing_back: Bool, rival: Seat) {
-  require played.rounds.size == now.played.size and (now.is_reviewing or not is_playing_back)
-  require rival != player and played.deal.lists[rival].lacks([], played.deal.rumors[rival])
-  claim Sight(now, played, is_playing_back).notes_on(rival).suspects.has(played.deal.lists[rival])
-
-  seen = Sight(now, played, is_playing_back)
-  the_truth_stays_a_suspect(played, seen.rounds.size, rival, played.deal.rumors[rival])
-  prove seen.rounds == played.rounds[..seen.rounds.size]
-  if seen.show_in(rival - 1) is some(show) and played.level == :master {
-    earlier = played.rounds[..rival - 1]
-    prove seen.rounds[..rival - 1] == earlier
-    prove without_glamour_of(player, show) == opening(played.deal, played.level, earlier)
-    a_rival_grooms_by_their_list(played.deal, earlier, show, rival)
-  }
-}
-
 // Every bell leads to a review of the cards, the glamour and the ranking that were on show.
 pub proof fn the_bell_plays_what_was_shown(now: Session) {
   claim (stage_of(now) is :planning(_, _, _)) == (now.played.size < 5 and not now.is_reviewing)
@@ -207,46 +173,10 @@ pub proof fn the_bell_plays_what_was_shown(now: Session) {
   history_stands(now, after_bell(now), now.played.size)
 }
 
-spec fn after_bell(now: Session) -> Session {
+internal spec fn after_bell(now: Session) -> Session {
   var next = now
   next.ring_bell()
   next
-}
-
-// On every screen of every save, the range holds the true place. That goes by the score that's
-// shown beside it, and by what the rivals' households score after the very same rounds.
-pub proof fn the_place_is_true(now: Session, is_playing_back: Bool) {
-  spec seen = sight_of(now, is_playing_back)
-  spec (lists, own) = (Deal(now.number).lists, seen.list.score(seen.housed()))
-  spec place = 1 + households_above(own, Deal(now.number), seen.rounds)
-  claim seen.rounds
-    == now.game().rounds[
-      ..now.played.size - (if is_playing_back and now.is_reviewing { 1 } else { 0 })
-    ]
-  claim (seen.places() is none) == seen.rounds.is_empty()
-  claim if seen.places() is some(places) { 1 <= places.best <= place <= places.worst <= 6 }
-
-  // The player is never told that they lead when they don't, nor anything that the end takes back.
-  claim if seen.places()?.worst == 1 {
-    every seat: Seat { lists[seat].score(household(seen.rounds, seat)) <= own }
-  }
-
-  claim if seen.rounds.size == 5 { place == place_of(player, now.game()) }
-
-  the_notebook_keeps_the_truth(now, is_playing_back)
-  the_true_place_is_allowed(own, seen.notebook(), Deal(now.number), seen.rounds)
-}
-
-// No glamour or ranking that's tried moves the place, and nor does the bell until the playback
-// ends.
-pub proof fn the_place_waits_for_the_playback(now: Session, tried: Plan) {
-  require now.is_planning()
-
-  spec trying = Session { ..now, plan: tried }
-  claim sight_of(trying, false).places() == sight_of(now, false).places()
-  claim sight_of(after_bell(trying), true).places() == sight_of(now, false).places()
-
-  history_stands(now, after_bell(trying), now.played.size)
 }
 
 // The rivals' lists may differ, and so may any cards and grooming that haven't been shown.

@@ -2,7 +2,9 @@ import random
 import ./deal { Deal, DealNumber }
 import ./model { Model, Outcome, random_plan }
 import ./needs { every_list }
-import ./notebook { percent }
+import ./percent { percent }
+import ./places { place_of }
+import ./session { Plan }
 
 type RoundsPlayed = Int where 0 <= it <= 5
 

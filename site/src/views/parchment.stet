@@ -4,7 +4,7 @@ import ../art/star { Star }
 import ../rules/animals { Animal, Talent }
 import ../rules/deal { round_count }
 import ../rules/needs { Line, Needs, seal_points, total_stars }
-import ../rules/notebook { Places }
+import ../rules/place_range { Places }
 import ../story { seal_tip, tell_place }
 
 pub view Parchment(list: Needs, rumor: Talent?, housed: List<Animal>, places: Places?) {
