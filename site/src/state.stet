@@ -9,7 +9,8 @@ import ./rules/playback { Beat, Frame, frames }
 import ./rules/ranking { Ranking }
 import ./rules/seats { Seat }
 import ./rules/session { Session }
-import ./rules/sight { sight_of, stage_of }
+import ./rules/sight { sight_of }
+import ./rules/stage { stage_of }
 
 var first_deal = random_deal()
 

@@ -1,17 +1,16 @@
 // What the player may know of a game. The page is given this, and not the game itself.
 import ./animals { Animal, Talent }
-import ./forecast { hunches_from, odds, outlooks_from }
+import ./forecast { odds, outlooks_from }
 import ./game { Game }
-import ./grooming { Grooming, allowed, can_groom, glamours_left, groom, groomer }
+import ./grooming { can_groom, glamours_left, groomer }
 import ./level { Level }
 import ./needs { Needs }
 import ./notebook { Notes, explains_grooming }
 import ./place_range { Places, places_allowed }
-import ./ranking { Ranking }
 import ./rivals { Show, without_glamour_of }
 import ./round { Round, household }
 import ./seats { Seat, player, rival_seats, seat_count }
-import ./session { Session, history_stands }
+import ./session { Session }
 import ./wariness { is_wary }
 
 pub data Sight {
@@ -133,75 +132,6 @@ pub fn Sight.odds_without_glamour(self) -> List<Int>? {
   odds(outlooks_from(all_notes, without_glamour_of(player, last.show)), last.ranking)
 }
 
-// Only the end has the whole game, with every list.
-pub type Stage = planning(Show, Grooming?, Ranking) | reviewing(Round) | finished(Game)
-
-pub fn Stage.new(now: Session, current: Game) -> Stage {
-  require current.rounds.size == now.played.size
-  claim (result is :finished(_)) == (current.is_over() and not now.is_reviewing)
-
-  if now.is_planning() {
-    show = current.opening()
-    :planning(
-      show,
-      allowed(now.plan.grooming(), current.level, current.rounds, show),
-      now.plan.ranking_in(current),
-    )
-  } else if now.is_reviewing {
-    :reviewing(current.rounds[current.rounds.size - 1])
-  } else {
-    :finished(current)
-  }
-}
-
-pub fn stage_of(now: Session) -> Stage { Stage(now, now.game()) }
-
 pub fn sight_of(now: Session, is_playing_back: Bool) -> Sight {
   Sight(now, now.game(), is_playing_back and now.is_reviewing)
-}
-
-// Every bell leads to a review of the cards, the glamour and the ranking that were on show.
-pub proof fn the_bell_plays_what_was_shown(now: Session) {
-  claim (stage_of(now) is :planning(_, _, _)) == (now.played.size < 5 and not now.is_reviewing)
-  claim if stage_of(now) is :planning(show, grooming, wishes) {
-    stage_of(after_bell(now)) is :reviewing(round)
-      and round.show == groom(show, grooming)
-      and round.ranking == wishes
-      and not wishes.prefers(player, round.swap.taken[player])
-  }
-
-  history_stands(now, after_bell(now), now.played.size)
-}
-
-internal spec fn after_bell(now: Session) -> Session {
-  var next = now
-  next.ring_bell()
-  next
-}
-
-// The rivals' lists may differ, and so may any cards and grooming that haven't been shown.
-spec fn look_alike(now: Session, a: Game, b: Game) -> Bool {
-  a.level == b.level
-    and a.deal.lists[player] == b.deal.lists[player]
-    and a.deal.rumors == b.deal.rumors
-    and a.rounds == b.rounds
-    and if now.is_planning() { a.opening() == b.opening() }
-}
-
-// Two games that have looked alike so far give the same stage, notebook, place, hunches and odds.
-pub proof fn secrets_are_kept(now: Session, a: Game, b: Game, is_playing_back: Bool) {
-  require a.rounds.size == now.played.size and look_alike(now, a, b)
-  require now.is_reviewing or not is_playing_back
-  claim Stage(now, a) is :finished(_) or Stage(now, a) == Stage(now, b)
-  claim Sight(now, a, is_playing_back) == Sight(now, b, is_playing_back)
-  claim Sight(now, a, is_playing_back).notebook() == Sight(now, b, is_playing_back).notebook()
-  claim Sight(now, a, is_playing_back).places() == Sight(now, b, is_playing_back).places()
-  claim Sight(now, a, false).odds_without_glamour() == Sight(now, b, false).odds_without_glamour()
-  claim if Stage(now, a) is :planning(show_a, grooming_a, wishes_a)
-      and Stage(now, b) is :planning(show_b, grooming_b, wishes_b) {
-    from_a = outlooks_from(Sight(now, a, false).notebook(), groom(show_a, grooming_a))
-    from_b = outlooks_from(Sight(now, b, false).notebook(), groom(show_b, grooming_b))
-    hunches_from(from_a) == hunches_from(from_b)
-      and odds(from_a, wishes_a) == odds(from_b, wishes_b)
-  }
 }

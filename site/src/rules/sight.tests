@@ -1,10 +1,13 @@
 import random
 import ./deal { Deal, DealNumber }
+import ./forecast { hunches_from }
+import ./grooming { groom }
 import ./model { Model, Outcome, random_plan }
 import ./needs { every_list }
 import ./percent { percent }
 import ./places { place_of }
 import ./session { Plan }
+import ./stage { Stage, stage_of }
 
 type RoundsPlayed = Int where 0 <= it <= 5
 

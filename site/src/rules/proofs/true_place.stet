@@ -6,7 +6,8 @@ import ../places { households_above, place_of }
 import ../round { Round, household }
 import ../seats { Seat, player }
 import ../session { Plan, Session, history_stands }
-import ../sight { after_bell, sight_of }
+import ../sight { sight_of }
+import ../stage { after_bell }
 import ./true_lists { the_notebook_keeps_the_truth }
 
 // On every screen of every save, the range holds the true place. That goes by the score that's
