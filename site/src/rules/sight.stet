@@ -99,12 +99,25 @@ internal fn Sight.notes_on(self, rival: Seat) -> Notes {
   }
 
   var notes = Notes(rival, @rumors[rival], @level, @rounds)
-  turn = rival - 1
-  if @level == :master and @show_in(turn) is some(show) {
+  if @turn_to_groom(rival) is some(turn) and @show_in(turn) is some(show) {
     notes.learn_from_grooming(@rumors, @rounds[..turn], show)
   }
 
   notes
+}
+
+// Returns the index of the round in which this rival may groom, unless that's after the next one.
+fn Sight.turn_to_groom(self, rival: Seat) -> Size? {
+  claim result
+    == if @level == :master and 1 <= rival <= @rounds.size + 1 { some(rival - 1) } else { none }
+
+  for at in 0..=@rounds.size {
+    invariant not (@level == :master and 1 <= rival <= at)
+
+    if groomer(@level, @rounds[..at]) == rival { return at }
+  }
+
+  none
 }
 
 // Returns a round's cards, if the player has been shown them. The first round is 0.
