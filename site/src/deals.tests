@@ -52,7 +52,7 @@ test "a whole game shows what the model does, at every pointing" {
     expect_playback(tab, now, before, outcome)
     now = Session { number, level, played: now.played + [plan] }
     expect_prize(tab, before, outcome)
-    expect_standing(tab, Session { ..now, is_reviewing: true }, plain)
+    expect_score_and_place(tab, Session { ..now, is_reviewing: true }, plain)
     expect_wariness_and_glamours(tab, plain)
     move_on(tab)
   }
@@ -82,7 +82,7 @@ fn expect_planning(tab: BrowserTab, now: Session, plain: Model) {
   expect tab.texts(css(".hand .card-name")) == order.map(seat => cards[seat].name)
   expect tab.texts(css(".worth")) == order.map(seat => "+{plain.worth(0, cards[seat])}")
   expect arrows(tab, "wish") == ["You → {name_of(order[0])}"]
-  expect_standing(tab, now, plain)
+  expect_score_and_place(tab, now, plain)
   for seat, card in plain.groomed(now.plan) {
     lent = card.glamour.map(glamour => if glamour.maker == 0 {
       ".glamour.talent-{glamour.talent.name}"
@@ -100,7 +100,7 @@ fn expect_planning(tab: BrowserTab, now: Session, plain: Model) {
   expect_deductions(tab, now, plain.groomed(now.plan), Ranking { order })
 }
 
-fn expect_standing(tab: BrowserTab, now: Session, plain: Model) {
+fn expect_score_and_place(tab: BrowserTab, now: Session, plain: Model) {
   (best, worst) = plain.places(sight_of(now, false).notebook())
   expect best <= plain.place(0) <= worst
   place = match words[best - 1..worst] {
@@ -110,7 +110,7 @@ fn expect_standing(tab: BrowserTab, now: Session, plain: Model) {
   }
 
   expect tab.texts(css(".total strong")) == ["{plain.score(0)}"]
-  expect tab.texts(css(".standing")).join("")
+  expect tab.texts(css(".place-range")).join("")
     == (if plain.homes[0].is_empty() { "" } else { "You're {place} so far." })
 }
 
@@ -155,7 +155,7 @@ fn expect_playback(tab: BrowserTab, now: Session, before: Model, outcome: Outcom
       expect is_holding(tab, name_of(seat), cards[holding[seat]].name)
     }
 
-    expect_standing(tab, now, before)
+    expect_score_and_place(tab, now, before)
     wait(0.5s)
   }
 
@@ -169,27 +169,27 @@ fn drawn(fingers: [Finger]) -> List<Text> {
 fn expect_prize(tab: BrowserTab, before: Model, outcome: Outcome) {
   prize = before.cards()[outcome.taken[0]]
   points = before.worth(0, prize)
-  place = outcome.order.find(outcome.taken[0]) else panic("a ranking has every animal")
-  choice = words[place]
+  position = outcome.order.find(outcome.taken[0]) else panic("a ranking has every animal")
+  choice = words[position]
   expect tab.texts(css(".prize .card-name")) == [prize.name]
   expect tab.is_visible("Your {choice} choice, worth {points.with_noun("point", "points")}.")
   expect tab.texts(css(".total strong")) == ["{before.score(0) + points}"]
 }
 
 fn expect_register(tab: BrowserTab, plain: Model) {
-  standings = all_seats.sorted_by(seat => -plain.score(seat))
-  expect tab.texts(css(".score")) == standings.map(seat => "{plain.score(seat)}")
-  expect tab.texts(css(".entrant")) == standings.map(
+  best_first = all_seats.sorted_by(seat => -plain.score(seat))
+  expect tab.texts(css(".score")) == best_first.map(seat => "{plain.score(seat)}")
+  expect tab.texts(css(".entrant")) == best_first.map(
     seat => "{1 + all_seats.count(other => plain.score(other) > plain.score(seat))}. {name_of(seat)}"
   )
   expect tab.texts(css(".fan .card-name")) == plain.homes[0].map(animal => animal.name)
-  for at, seat in standings {
+  for at, seat in best_first {
     (row, list) = (".register tbody tr:nth-of-type({at + 1})", plain.dealt.lists[seat])
     expect labels(tab, "{row} .figurine", "").map(label => "{label.cut(' ').0}")
       == plain.homes[seat].map(animal => animal.name)
     expect labels(tab, "{row} .progress", "").map(label => label.cut_last(' ').1 else "").join(" ")
       == "{list.first.label} {list.second.label} {list.third.label}"
     expect tab.has_text(css(".curtain-call h2"), name_of(seat))
-      == (plain.score(seat) == plain.score(standings[0]))
+      == (plain.score(seat) == plain.score(best_first[0]))
   }
 }

@@ -10,14 +10,14 @@ pub table Way | is_by_touch: Bool | is_drag: Bool {
   finger      | true              | true
 }
 
-// Returns the six places, from the hand's own corner. No card may be lifted yet.
+// Returns the six positions, from the hand's own corner. No card may be lifted yet.
 pub fn slots_in(tab: BrowserTab) -> List<BoundingBox> {
   hand = tab.bounding_box(css(".hand"))
   tab.bounding_boxes(css(".choice"))
     .map(box => BoundingBox { ..box, x: box.x - hand.x, y: box.y - hand.y })
 }
 
-// Puts the mouse or the finger that's dragging this far right of a place's middle.
+// Puts the mouse or the finger that's dragging this far right of a position's middle.
 pub fn drag_to(tab: BrowserTab, way: Way, slot: BoundingBox, aside: F64 = 0.0) {
   (x, y) = (slot.x + slot.width / 2.0 + aside, slot.y + slot.height / 2.0)
   if way == :finger {
@@ -27,7 +27,7 @@ pub fn drag_to(tab: BrowserTab, way: Way, slot: BoundingBox, aside: F64 = 0.0) {
   }
 }
 
-// Lifts the card at one place and takes it to another, without putting it down. The first is 0.
+// Lifts the card at one position and takes it to another, without putting it down. The first is 0.
 pub fn carry(tab: BrowserTab, way: Way, from: Int, to: Int) {
   (slots, handle) = (slots_in(tab), css(".hand li:nth-child({from + 1}) button"))
   match way {

@@ -56,7 +56,7 @@ pub fn play_round(tab: BrowserTab) {
 
 // Returns the score, and then the line about the place if there is one.
 pub fn score_and_place(tab: BrowserTab) -> Text {
-  (tab.texts(css(".total strong")) + tab.texts(css(".standing"))).join(", ")
+  (tab.texts(css(".total strong")) + tab.texts(css(".place-range"))).join(", ")
 }
 
 // Returns the scores on the last screen, in the order of the seats.

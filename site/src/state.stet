@@ -33,7 +33,7 @@ pub live is_playing_back = @frame is not none
 
 pub live seen = sight_of(@now, @is_playing_back)
 pub live all_notes = @seen.notebook()
-pub live places = @seen.places()
+pub live place_range = @seen.place_range()
 
 pub fn notes_on(rival: Seat) -> Notes {
   @all_notes.first_where(notes => notes.seat == rival) else panic("the player isn't a rival")

@@ -3,7 +3,7 @@ import ./cast { name_of }
 import ./rules/animals { Animal }
 import ./rules/level { Level }
 import ./rules/needs { seal_points }
-import ./rules/place_range { Places }
+import ./rules/place_range { PlaceRange }
 import ./rules/pointing { Pointing }
 import ./rules/rivals { Show }
 import ./rules/seats { Seat, player }
@@ -81,9 +81,9 @@ pub fn tell_glamour(prize: Seat, chances: [Int], show: Show) -> Text {
   }
 }
 
-pub fn tell_place(places: Places) -> Text {
-  (best, worst) = (ordinals[places.best - 1], ordinals[places.worst - 1])
-  match places.worst - places.best {
+pub fn tell_place_range(range: PlaceRange) -> Text {
+  (best, worst) = (ordinals[range.best - 1], ordinals[range.worst - 1])
+  match range.worst - range.best {
     0 => "You're {best} so far."
     1 => "You're {best} or {worst} so far."
     else => "You're between {best} and {worst} so far."

@@ -3,13 +3,13 @@ import ./needs { Needs }
 import ./notebook { Notes }
 
 // The best and the worst place that the player could be in. First place is 1.
-pub data Places { best: Int, worst: Int }
+pub data PlaceRange { best: Int, worst: Int }
 
 // What one rival is suspected of has no bearing on another. So the best place is with every rival
 // on the list that scores them least, and the worst with every rival on the one that scores them
 // most.
-pub fn places_allowed(points: Int, all_notes: [Notes]) -> Places {
-  Places {
+pub fn range_allowed(points: Int, all_notes: [Notes]) -> PlaceRange {
+  PlaceRange {
     best: 1 + all_notes.count(notes => is_surely_above(points, notes)),
     worst: 1 + all_notes.count(notes => may_be_above(points, notes)),
   }
@@ -33,8 +33,8 @@ internal proof fn no_place_is_left_out(lists: [Needs], points: Int, all_notes: [
   require all_notes.size == 5 and lists.size == 5
   require every at, notes in all_notes { notes.suspects.has(lists[at]) }
 
-  spec places = places_allowed(points, all_notes)
-  claim places.best <= place_with(lists, points, all_notes) <= places.worst
+  spec range = range_allowed(points, all_notes)
+  claim range.best <= place_with(lists, points, all_notes) <= range.worst
 }
 
 // The range is no wider than it has to be, since some suspected lists give each end of it.
@@ -53,6 +53,6 @@ pub proof fn both_ends_are_possible(points: Int, all_notes: [Notes]) {
     notes.suspects.has(kindest[at]) and notes.suspects.has(harshest[at])
   }
 
-  claim places_allowed(points, all_notes).best == place_with(kindest, points, all_notes)
-  claim places_allowed(points, all_notes).worst == place_with(harshest, points, all_notes)
+  claim range_allowed(points, all_notes).best == place_with(kindest, points, all_notes)
+  claim range_allowed(points, all_notes).worst == place_with(harshest, points, all_notes)
 }

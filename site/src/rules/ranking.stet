@@ -7,8 +7,8 @@ pub fn is_complete(order: [Seat]) -> Bool {
   order.size == seat_count and all_seats.all(seat => order.has(seat))
 }
 
-// The favorite's place is 0.
-pub fn Ranking.place(self, animal: Seat) -> Int {
+// The favorite's position is 0.
+pub fn Ranking.position(self, animal: Seat) -> Int {
   claim 0 <= result < seat_count and @order[result] == animal
 
   @order.find(animal) else panic("a ranking has every animal")
@@ -21,17 +21,17 @@ pub fn Ranking.prefers(self, animal: Seat, other: Seat) -> Bool {
     }
   }
 
-  // Six animals fill all six places, so none of them is listed twice.
+  // Six animals fill all six positions, so none of them is listed twice.
   prove every i in 0..seat_count {
-    i == @place(0)
-      or i == @place(1)
-      or i == @place(2)
-      or i == @place(3)
-      or i == @place(4)
-      or i == @place(5)
+    i == @position(0)
+      or i == @position(1)
+      or i == @position(2)
+      or i == @position(3)
+      or i == @position(4)
+      or i == @position(5)
   }
 
-  @place(animal) < @place(other)
+  @position(animal) < @position(other)
 }
 
 // Returns the best of the animals that are still in the circle.

@@ -64,7 +64,8 @@ pub fn bait(
 ) -> Talent? {
   spec wishes = rank_by_need(seat, needs, household, cards)
   claim any owner: Seat {
-    wishes.place(owner) == 0 and result == (if owner == seat { none } else { some(rumors[owner]) })
+    wishes.position(owner) == 0
+      and result == (if owner == seat { none } else { some(rumors[owner]) })
   }
 
   favorite = rank_by_need(seat, needs, household, cards).order[0]

@@ -1,4 +1,4 @@
-// The six places round the circle. An animal on show goes by the seat of whoever brought it.
+// The six seats round the circle. An animal on show goes by the seat of whoever brought it.
 
 pub const seat_count = 6
 

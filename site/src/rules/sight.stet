@@ -6,7 +6,7 @@ import ./grooming { can_groom, glamours_left, groomer }
 import ./level { Level }
 import ./needs { Needs }
 import ./notebook { Notes, explains_grooming }
-import ./place_range { Places, places_allowed }
+import ./place_range { PlaceRange, range_allowed }
 import ./rivals { Show, without_glamour_of }
 import ./round { Round, household }
 import ./seats { Seat, player, rival_seats, seat_count }
@@ -77,11 +77,11 @@ pub fn Sight.notebook(self) -> List<Notes> {
 }
 
 // The player has no place until a swap has been played back.
-pub fn Sight.places(self) -> Places? {
-  claim result is none or result == places_allowed(@list.score(@housed()), @notebook())
+pub fn Sight.place_range(self) -> PlaceRange? {
+  claim result is none or result == range_allowed(@list.score(@housed()), @notebook())
 
   if @rounds.is_empty() { return none }
-  places_allowed(@list.score(@housed()), @notebook())
+  range_allowed(@list.score(@housed()), @notebook())
 }
 
 internal fn Sight.notes_on(self, rival: Seat) -> Notes {

@@ -48,7 +48,7 @@ test "another list and other cards to come change nothing, unless what was seen 
     if is_alike {
       twin = played_with(other, now)
       expect Sight(now, twin, false) == seen and Stage(now, twin) == Stage(now, real)
-      expect Sight(now, twin, false).places() == seen.places()
+      expect Sight(now, twin, false).place_range() == seen.place_range()
     }
   }
 }
@@ -70,7 +70,8 @@ test "while a round is played back, the player knows what they did before the be
 fn expect_places(now: Session, plain: Model) {
   seen = sight_of(now, false)
   (best, worst) = plain.places(seen.notebook())
-  expect seen.places() == if now.played.is_empty() { none } else { some(Places { best, worst }) }
+  expect seen.place_range()
+    == if now.played.is_empty() { none } else { some(PlaceRange { best, worst }) }
   expect best <= plain.place(player) <= worst
 }
 

@@ -28,7 +28,7 @@ pub view Consult() {
         list={state.seen.list}
         rumor={state.seen.own_rumor()}
         housed={state.seen.housed()}
-        places={state.places}
+        place_range={state.place_range}
       />
       some(:notebook) => <Notebook/>
       none => {}

@@ -14,7 +14,7 @@
 .own { color: var(--gold); font-weight: 700; }
 
 /* Each card's handle is a clear disk over its number in the ranking. */
-.place, .hand :global(li > button) {
+.position, .hand :global(li > button) {
   place-self: start;
   width: 1.6rem;
   min-width: 0;
@@ -24,7 +24,7 @@
   border-radius: 50%;
 }
 
-.place {
+.position {
   z-index: 1;
   display: grid;
   place-items: center;

@@ -23,7 +23,7 @@ pub view Hand(show: Show, order: hand_order, chances: List<Int>) {
     </header>
     <sortable.Column class="hand" board={order.sorting} index={0} label="Your ranking">
       view row(seat) {
-        <span class="place" aria-hidden="true">{order.shown.place(seat) + 1}</span>
+        <span class="position" aria-hidden="true">{order.shown.position(seat) + 1}</span>
         <div class="choice" class.unwanted={order.shown.prefers(player, seat)}>
           <Card animal={show[seat]}/>
           <span class="worth" data-tip={worth_tip}>

@@ -24,7 +24,7 @@ fn box_of(tab: BrowserTab, name: Str) -> BoundingBox {
 
 fn is_at(box: BoundingBox, x: F64, y: F64) -> Bool { (box.x - x).hypot(box.y - y) < 1.0 }
 
-test "however far the page is scrolled, a lifted card is under the pointer, or else in its place" {
+test "however far the page is scrolled, a lifted card is under the pointer, or else in its position" {
   set_time_limit(5m)
   way = each(Way.all)
   (width, height) = each((360, 700), (844, 390), (1280, 450))
@@ -97,7 +97,7 @@ data DrawnCard { number: Text, name: Text, chance: Text, is_dimmed: Bool }
 // A lifted card keeps its position in the document, so this goes by where each card is drawn.
 fn drawn_cards(tab: BrowserTab) -> List<DrawnCard> {
   (names, boxes) = (tab.texts(css(".hand .card-name")), tab.bounding_boxes(css(".choice")))
-  (numbers, chances) = (tab.texts(css(".hand .place")), tab.texts(css(".odds")))
+  (numbers, chances) = (tab.texts(css(".hand .position")), tab.texts(css(".odds")))
   dimmed = tab.texts(css(".unwanted .card-name"))
   top = tab.bounding_box(css(".hand")).y
   drawn = all_seats.sorted_by(at => (boxes[at].y - top > boxes[at].height / 2.0, boxes[at].x))

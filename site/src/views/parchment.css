@@ -17,8 +17,8 @@ small { color: #62527a; }
 .vacancy { aspect-ratio: 1; border: 1.5px dashed; border-radius: 50%; opacity: 0.25; scale: 0.8; }
 .total { display: grid; grid-template-columns: 1fr auto; align-items: center; column-gap: 0.5rem; font: 700 1.2rem / 1 var(--font-heading); }
 .total strong { grid-area: 1 / 2 / span 2; font-size: 2rem; line-height: 2.3rem; }
-.standing { font: 0.95rem / 1.1rem var(--font-sans); text-wrap: balance; }
-.total:not(:has(.standing)) strong { grid-row: 1; }
+.place-range { font: 0.95rem / 1.1rem var(--font-sans); text-wrap: balance; }
+.total:not(:has(.place-range)) strong { grid-row: 1; }
 
 .seal {
   display: grid;

@@ -4,10 +4,10 @@ import ../art/star { Star }
 import ../rules/animals { Animal, Talent }
 import ../rules/deal { round_count }
 import ../rules/needs { Line, Needs, seal_points, total_stars }
-import ../rules/place_range { Places }
-import ../story { seal_tip, tell_place }
+import ../rules/place_range { PlaceRange }
+import ../story { seal_tip, tell_place_range }
 
-pub view Parchment(list: Needs, rumor: Talent?, housed: List<Animal>, places: Places?) {
+pub view Parchment(list: Needs, rumor: Talent?, housed: List<Animal>, place_range: PlaceRange?) {
   <section class="parchment paper">
     <h2>"Your secret list"</h2>
     for line in Line.all {
@@ -27,7 +27,9 @@ pub view Parchment(list: Needs, rumor: Talent?, housed: List<Animal>, places: Pl
     <p class="total">
       "Score "
       <strong>{list.score(housed)}</strong>
-      if places is some(range) { " " <span class="standing">{tell_place(range)}</span> }
+      if place_range is some(range) {
+        " " <span class="place-range">{tell_place_range(range)}</span>
+      }
     </p>
   </section>
 }

@@ -95,7 +95,7 @@ view Prize(round: Round) {
         }
       </h2>
       <p>
-        "Your {ordinals[round.ranking.place(round.swap.taken[player])]} choice, worth {points.with_noun("point", "points")}."
+        "Your {ordinals[round.ranking.position(round.swap.taken[player])]} choice, worth {points.with_noun("point", "points")}."
       </p>
       if state.seen.odds_without_glamour() is some(chances) {
         <p class="verdict">{tell_glamour(round.swap.taken[player], chances, round.show)}</p>

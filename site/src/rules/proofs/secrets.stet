@@ -23,7 +23,7 @@ pub proof fn secrets_are_kept(now: Session, a: Game, b: Game, is_playing_back: B
   claim Stage(now, a) is :finished(_) or Stage(now, a) == Stage(now, b)
   claim Sight(now, a, is_playing_back) == Sight(now, b, is_playing_back)
   claim Sight(now, a, is_playing_back).notebook() == Sight(now, b, is_playing_back).notebook()
-  claim Sight(now, a, is_playing_back).places() == Sight(now, b, is_playing_back).places()
+  claim Sight(now, a, is_playing_back).place_range() == Sight(now, b, is_playing_back).place_range()
   claim Sight(now, a, false).odds_without_glamour() == Sight(now, b, false).odds_without_glamour()
   claim if Stage(now, a) is :planning(show_a, grooming_a, wishes_a)
       and Stage(now, b) is :planning(show_b, grooming_b, wishes_b) {

@@ -1,7 +1,7 @@
 // The range of places that the player is shown holds the true one, and moves only when it should.
 import ../deal { Deal }
 import ../notebook { Notes }
-import ../place_range { no_place_is_left_out, places_allowed }
+import ../place_range { no_place_is_left_out, range_allowed }
 import ../places { households_above, place_of }
 import ../round { Round, household }
 import ../seats { Seat, player }
@@ -20,11 +20,11 @@ pub proof fn the_place_is_true(now: Session, is_playing_back: Bool) {
     == now.game().rounds[
       ..now.played.size - (if is_playing_back and now.is_reviewing { 1 } else { 0 })
     ]
-  claim (seen.places() is none) == seen.rounds.is_empty()
-  claim if seen.places() is some(places) { 1 <= places.best <= place <= places.worst <= 6 }
+  claim (seen.place_range() is none) == seen.rounds.is_empty()
+  claim if seen.place_range() is some(range) { 1 <= range.best <= place <= range.worst <= 6 }
 
   // The player is never told that they lead when they don't, nor anything that the end takes back.
-  claim if seen.places()?.worst == 1 {
+  claim if seen.place_range()?.worst == 1 {
     every seat: Seat { lists[seat].score(household(seen.rounds, seat)) <= own }
   }
 
@@ -46,8 +46,8 @@ pub proof fn the_true_place_is_allowed(
     notes.animals == household(rounds, at + 1) and notes.suspects.has(dealt.lists[at + 1])
   }
 
-  spec places = places_allowed(points, all_notes)
-  claim places.best <= 1 + households_above(points, dealt, rounds) <= places.worst
+  spec range = range_allowed(points, all_notes)
+  claim range.best <= 1 + households_above(points, dealt, rounds) <= range.worst
 
   spec lists = dealt.lists[1..]
   no_place_is_left_out(lists, points, all_notes)
@@ -62,8 +62,8 @@ pub proof fn the_place_waits_for_the_playback(now: Session, tried: Plan) {
   require now.is_planning()
 
   spec trying = Session { ..now, plan: tried }
-  claim sight_of(trying, false).places() == sight_of(now, false).places()
-  claim sight_of(after_bell(trying), true).places() == sight_of(now, false).places()
+  claim sight_of(trying, false).place_range() == sight_of(now, false).place_range()
+  claim sight_of(after_bell(trying), true).place_range() == sight_of(now, false).place_range()
 
   history_stands(now, after_bell(trying), now.played.size)
 }

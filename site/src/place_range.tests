@@ -90,9 +90,9 @@ test "the place is beside the score and takes no more room, even in a phone's Yo
   if panel == ".consult" { tab.click(css("button", text: "Your list")) }
 
   list = "{panel} > .parchment"
-  expect tab.texts(css("{list} .standing")) == ["You're second so far."]
+  expect tab.texts(css("{list} .place-range")) == ["You're second so far."]
   (line, score) =
-    (tab.bounding_box(css("{list} .standing")), tab.bounding_box(css("{list} .total strong")))
+    (tab.bounding_box(css("{list} .place-range")), tab.bounding_box(css("{list} .total strong")))
   expect line.x + line.width <= score.x
   expect tab.bounding_box(css("{list} .total")).height < score.height + 1.0
   expect not tab.overflows_horizontally(css(list))
@@ -103,7 +103,7 @@ test "the longest range is beside the score too, and planning and review still f
   tab = open_game(Session { number: 4, level: :master, played: [Plan {}, Plan {}] })
   tab.resize(1130, 600)
   expect score_and_place(tab) == "12, You're between second and fourth so far."
-  (line, score) = (tab.bounding_box(css(".standing")), tab.bounding_box(css(".total strong")))
+  (line, score) = (tab.bounding_box(css(".place-range")), tab.bounding_box(css(".total strong")))
   expect line.x + line.width <= score.x
   for next in ["Ring the bell", "Skip to the end", "Next round"] {
     expect tab.bounding_box(css("body")).height == 600.0
