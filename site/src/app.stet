@@ -1,11 +1,11 @@
 import widgets/tooltips
 import ./state
 import ./views/masthead { Masthead }
+import ./views/notebook { Notebook }
 import ./views/parchment { Parchment }
 import ./views/planning { Planning }
 import ./views/results { Results }
 import ./views/review { Review }
-import ./views/rivals { Notebook }
 
 view Page() {
   <div id="top" class="page">

@@ -5,8 +5,8 @@ import ./rules/level { Level }
 import ./rules/needs { seal_points }
 import ./rules/place_range { PlaceRange }
 import ./rules/pointing { Pointing }
-import ./rules/rivals { Show }
 import ./rules/seats { Seat, player }
+import ./rules/show { Show }
 
 pub const ordinals: List<Text> = ["first", "second", "third", "fourth", "fifth", "sixth"]
 

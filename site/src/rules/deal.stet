@@ -2,8 +2,8 @@
 import random
 import ./animals { Talent, deck }
 import ./needs { Line, Needs, every_list }
-import ./rivals { Show }
 import ./seats { per_seat, seat_count }
+import ./show { Show }
 
 pub const round_count = 5
 pub const deal_count = 999_999

@@ -2,8 +2,9 @@
 import ./notebook { Notes }
 import ./percent { percent }
 import ./ranking { Ranking }
-import ./rivals { Show, rank_by_need }
+import ./rivals { rank_by_need }
 import ./seats { Seat, all_seats, per_seat, player, seat_count }
+import ./show { Show }
 import ./wariness { seen_by }
 
 // A rival's rankings of this round's animals, with one for each list that they're suspected of.

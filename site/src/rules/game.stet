@@ -3,9 +3,10 @@ import ./deal { Deal, round_count }
 import ./grooming { Grooming, allowed, glamours_spent, groom, is_fairly_groomed, opening }
 import ./level { Level }
 import ./ranking { Ranking }
-import ./rivals { Show, rank_by_need }
+import ./rivals { rank_by_need }
 import ./round { Round, household }
 import ./seats { Seat, per_seat, player }
+import ./show { Show }
 import ./swap { Rankings, resolve }
 import ./wariness { is_wary, rank_as_seen, seen_by }
 

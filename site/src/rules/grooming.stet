@@ -2,9 +2,10 @@
 import ./animals { Animal, Glamour, Talent }
 import ./deal { Deal, round_count }
 import ./level { Level }
-import ./rivals { Show, as_dealt, bait, without_glamour_of }
+import ./rivals { bait }
 import ./round { Round, household }
 import ./seats { Seat, player }
+import ./show { Show, as_dealt, without_glamour_of }
 
 // How many glamours the player has for a whole game at Master.
 pub const glamour_limit = 3

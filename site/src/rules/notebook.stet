@@ -5,9 +5,10 @@ import ./needs { Line, Needs, every_list }
 import ./percent { percent }
 import ./pointing { Pointing }
 import ./ranking { Ranking }
-import ./rivals { Show, as_dealt, bait, rank_by_need }
+import ./rivals { bait, rank_by_need }
 import ./round { Round, household }
 import ./seats { Seat, seat_count }
+import ./show { Show, as_dealt }
 import ./wariness { is_wary, rank_as_seen, seen_by }
 
 // The suspects are the lists that would explain everything that this rival has done.

@@ -2,33 +2,8 @@
 import ./animals { Animal, Talent }
 import ./needs { Needs }
 import ./ranking { Ranking }
-import ./seats { Seat, all_seats, per_seat, seat_count }
-
-// The six animals of a round, by the seat that brought each.
-pub type Show = [Animal; seat_count]
-
-pub fn as_dealt(show: Show) -> Show {
-  claim every seat: Seat { result[seat] == Animal { ..show[seat], glamour: none } }
-
-  per_seat(seat => show[seat].without_glamour())
-}
-
-pub fn without_glamour_of(maker: Seat, show: Show) -> Show {
-  claim every seat: Seat {
-    result[seat]
-      == if show[seat].glamour?.maker == maker {
-        Animal { ..show[seat], glamour: none }
-      } else {
-        show[seat]
-      }
-  }
-
-  per_seat(seat => if show[seat].is_groomed_by(maker) {
-    show[seat].without_glamour()
-  } else {
-    show[seat]
-  })
-}
+import ./seats { Seat, all_seats, seat_count }
+import ./show { Show }
 
 // Ranks by the points that each animal would add to this household, and sees nobody else's.
 // A tie goes to the nearest animal clockwise, so an apprentice's own comes last of its equals.

@@ -1,8 +1,8 @@
 // A round that has been played, and the households that rounds fill.
 import ./animals { Animal }
 import ./ranking { Ranking }
-import ./rivals { Show }
 import ./seats { Seat, player }
+import ./show { Show }
 import ./swap { Swap }
 
 // A finished round, as the player saw it. The ranking is the player's own.

@@ -7,10 +7,10 @@ import ./level { Level }
 import ./needs { Needs }
 import ./notebook { Notes, explains_grooming }
 import ./place_range { PlaceRange, range_allowed }
-import ./rivals { Show, without_glamour_of }
 import ./round { Round, household }
 import ./seats { Seat, player, rival_seats, seat_count }
 import ./session { Session }
+import ./show { Show, without_glamour_of }
 import ./wariness { is_wary }
 
 pub data Sight {

@@ -2,10 +2,10 @@
 import ./game { Game }
 import ./grooming { Grooming, allowed, groom }
 import ./ranking { Ranking }
-import ./rivals { Show }
 import ./round { Round }
 import ./seats { player }
 import ./session { Session, history_stands }
+import ./show { Show }
 
 // Only the end has the whole game, with every list.
 pub type Stage = planning(Show, Grooming?, Ranking) | reviewing(Round) | finished(Game)

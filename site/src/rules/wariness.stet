@@ -3,9 +3,10 @@ import ./animals { Animal }
 import ./level { Level }
 import ./needs { Needs }
 import ./ranking { Ranking }
-import ./rivals { Show, as_dealt, rank_by_need, without_glamour_of }
+import ./rivals { rank_by_need }
 import ./round { Round, household }
 import ./seats { Seat, player }
+import ./show { Show, as_dealt, without_glamour_of }
 
 // True once a rival has left one of these rounds with an animal wearing someone else's glamour.
 pub fn is_wary(seat: Seat, level: Level, rounds: [Round]) -> Bool {

@@ -3,8 +3,8 @@ import icons { Icon }
 import ../art/star { Star }
 import ../cast { possessive }
 import ../rules/animals { Talent, glamour_stars }
-import ../rules/rivals { Show }
 import ../rules/seats { Seat, all_seats }
+import ../rules/show { Show }
 import ../state
 import ../story { tell_glamours_left }
 import ./geometry { card_point }

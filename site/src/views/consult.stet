@@ -1,8 +1,8 @@
 // On a narrow screen, the list and the notebook open under the brush, and not below the bell.
 import icons { Icon }
 import ../state
+import ./notebook { Notebook }
 import ./parchment { Parchment }
-import ./rivals { Notebook }
 
 table Paper | label: Str      | icon: icons.Drawing {
   list      | "Your list"     | icons.scroll_text

@@ -2,8 +2,8 @@
 import extra/sortable
 import ../art/card { Card }
 import ../cast { possessive }
-import ../rules/rivals { Show }
 import ../rules/seats { player }
+import ../rules/show { Show }
 import ../state
 import ../story { odds_tip, worth_tip }
 import ./lifting { hand_order }

@@ -1,8 +1,8 @@
 // The order of the player's hand, which a lifted card changes before anything is saved.
 import extra/sortable
 import ../rules/ranking { Ranking }
-import ../rules/rivals { Show }
 import ../rules/seats { Seat }
+import ../rules/show { Show }
 import ../state
 
 pub helper hand_order(show: Show, saved: Ranking) {

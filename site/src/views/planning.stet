@@ -3,8 +3,8 @@ import ../art/star { Star }
 import ../rules/forecast { odds, outlooks_from }
 import ../rules/grooming { Grooming, groom }
 import ../rules/ranking { Ranking }
-import ../rules/rivals { Show, as_dealt }
 import ../rules/seats { all_seats, player }
+import ../rules/show { Show, as_dealt }
 import ../state
 import ../story { tell_grooming }
 import ./arrow { Arrow }

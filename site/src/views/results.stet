@@ -10,7 +10,7 @@ import ../rules/seats { all_seats, player }
 import ../state
 import ../story { ordinals, tell_winners }
 import ./parchment { Progress, Shelf }
-import ./rivals { SeatRow }
+import ./seat_row { SeatRow }
 
 pub view Results(ended: Game) {
   live winners = all_seats.filter(seat => place_of(seat, ended) == 1)

@@ -6,10 +6,10 @@ import ../grooming { opening }
 import ../level { Level }
 import ../needs { no_list_is_missed }
 import ../notebook { Notes, explains, explains_grooming }
-import ../rivals { Show, as_dealt, without_glamour_of }
 import ../round { Round }
 import ../seats { Seat, player, rival_seats }
 import ../session { Session }
+import ../show { Show, as_dealt, without_glamour_of }
 import ../sight { Sight, sight_of }
 import ../wariness { rank_as_seen }
 

@@ -1,20 +1,13 @@
 // The player's notebook, with each rival's household and what they seem to lack.
-import fields
 import icons { Icon }
 import extra/data_table
 import ../art/star { Star }
-import ../cast { name_of }
 import ../rules/animals { Talent }
 import ../rules/notebook { Notes }
-import ../rules/seats { Seat, rival_seats }
+import ../rules/seats { rival_seats }
 import ../state
 import ./parchment { Shelf }
-
-// A table's row, whose other cells are worked out from the seat.
-pub data SeatRow { name: Text, seat: Seat }
-pub SeatRow is fields.Fields
-
-pub fn SeatRow.new(seat: Seat) -> SeatRow { SeatRow { name: name_of(seat), seat } }
+import ./seat_row { SeatRow }
 
 pub view Notebook() {
   live columns = [data_table.column("name", "Rival", sortable: false)] + Talent.all.map(
