@@ -21,7 +21,8 @@ pub var is_first_visit = @saved.found is none
 pub live now = @saved.value
 pub live stage = stage_of(@now)
 
-pub live round_number = @now.played.size + (if @now.is_planning() { 1 } else { 0 })
+// The round that's on the screen. Rounds count from 0 everywhere but in what the player reads.
+pub live round_index: Size = @now.played.size - (if @now.is_planning() { 0 } else { 1 })
 
 // A playback that ends by itself is `just_ended` for a moment. The outcome is on show by then, but
 // a press may still be meant for Skip to the end.
@@ -32,6 +33,7 @@ pub live frame: Frame? = if @playback is :showing(current) { current } else { no
 pub live is_playing_back = @frame is not none
 
 pub live seen = sight_of(@now, @is_playing_back)
+pub live seen_before_round = @seen.before_round(@round_index)
 pub live all_notes = @seen.notebook()
 pub live place_range = @seen.place_range()
 

@@ -47,6 +47,17 @@ pub fn Sight.new(now: Session, current: Game, is_playing_back: Bool) -> Sight {
   }
 }
 
+// Returns what the player knew as they planned the round with this index.
+pub fn Sight.before_round(self, at: Size) -> Sight {
+  require at <= @rounds.size
+
+  Sight {
+    ..self,
+    rounds: @rounds[..at],
+    opening: @show_in(at).map(show => without_glamour_of(player, show)),
+  }
+}
+
 pub fn Sight.housed(self) -> List<Animal> { household(@rounds, player) }
 
 // The player's own rumor matters only where the rivals groom.
@@ -60,14 +71,7 @@ pub fn Sight.groomer(self) -> Seat? { groomer(@level, @rounds) }
 
 pub fn Sight.can_groom(self, animal: Animal) -> Bool { can_groom(animal, @level, @rounds) }
 
-// Returns the rivals who were wary once this many rounds had been played.
-pub fn Sight.wary_after(self, count: Size) -> List<Seat> {
-  require count <= @rounds.size
-
-  rival_seats.filter(seat => is_wary(seat, @level, @rounds[..count]))
-}
-
-pub fn Sight.wary(self) -> List<Seat> { @wary_after(@rounds.size) }
+pub fn Sight.wary(self) -> List<Seat> { rival_seats.filter(seat => is_wary(seat, @level, @rounds)) }
 
 pub fn Sight.notebook(self) -> List<Notes> {
   claim result.size == rival_seats.size
@@ -120,7 +124,7 @@ fn Sight.turn_to_groom(self, rival: Seat) -> Size? {
   none
 }
 
-// Returns a round's cards, if the player has been shown them. The first round is 0.
+// Returns the cards of the round with this index, if the player has been shown them.
 internal fn Sight.show_in(self, at: Size) -> Show? {
   claim if at < @rounds.size { result == @rounds[at].show }
   claim if at == @rounds.size { result == @opening }

@@ -67,6 +67,23 @@ test "while a round is played back, the player knows what they did before the be
   }
 }
 
+test "looking back to a round gives just what the player knew as they planned it" (
+  number: DealNumber,
+  level: Level,
+) {
+  var now = Session { number, level }, known = List<Sight>(), rng = random.new(-number)
+  while now.is_planning() {
+    now.plan = random_plan(edit rng)
+    known.push(sight_of(now, false))
+    now.ring_bell()
+    for seen in [sight_of(now, true), sight_of(now, false)] {
+      for at, then in known { expect seen.before_round(at) == then }
+    }
+
+    now.is_reviewing = false
+  }
+}
+
 fn expect_places(now: Session, plain: Model) {
   seen = sight_of(now, false)
   (best, worst) = plain.places(seen.notebook())

@@ -14,13 +14,10 @@ pub view Masthead() {
   <header class="masthead">
     <h1>"Familiar Swap Day"</h1>
     <p class="rounds">
-      for number in 1..=round_count {
-        <i
-          class.past={number <= state.seen.rounds.size}
-          class.present={number == state.round_number}
-        ></i>
+      for at in 0..round_count {
+        <i class.past={at < state.seen.rounds.size} class.present={at == state.round_index}></i>
       }
-      <span>"Round {state.round_number} of {round_count}"</span>
+      <span>"Round {state.round_index + 1} of {round_count}"</span>
     </p>
     <button class="ghost" on.click={@is_reading_guide = true}>
       <Icon name={icons.book_open}/><span>"How to play"</span>

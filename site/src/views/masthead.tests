@@ -1,8 +1,17 @@
 import test_tabs { css, open_tab, wait }
 import ../helpers { is_holding, open_game, play_round, saved_in }
-import ../rules/session { Session }
+import ../rules/session { Plan, Session }
 
 with test_tabs
+
+test "the dots mark the rounds that have been played back, and the one on the screen" {
+  (played, is_reviewing, present) = each((0, false, 1), (2, true, 2), (2, false, 3), (5, false, 5))
+  tab = open_game(Session { number: 7, played: List.filled(played, Plan {}), is_reviewing })
+  expect tab.texts(css(".rounds")) == ["Round {present} of 5"]
+  expect tab.count(css(".rounds .past")) == played
+  expect tab.count(css(".rounds .present")) == 1
+    and tab.count(css(".rounds i:nth-of-type({present}).present")) == 1
+}
 
 test "the guide opens by itself only on a first visit" {
   tab = open_tab("/")

@@ -2,7 +2,7 @@
 import ../art/card { Card }
 import ../rules/deal { round_count }
 import ../rules/playback { Frame, holder }
-import ../rules/round { Round, household }
+import ../rules/round { Round }
 import ../rules/seats { Seat, all_seats, player }
 import ../state
 import ../story { ordinals, tell_glamour, tell_glamours_left, tell_wary }
@@ -24,16 +24,17 @@ pub view Review(round: Round) {
       } else {
         <Prize round={round}/>
         if state.seen.glamours_left() is some(count) {
+          were_wary = state.seen_before_round.wary()
           <p>
             <span class="grown-wary">
-              {tell_wary(state.seen.wary().filter(seat => not wary_before_round().has(seat)))}
+              {tell_wary(state.seen.wary().filter(seat => not were_wary.has(seat)))}
             </span>
             " "
             <strong class="allowance">{tell_glamours_left(count)}</strong>
           </p>
         }
         <button class="gilded" autofocus on.click={state.move_on()}>
-          if state.round_number < round_count { "Next round" } else { "See the scores" }
+          if state.seen.rounds.size < round_count { "Next round" } else { "See the scores" }
         </button>
       }
     </section>
@@ -43,7 +44,7 @@ pub view Review(round: Round) {
 // With no frame, this shows all of the round's rings together.
 view Scene(round: Round, frame: Frame?) {
   // A pointing goes with who was wary at the time.
-  live wary = if frame is none { state.seen.wary() } else { wary_before_round() }
+  live wary = if frame is none { state.seen.wary() } else { state.seen_before_round.wary() }
 
   <Circle>
     for seat in all_seats {
@@ -73,16 +74,13 @@ view Scene(round: Round, frame: Frame?) {
   </Circle>
 }
 
-fn wary_before_round() -> List<Seat> { state.seen.wary_after(state.round_number - 1) }
-
 fn has_gone(frame: Frame?, seat: Seat) -> Bool {
   frame is some(now) and not now.hands.is_present[seat]
 }
 
 view Prize(round: Round) {
   prize = round.animal_for(player)
-  earlier = household(state.seen.rounds[..state.round_number - 1], player)
-  points = state.seen.list.gain(earlier, prize)
+  points = state.seen.list.gain(state.seen_before_round.housed(), prize)
 
   <div class="prize">
     <Card animal={prize}/>
