@@ -24,12 +24,7 @@ view Page() {
       }
       // These come last, so that Tab reaches the controls before the animals on the shelves.
       if state.stage is not :finished(_) {
-        <Parchment
-          list={state.seen.list}
-          rumor={state.seen.own_rumor()}
-          housed={state.seen.housed()}
-          place_range={state.place_range}
-        />
+        <Parchment/>
         <Notebook/>
       }
     </main>

@@ -15,7 +15,6 @@ select { flex: 1; width: 0; min-height: 1.9rem; padding-block: 0; background-col
 
 .pots button:enabled:hover { border-color: var(--talent); }
 .pots button[aria-pressed="true"] { background: var(--talent); color: var(--ink); box-shadow: 0 0 0.75rem var(--talent); }
-.allowance { color: var(--gold); }
 
 .brush-mark { color: var(--ink); pointer-events: none; transition: translate 0.3s; }
 .brush-mark circle { fill: var(--gold); stroke: var(--ink); stroke-width: 2; }

@@ -6,7 +6,7 @@ import ../rules/animals { Talent, glamour_stars }
 import ../rules/seats { Seat, all_seats }
 import ../rules/show { Show }
 import ../state
-import ../story { tell_glamours_left }
+import ./allowance { Allowance }
 import ./geometry { card_point }
 
 pub view Brush(show: Show, glamour: Talent?) {
@@ -44,7 +44,7 @@ pub view Brush(show: Show, glamour: Talent?) {
     </div>
     <p>
       if @left is some(count) {
-        <strong class="allowance">{tell_glamours_left(count)}</strong> " "
+        <Allowance count={count}/> " "
       }
       if @left == 0 {
         "You can't groom again in this game."

@@ -1,6 +1,5 @@
 // On a narrow screen, the list and the notebook open under the brush, and not below the bell.
 import icons { Icon }
-import ../state
 import ./notebook { Notebook }
 import ./parchment { Parchment }
 
@@ -24,12 +23,7 @@ pub view Consult() {
       }
     </div>
     match @opened {
-      some(:list) => <Parchment
-        list={state.seen.list}
-        rumor={state.seen.own_rumor()}
-        housed={state.seen.housed()}
-        place_range={state.place_range}
-      />
+      some(:list) => <Parchment/>
       some(:notebook) => <Notebook/>
       none => {}
     }

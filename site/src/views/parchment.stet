@@ -1,13 +1,15 @@
 // The player's secret list, with their household, score and place.
 import ../art/card { Figurine }
 import ../art/star { Star }
-import ../rules/animals { Animal, Talent }
+import ../rules/animals { Animal }
 import ../rules/deal { round_count }
 import ../rules/needs { Line, Needs, seal_points, total_stars }
-import ../rules/place_range { PlaceRange }
+import ../state
 import ../story { seal_tip, tell_place_range }
 
-pub view Parchment(list: Needs, rumor: Talent?, housed: List<Animal>, place_range: PlaceRange?) {
+pub view Parchment() {
+  (list, housed) = (state.seen.list, state.seen.housed())
+
   <section class="parchment paper">
     <h2>"Your secret list"</h2>
     for line in Line.all {
@@ -16,7 +18,7 @@ pub view Parchment(list: Needs, rumor: Talent?, housed: List<Animal>, place_rang
         <h3>{list.talent(line).label}</h3>
         <small>
           "{line.points_per_star.with_noun("point", "points")} a star"
-          if rumor == list.talent(line) { " " <mark class="rumor">"rumor"</mark> }
+          if state.seen.own_rumor() == list.talent(line) { " " <mark class="rumor">"rumor"</mark> }
         </small>
         <strong>{line.points(stars)}</strong>
         <Progress list={list} line={line} housed={housed}/>
@@ -27,7 +29,7 @@ pub view Parchment(list: Needs, rumor: Talent?, housed: List<Animal>, place_rang
     <p class="total">
       "Score "
       <strong>{list.score(housed)}</strong>
-      if place_range is some(range) {
+      if state.place_range is some(range) {
         " " <span class="place-range">{tell_place_range(range)}</span>
       }
     </p>

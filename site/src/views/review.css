@@ -2,7 +2,6 @@
 .gone { filter: brightness(0.4) saturate(0.7); }
 .prize { display: grid; grid-template-columns: 6.25rem 1fr; align-items: center; gap: 1rem; animation: rise 0.5s ease-out; }
 .grown-wary { color: var(--paper); }
-.allowance { color: var(--gold); white-space: nowrap; }
 .verdict { margin-top: 0.5rem; font-style: italic; }
 
 @keyframes rise {

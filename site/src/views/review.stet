@@ -5,7 +5,8 @@ import ../rules/playback { Frame, holder }
 import ../rules/round { Round }
 import ../rules/seats { Seat, all_seats, player }
 import ../state
-import ../story { ordinals, tell_glamour, tell_glamours_left, tell_wary }
+import ../story { ordinals, tell_glamour, tell_wary }
+import ./allowance { Allowance }
 import ./arrow { Arrow }
 import ./chronicle { Chronicle }
 import ./circle { Circle, HeldCard, Sitter }
@@ -30,7 +31,7 @@ pub view Review(round: Round) {
               {tell_wary(state.seen.wary().filter(seat => not were_wary.has(seat)))}
             </span>
             " "
-            <strong class="allowance">{tell_glamours_left(count)}</strong>
+            <Allowance count={count}/>
           </p>
         }
         <button class="gilded" autofocus on.click={state.move_on()}>

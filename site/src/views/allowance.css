@@ -1,0 +1,1 @@
+.allowance { color: var(--gold); white-space: nowrap; }
