@@ -1,10 +1,40 @@
-import test_tabs { BrowserTab, css, role, wait }
+import test_tabs { BrowserTab, css, open_tab, role, wait }
 import ./cast { Apprentice }
-import ./helpers { is_holding, move_on, open_game }
+import ./helpers { is_holding, move_on, open_game, ring_and_skip }
 import ./rules/level { Level }
 import ./rules/session { Plan, Session }
 
 with test_tabs
+
+test "README.md's example goes as it says" {
+  set_time_limit(2m)
+  tab = open_tab("/")
+  tab.click("To the circle")
+  tab.click("New game")
+  tab.type("Deal number", "7")
+  tab.click("Deal")
+  expect is_holding(tab, "You", "Drizzle")
+    and tab.texts(css(".line h3")) == ["Fire", "Moon", "Storm"]
+  expect first_choice(tab) == ["Cinder", "+7", "54% chance"]
+
+  ring_and_skip(tab)
+  expect tab.has_text(css(".chronicle li:first-child"), "You, Mei and Tamsin swap in a ring.")
+  expect tab.is_visible("Cinder is yours!")
+    and tab.is_visible("You're between first and fourth so far.")
+
+  tab.click("Next round")
+  expect is_holding(tab, "You", "Neap") and first_choice(tab) == ["Flint", "+8", "45% chance"]
+  tab.click("Fire")
+  expect first_choice(tab) == ["Flint", "+8", "48% chance"]
+
+  ring_and_skip(tab)
+  expect tab.is_visible("Flint is yours!")
+    and tab.is_visible("Without your glamour, you'd have had Neap.")
+}
+
+fn first_choice(tab: BrowserTab) -> List<Text> {
+  tab.texts(css(".hand li:first-child :is(.card-name, .worth, .odds)"))
+}
 
 test "everyone is dealt a card, which shows its stars" {
   tab = open_game(Session { number: 7 })
