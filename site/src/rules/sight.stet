@@ -116,8 +116,6 @@ fn Sight.turn_to_groom(self, rival: Seat) -> Size? {
     == if @level == :master and 1 <= rival <= @rounds.size + 1 { some(rival - 1) } else { none }
 
   for at in 0..=@rounds.size {
-    invariant not (@level == :master and 1 <= rival <= at)
-
     if groomer(@level, @rounds[..at]) == rival { return at }
   }
 
